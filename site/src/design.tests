@@ -1,0 +1,21 @@
+import colors
+
+// These colors were worked out separately, from Oklab's published matrices.
+test "the opening window runs from pale rose at the center to deep magenta at the rim" {
+  expect opening.shade(0).color() == colors.parse("#f09fb8")
+  expect opening.shade(18).color() == colors.parse("#47b09e")
+  expect opening.shade(35).color() == colors.parse("#9f679a")
+}
+
+test "a window can lie across the place where hues wrap round" {
+  design = Design.around(:faint, Shade { hue: 2, lightness: 70 })
+  hues = frame.sockets[..12].map(pane => design.shade(pane).hue)
+  expect hues == [340, 344, 348, 352, 356, 0, 4, 8, 12, 16, 20, 24]
+  expect design.spans(340) and design.spans(24)
+  expect not design.spans(338) and not design.spans(26)
+}
+
+test "a window around the palest glass keeps its steps, and moves darker to fit" {
+  design = Design.around(:subtle, Shade { hue: 90, lightness: 79 })
+  expect [0, 12, 24].map(pane => design.shade(pane).lightness) == [79, 74, 69]
+}
