@@ -1,0 +1,64 @@
+// Where each pane is: set in a socket of the frame, or lying in a slot of the crate.
+import random
+import ./frame { Pane, Socket }
+
+// The crate has a slot for every pane but the anchors.
+pub const crate_size = 30
+
+pub type Slot = Int where 0 <= it < crate_size
+pub type Place = socket(Socket) | slot(Slot)
+
+// `places` has one entry for each pane, so no pane can be lost or be in two places.
+pub type Board { places: List<Place> } where places.size == frame.size
+  // No two panes share a place.
+  claim every a in 0..frame.size {
+    every b in 0..frame.size { a == b or @places[a] != @places[b] }
+  }
+  // The anchors are always at home.
+  claim every pane in 0..frame.size {
+    if frame.is_anchor(pane) { @places[pane] == :socket(pane) }
+  }
+
+// A frame that holds only its anchors, with the other panes shuffled in the crate.
+pub fn Board.deal(seed: Int) -> Board {
+  var board = Board { places: List.filled_by(frame.size, pane => Place.socket(pane)) }
+  var loose = frame.sockets.filter(pane => not frame.is_anchor(pane))
+  var rng = random.new(seed)
+  rng.shuffle(edit loose)
+  for slot, pane in loose { board.move(pane, :slot(slot)) }
+
+  board
+}
+
+pub fn Board.place_of(self, pane: Pane) -> Place { @places[pane] }
+
+pub fn Board.pane_at(self, place: Place) -> Pane? {
+  claim every pane: Pane { (result == pane) == (@place_of(pane) == place) }
+
+  @places.find(place)
+}
+
+pub fn Place.is_fixed(self) -> Bool { self is :socket(socket) and frame.is_anchor(socket) }
+
+// Moves a pane, and trades places with any pane that's there. Anchors neither move nor give way.
+pub fn Board.move(edit self, pane: Pane, to: Place) {
+  spec is_allowed = not frame.is_anchor(pane) and not to.is_fixed()
+  claim if is_allowed { @place_of(pane) == to } else { identical(self, old self) }
+  claim every other: Pane {
+    if is_allowed and other != pane {
+      @place_of(other) == old @place_of(if @place_of(other) == to { pane } else { other })
+    }
+  }
+
+  if frame.is_anchor(pane) or to.is_fixed() { return }
+  if @pane_at(to) is some(other) { @places[other] = @places[pane] }
+  @places[pane] = to
+}
+
+pub fn Board.loose_count(self) -> Int { @places.count(place => place is :slot(_)) }
+
+pub fn Board.is_full(self) -> Bool {
+  claim result == every pane: Pane { @place_of(pane) is :socket(_) }
+
+  @places.all(place => place is :socket(_))
+}
