@@ -1,0 +1,33 @@
+// A rose window on the restorer's bench, and the mistakes that sunlight finds in it.
+import ./board { Board }
+import ./design { Design }
+import ./frame { Pane, Socket }
+import ./glass { Shade }
+
+pub data Rose { design: Design, board: Board }
+
+// A pane of this shade that was set in another pane's socket.
+pub data Mistake { key pane: Pane, socket: Socket, shade: Shade } where pane != socket
+
+pub fn Rose.mistakes(self) -> List<Mistake> {
+  // No pane is blamed that's at home, and none is let off that isn't.
+  claim every mistake in result {
+    @board.place_of(mistake.pane) == :socket(mistake.socket)
+      and mistake.shade == @design.shade(mistake.pane)
+  }
+
+  claim every pane: Pane {
+    if @board.place_of(pane) is :socket(socket) and socket != pane {
+      any mistake in result { mistake.pane == pane }
+    }
+  }
+
+  var found = List<Mistake>()
+  for pane in 0..frame.size {
+    if @board.place_of(pane) is :socket(socket) and socket != pane {
+      found.push(Mistake { pane, socket, shade: @design.shade(pane) })
+    }
+  }
+
+  found
+}

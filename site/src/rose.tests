@@ -1,0 +1,14 @@
+import ./fixtures { restored }
+
+expect restored(:bold, 0).mistakes().is_empty()
+
+test "both panes of a swapped pair are mistakes" {
+  expect restored(:gentle, 120, swaps: [(2, 27)]).mistakes() == [
+    Mistake { pane: 2, socket: 27, shade: Shade { hue: 144, lightness: 76 } },
+    Mistake { pane: 27, socket: 2, shade: Shade { hue: 156, lightness: 62 } },
+  ]
+}
+
+test "a pane that's still in the crate is no mistake" {
+  expect Rose { design: design.opening, board: Board.deal(0) }.mistakes().is_empty()
+}
