@@ -21,29 +21,33 @@ pub fn Grade.finer(self) -> Grade? {
   Grade.all.get(Int(self) + 1)
 }
 
+// All the hues that windows of this grade are made from.
+pub fn Grade.hues(self) -> List<Hue> { List.filled_by(360 / @hue_step, at => at * @hue_step) }
+
 // `lightness` is the middle ring's. Hues are multiples of the step, so that all the windows of one
 // grade share their hues, and their results can be added up.
 pub data Design { grade: Grade, first_hue: Hue, lightness: Lightness }
   where first_hue % grade.hue_step == 0
     and glass.darkest + grade.lightness_step <= lightness <= glass.palest - grade.lightness_step
 
-pub const middle_lightness = 69
+const middle_lightness = 69
+const center_spoke = 5
 
 // The first window goes all the way round the circle of hues.
 pub const opening = Design { grade: :bold, first_hue: 0, lightness: middle_lightness }
 
-// The design that has this shade as near to its center as it can. Near the palest or the darkest
-// glass, all three rings move together, so that their steps stay even.
-pub fn Design.around(grade: Grade, center: Shade) -> Design {
-  claim result.grade == grade and result.spans(center.hue)
-  claim (result.lightness - center.lightness).abs() <= grade.lightness_step
+// The design that has this hue at its sixth spoke, or just after it.
+pub fn Design.around(grade: Grade, hue: Hue) -> Design {
+  claim result.grade == grade and result.spans(hue)
 
-  (step, margin) = (grade.hue_step, grade.lightness_step)
-  Design {
-    grade,
-    first_hue: (center.hue - center.hue % step - 5 * step).floor_mod(360),
-    lightness: center.lightness.clamp(glass.darkest + margin, glass.palest - margin),
-  }
+  first_hue = (hue - hue % grade.hue_step - center_spoke * grade.hue_step).floor_mod(360)
+  Design { grade, first_hue, lightness: middle_lightness }
+}
+
+// Near the palest or the darkest glass, all three rings stop together, so their steps stay even.
+pub fn Design.near_lightness(self, wanted: Int) -> Design {
+  margin = @grade.lightness_step
+  Design { ..self, lightness: wanted.clamp(glass.darkest + margin, glass.palest - margin) }
 }
 
 pub fn Design.shade(self, pane: Pane) -> Shade {
@@ -52,6 +56,10 @@ pub fn Design.shade(self, pane: Pane) -> Shade {
     lightness: @lightness + (1 - frame.ring(pane)) * @grade.lightness_step,
   }
 }
+
+pub fn Design.hues(self) -> List<Hue> { List.filled_by(frame.spokes, spoke => @shade(spoke).hue) }
+
+pub fn Design.center_hue(self) -> Hue { @shade(center_spoke).hue }
 
 // Whether a hue lies on the arc from the first spoke to the last.
 pub fn Design.spans(self, hue: Hue) -> Bool {

@@ -8,7 +8,7 @@ test "the opening window runs from pale rose at the center to deep magenta at th
 }
 
 test "a window can lie across the place where hues wrap round" {
-  design = Design.around(:faint, Shade { hue: 2, lightness: 70 })
+  design = Design.around(:faint, 2)
   hues = frame.sockets[..12].map(pane => design.shade(pane).hue)
   expect hues == [340, 344, 348, 352, 356, 0, 4, 8, 12, 16, 20, 24]
   expect design.spans(340) and design.spans(24)
@@ -16,6 +16,6 @@ test "a window can lie across the place where hues wrap round" {
 }
 
 test "a window around the palest glass keeps its steps, and moves darker to fit" {
-  design = Design.around(:subtle, Shade { hue: 90, lightness: 79 })
+  design = Design.around(:subtle, 90).near_lightness(79)
   expect [0, 12, 24].map(pane => design.shade(pane).lightness) == [79, 74, 69]
 }

@@ -1,0 +1,107 @@
+// Chooses the next window from the ones that the player has finished.
+import ./design { Design, Grade }
+import ./glass { Hue, Shade }
+import ./rose { Mistake, Rose }
+
+// `follow_up` is about the finished window at this index, and spans `covered` of its mistakes.
+pub type Reason = opening | follow_up(index: Int, covered: Int) | survey
+
+pub data Plan { design: Design, reason: Reason }
+
+pub fn next(finished: [Rose]) -> Plan {
+  // A window with mistakes is followed by a finer one across them, unless there's no finer grade.
+  claim if finished.last() is some(last) and last.design.grade != :hairline {
+    last.mistakes().is_empty() or follows_up(result.design, last)
+  }
+
+  // The player is never told of a mistake that they didn't make.
+  claim if result.reason is :follow_up(index, covered) {
+    0 <= index < finished.size
+      and follows_up(result.design, finished[index])
+      and covered == count_spanned(result.design, finished[index].mistakes())
+  }
+
+  if finished.is_empty() { return Plan { design: design.opening, reason: :opening } }
+  if follow_up(finished, finished.size - 1) is some(plan) { return plan }
+
+  // One window may not reach all of another's mistakes, so the rest have waited until now.
+  for index in 0..finished.size - 1 {
+    if follow_up(finished, index) is some(plan) { return plan }
+  }
+
+  Plan { design: survey(finished), reason: :survey }
+}
+
+spec fn follows_up(next_design: Design, earlier: Rose) -> Bool {
+  next_design.grade.hue_step < earlier.design.grade.hue_step
+    and next_design.grade.lightness_step < earlier.design.grade.lightness_step
+    and any mistake in earlier.mistakes() { next_design.spans(mistake.shade.hue) }
+}
+
+// A finer window across those of one window's mistakes that no finer one has spanned since.
+fn follow_up(finished: [Rose], index: Size) -> Plan? {
+  require index < finished.size
+
+  grade = try finished[index].design.grade.finer()
+  mistakes = finished[index].mistakes()
+  waiting =
+    mistakes.filter(mistake => not is_tried(finished[index + 1..], grade, mistake.shade.hue))
+  if waiting.is_empty() { return none }
+
+  chosen = across(grade, waiting)
+  Plan { design: chosen, reason: :follow_up(index, count_spanned(chosen, mistakes)) }
+}
+
+fn count_spanned(candidate: Design, mistakes: [Mistake]) -> Int {
+  mistakes.count(mistake => candidate.spans(mistake.shade.hue))
+}
+
+// The design that spans the most mistakes, with those nearest to its middle, at their lightness.
+fn across(grade: Grade, mistakes: [Mistake]) -> Design {
+  require not mistakes.is_empty()
+  claim result.grade == grade
+  claim any mistake in mistakes { result.spans(mistake.shade.hue) }
+
+  var best = Design.around(grade, mistakes[0].shade.hue)
+  for hue in grade.hues() {
+    candidate = Design.around(grade, hue)
+    if fit(candidate, mistakes) > fit(best, mistakes) { best = candidate }
+  }
+
+  spanned = mistakes.filter(mistake => best.spans(mistake.shade.hue))
+  best.near_lightness(spanned.sum(mistake => mistake.shade.lightness) / spanned.size)
+}
+
+fn fit(candidate: Design, mistakes: [Mistake]) -> (Int, Int) {
+  hues = mistakes.map(mistake => mistake.shade.hue).filter(hue => candidate.spans(hue))
+  spread = hues.sum(hue => glass.degrees_apart(hue, candidate.center_hue()).pow(2))
+  (count_spanned(candidate, mistakes), -spread)
+}
+
+// With no mistakes to follow, this picks the most hues that are new at a grade, and then those that
+// the player has seen least.
+fn survey(finished: [Rose]) -> Design {
+  grade = survey_grade(finished)
+  candidates = grade.hues().map(hue => Design.around(grade, hue))
+  best = candidates.min_by(candidate => {
+    repeated = candidate.hues().count(hue => is_tried(finished, grade, hue))
+    seen = candidate.hues().sum(hue => finished.count(earlier => earlier.design.spans(hue)))
+    (repeated, seen)
+  })
+
+  best else panic("every grade has hues")
+}
+
+// A flawless window earns a finer one. After the finest, the player gets a rest at the easiest
+// grade that hasn't yet been all round the circle.
+fn survey_grade(finished: [Rose]) -> Grade {
+  if finished.last()?.design.grade.finer() is some(finer) { return finer }
+  unfinished =
+    Grade.all.first_where(grade => { not grade.hues().all(hue => is_tried(finished, grade, hue)) })
+
+  unfinished else :hairline
+}
+
+fn is_tried(roses: [Rose], grade: Grade, hue: Hue) -> Bool {
+  roses.any(earlier => earlier.design.grade == grade and earlier.design.spans(hue))
+}
