@@ -1,0 +1,19 @@
+test "a session goes from the opening window to a finer one across its mistakes" {
+  var session = Session(7)
+  expect session.number() == 1 and session.current.design.grade == :bold
+
+  session.let_sun_in()
+  expect not session.is_lit
+
+  for pane in frame.sockets { session.move(pane, :socket(pane)) }
+  session.move(18, :socket(19))
+  session.let_sun_in()
+  session.let_sun_in()
+  expect session.is_lit and session.finished.size == 1 and session.number() == 1
+
+  session.begin_next(8)
+  session.begin_next(9)
+  expect session.number() == 2 and session.reason == :follow_up(0, 2)
+  expect session.current.design.spans(180) and session.current.design.spans(210)
+  expect session.current.board == Board.deal(8)
+}
