@@ -1,10 +1,16 @@
 // A rose window on the restorer's bench, and the mistakes that sunlight finds in it.
-import ./board { Board }
+import colors { Color }
+import ./board { Board, Place }
 import ./design { Design }
 import ./frame { Pane, Socket }
 import ./glass { Shade }
 
 pub data Rose { design: Design, board: Board }
+
+// The color of the pane that's in this place, if there is one.
+pub fn Rose.color_at(self, place: Place) -> Color? {
+  @design.shade(try @board.pane_at(place)).color()
+}
 
 // A pane of this shade that was set in another pane's socket.
 pub data Mistake { key pane: Pane, socket: Socket, shade: Shade } where pane != socket

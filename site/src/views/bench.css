@@ -1,0 +1,32 @@
+#frame { display: block; width: 100%; }
+
+.socket { stroke: #0b0b0b; stroke-width: 4; stroke-linejoin: round; }
+.socket.vacant { fill: #0b0b0b; }
+
+.crate {
+  display: grid;
+  grid-template-columns: repeat(6, 1fr);
+  gap: 6px;
+  padding: 10px;
+  border: 5px solid #3b3b3b;
+  border-radius: 6px;
+  background: repeating-linear-gradient(#262626 0 19.4%, #1a1a1a 19.4% 20%);
+}
+
+.slot {
+  display: block;
+  height: clamp(40px, 6.8vh, 64px);
+  min-width: 0;
+  min-height: 0;
+  padding: 0;
+  overflow: hidden;
+  border-radius: 50% 50% 4px 4px / 42% 42% 4px 4px;
+  background: #151515;
+}
+
+.slot svg { display: block; width: 100%; height: 100%; }
+
+@media (max-width: 820px) {
+  .crate { grid-template-columns: repeat(10, 1fr); gap: 3px; padding: 4px; border-width: 3px; }
+  .slot { height: clamp(40px, 9vw, 60px); }
+}

@@ -1,0 +1,63 @@
+// The shapes of the window, in a square drawing whose center is at 0, 0. Angles are in degrees,
+// clockwise from the top.
+import ../rules/design { Grade }
+import ../rules/frame { Socket }
+
+pub const width = 1040.0
+pub const view_box = "-520 -520 1040 1040"
+pub const spoke_angle = 30.0
+pub const roundel_distance = 392.0
+pub const roundel_radius = 92.0
+
+// Half the thickness of the stone between two spokes.
+const half_mullion = 7.0
+
+pub data Point { x: F64, y: F64 }
+
+pub fn polar(distance: F64, angle: F64) -> Point {
+  Point { x: distance * angle.to_radians().sin(), y: -distance * angle.to_radians().cos() }
+}
+
+// The point as it's written in a path.
+pub fn Point.pair(self) -> Text { "{@x.to_fixed(1)} {@y.to_fixed(1)}" }
+
+pub fn angle_of(socket: Socket) -> F64 { (F64(frame.spoke(socket)) + 0.5) * spoke_angle }
+
+// The outline of a socket, as if its spoke pointed straight up. Finer windows have more lobes.
+pub fn outline(socket: Socket, grade: Grade) -> Text {
+  match frame.Ring.all[frame.ring(socket)] {
+    :inner => lancet(foot: 68.0, notch: 71.0, shoulder: 134.0, tip: 184.0)
+    :middle => lancet(foot: 168.0, notch: 199.0, shoulder: 230.0, tip: 297.0)
+    :outer => foil(4 + Int(grade))
+  }
+}
+
+// A pointed arch that widens with its spoke. Its notch fits over the tip of the one below.
+fn lancet(foot: F64, notch: F64, shoulder: F64, tip: F64) -> Text {
+  (low, high) = (half_width(foot), half_width(shoulder))
+  (bend, notch_bend) = (0.4 * shoulder + 0.6 * tip, 0.3 * foot + 0.7 * notch)
+  """
+    M {-low} {-foot} L {-high} {-shoulder} Q {-high} {-bend} 0 {-tip}
+    Q {high} {-bend} {high} {-shoulder} L {low} {-foot}
+    Q {low * 0.6} {-notch_bend} 0 {-notch}
+    Q {-low * 0.6} {-notch_bend} {-low} {-foot} Z
+    """
+}
+
+fn half_width(distance: F64) -> F64 {
+  (distance * (spoke_angle / 2.0).to_radians().tan() - half_mullion).round()
+}
+
+// A ring of round lobes, such as a quatrefoil, that just fits in a roundel.
+fn foil(lobes: Int) -> Text {
+  turn = 360.0 / F64(lobes)
+  half_turn = (turn / 2.0).to_radians()
+  cusp_distance = (roundel_radius - 6.0) / (half_turn.cos() + half_turn.sin())
+  lobe = (cusp_distance * half_turn.sin()).floor()
+  cusps = List.filled_by(lobes + 1, at => {
+    cusp = polar(cusp_distance, (F64(at) + 0.5) * turn)
+    Point { x: cusp.x, y: cusp.y - roundel_distance }.pair()
+  })
+
+  "M {cusps.join(" A {lobe} {lobe} 0 0 1 ")} Z"
+}
