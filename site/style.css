@@ -37,6 +37,14 @@ h3 { font-size: 1.3rem; }
 
 .panel { display: flex; flex-direction: column; gap: 14px; min-width: 0; }
 
+.eyebrow {
+  margin-bottom: 4px;
+  color: var(--muted-foreground);
+  font-size: 0.75rem;
+  letter-spacing: 0.12em;
+  text-transform: uppercase;
+}
+
 @media (max-width: 820px) {
   h1 { font-size: 1.15rem; }
   h2 { font-size: 1.5rem; }

@@ -1,12 +1,9 @@
 // A game of putting stained glass back in order, which maps the shades that the player confuses.
-import ./views/bench { Crate, Frame }
+import ./views/sorting { Sorting }
 
 view Page() {
   <div class="page dark">
     <header class="masthead"><h1>"The Panes Lost Their Numbers"</h1></header>
-    <main class="stage">
-      <div class="picture"><Frame/></div>
-      <section class="panel"><Crate/></section>
-    </main>
+    <main><Sorting/></main>
   </div>
 }

@@ -1,4 +1,5 @@
 import test_tabs { css, open_tab }
+import ./player { click_both, slot, slot_color, socket, socket_color }
 
 with test_tabs
 
@@ -7,4 +8,51 @@ test "the page opens on six anchors and a crate of thirty panes" {
   expect tab.count(css(".socket:not(.vacant)")) == 6 and tab.count(css(".slot rect")) == 30
   expect tab.attribute(css("#socket-0"), "fill") == "#f09fb8ff"
   expect tab.attribute(css("#socket-35"), "fill") == "#9f679aff"
+}
+
+test "a pane and a gap can be chosen in either order" {
+  tab = open_tab("/")
+  (first, second) = (slot_color(tab, 0), slot_color(tab, 1))
+  tab.click(slot(0))
+  expect tab.texts(css(".hint")) == ["Now choose where it goes."]
+  tab.click("Spoke 2, inner ring: empty")
+  tab.click("Spoke 7, outer ring: empty")
+  expect tab.texts(css(".hint")) == ["Now choose the pane that goes there."]
+  tab.click(slot(1))
+  expect socket_color(tab, 1) == first and socket_color(tab, 30) == second
+  expect slot_color(tab, 0) is none and slot_color(tab, 1) is none
+  expect tab.texts(css(".hint"))[0].starts_with("28 to set.")
+}
+
+test "panes in the frame can be swapped, replaced and put back" {
+  tab = open_tab("/")
+  (a, b, c) = (slot_color(tab, 0), slot_color(tab, 1), slot_color(tab, 2))
+  click_both(tab, slot(0), socket(1))
+  click_both(tab, slot(1), socket(2))
+  click_both(tab, socket(1), socket(2))
+  expect socket_color(tab, 1) == b and socket_color(tab, 2) == a
+  click_both(tab, slot(2), socket(1))
+  expect socket_color(tab, 1) == c and slot_color(tab, 2) == b
+  click_both(tab, socket(2), slot(1))
+  expect socket_color(tab, 2) is none and slot_color(tab, 1) == a
+}
+
+test "a change of mind moves nothing" {
+  tab = open_tab("/")
+  first = slot_color(tab, 0)
+  click_both(tab, slot(0), slot(1))
+  expect slot_color(tab, 0) == first and tab.attribute(slot(1), "aria-pressed") == "true"
+  click_both(tab, slot(1), socket(1))
+  tab.click(socket(2))
+  expect socket_color(tab, 1) is none and tab.attribute(socket(2), "aria-pressed") == "true"
+}
+
+test "an anchor says why it won't move, and the chosen pane stays chosen" {
+  tab = open_tab("/")
+  held = slot_color(tab, 0)
+  click_both(tab, slot(0), "Spoke 1, inner ring: anchor")
+  expect tab.texts(css(".hint")) == ["That pane is riveted in. Match the others to it."]
+  expect socket_color(tab, 0) == "#f09fb8ff"
+  tab.click(socket(1))
+  expect socket_color(tab, 1) == held
 }

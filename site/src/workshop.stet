@@ -1,8 +1,44 @@
 // The session that's being played. Views read it from here, and change it by these functions.
+import ./rules/board { Place }
 import ./rules/session { Session }
 
 var sitting = Session(new_seed())
 
+// The first of the two places that make a move. It may hold a pane or be empty.
+pub var chosen: Place? = none
+
+// Whether the last thing that the player tried was to move or cover an anchor.
+pub var met_anchor = false
+
 pub live rose = @sitting.current
+pub live number = @sitting.number()
 
 fn new_seed() -> Int { Random.below(1_000_000_000) }
+
+// A click on one place chooses it, and a click on a second exchanges what the two hold.
+pub fn touch(place: Place) {
+  if place.is_fixed() {
+    @met_anchor = true
+  } else if @chosen == place {
+    let_go()
+  } else if @chosen is some(first) and not is_change_of_mind(first, place) {
+    exchange(first, place)
+  } else {
+    (@chosen, @met_anchor) = (place, false)
+  }
+}
+
+// Someone who goes from one loose pane to another, or one gap to another, wants the second instead.
+fn is_change_of_mind(first: Place, second: Place) -> Bool {
+  panes = [first, second].count(place => @rose.board.pane_at(place) is not none)
+  panes == 0 or (panes == 2 and first is :slot(_) and second is :slot(_))
+}
+
+pub fn exchange(first: Place, second: Place) {
+  let_go()
+  (from, to) = if @rose.board.pane_at(first) is none { (second, first) } else { (first, second) }
+  pane = @rose.board.pane_at(from) else return
+  @sitting.move(pane, to)
+}
+
+pub fn let_go() { (@chosen, @met_anchor) = (none, false) }

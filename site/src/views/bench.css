@@ -1,7 +1,10 @@
 #frame { display: block; width: 100%; }
 
-.socket { stroke: #0b0b0b; stroke-width: 4; stroke-linejoin: round; }
+.socket { stroke: #0b0b0b; stroke-width: 4; stroke-linejoin: round; cursor: pointer; }
 .socket.vacant { fill: #0b0b0b; }
+.socket.anchor { cursor: not-allowed; }
+.socket[aria-pressed="true"] { stroke: #fff; stroke-width: 8; }
+.rivet { fill: #8a8a8a; stroke: #1a1a1a; stroke-width: 4; pointer-events: none; }
 
 .crate {
   display: grid;
@@ -10,7 +13,7 @@
   padding: 10px;
   border: 5px solid #3b3b3b;
   border-radius: 6px;
-  background: repeating-linear-gradient(#262626 0 19.4%, #1a1a1a 19.4% 20%);
+  background: #242424;
 }
 
 .slot {
@@ -24,7 +27,12 @@
   background: #151515;
 }
 
+.slot[aria-pressed="true"] { box-shadow: 0 0 0 2px #0b0b0b, 0 0 0 5px #fff; }
 .slot svg { display: block; width: 100%; height: 100%; }
+
+@media (hover: hover) {
+  .socket:hover:not(.anchor, [aria-pressed="true"]) { stroke: #a0a0a0; }
+}
 
 @media (max-width: 820px) {
   .crate { grid-template-columns: repeat(10, 1fr); gap: 3px; padding: 4px; border-width: 3px; }

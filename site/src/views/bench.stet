@@ -1,20 +1,23 @@
 // The frame and the crate, while a window is being put together. Glass is drawn flat here, since a
 // gleam or a shadow would change the color that's being judged.
-import ../rules/board { Slot }
+import ../rules/board { Place, Slot }
 import ../rules/frame { Socket }
 import ../workshop
 import ./stonework { Stonework }
 import ./tracery
 
 pub view Frame() {
+  live grade = workshop.rose.design.grade
+
   <svg id="frame" viewBox={tracery.view_box} role="group" aria-label="Rose window">
-    <Stonework grade={workshop.rose.design.grade}/>
+    <Stonework grade={@grade}/>
     for socket in frame.sockets { <FrameSocket socket={socket}/> }
   </svg>
 }
 
 view FrameSocket(socket: Socket) {
-  live color = workshop.rose.color_at(:socket(socket))
+  live place = Place.socket(socket)
+  live color = workshop.rose.color_at(@place)
 
   <path
     id="socket-{socket}"
@@ -23,7 +26,16 @@ view FrameSocket(socket: Socket) {
     d={tracery.outline(socket, workshop.rose.design.grade)}
     transform="rotate({tracery.angle_of(socket)})"
     fill={@color}
+    role="button"
+    aria-label={describe(@place)}
+    aria-pressed={workshop.chosen == @place}
+    class.anchor={@place.is_fixed()}
+    on.click={workshop.touch(@place)}
   />
+  if @place.is_fixed() {
+    center = tracery.center_of(socket)
+    <circle class="rivet" cx={center.x} cy={center.y} r="7"/>
+  }
 }
 
 // Every loose pane has the same shape, so that only its color says which ring it's from.
@@ -34,9 +46,28 @@ pub view Crate() {
 }
 
 view CrateSlot(slot: Slot) {
-  <button id="slot-{slot}" class="plain slot" aria-label="Slot {slot + 1}">
-    if workshop.rose.color_at(:slot(slot)) is some(color) {
+  live place = Place.slot(slot)
+
+  <button
+    id="slot-{slot}"
+    class="plain slot"
+    aria-label={describe(@place)}
+    aria-pressed={workshop.chosen == @place}
+    on.click={workshop.touch(@place)}
+  >
+    if workshop.rose.color_at(@place) is some(color) {
       <svg aria-hidden="true"><rect width="100%" height="100%" fill={color}/></svg>
     }
   </button>
+}
+
+// A place's name never says which pane is in it, since that would give the answer away.
+fn describe(place: Place) -> Text {
+  name = match place {
+    :socket(at) => "Spoke {frame.spoke(at) + 1}, {frame.Ring.all[frame.ring(at)].name} ring"
+    :slot(at) => "Slot {at + 1}"
+  }
+
+  if place.is_fixed() { return "{name}: anchor" }
+  if workshop.rose.board.pane_at(place) is none { "{name}: empty" } else { "{name}: pane" }
 }

@@ -61,3 +61,8 @@ fn foil(lobes: Int) -> Text {
 
   "M {cusps.join(" A {lobe} {lobe} 0 0 1 ")} Z"
 }
+
+// The middle of a socket's glass, where a rivet or a label goes.
+pub fn center_of(socket: Socket) -> Point {
+  polar([136.0, 238.0, roundel_distance][frame.ring(socket)], angle_of(socket))
+}

@@ -1,0 +1,40 @@
+// The screen on which the player puts a window together.
+import ../workshop
+import ./bench { Crate, Frame }
+
+pub view Sorting() {
+  live grade = workshop.rose.design.grade
+
+  <div class="stage">
+    <div class="picture"><Frame/></div>
+    <section class="panel">
+      <hgroup>
+        <p class="eyebrow">
+          "Window {workshop.number} · {@grade.title} · steps of {@grade.hue_step}°"
+        </p>
+        <h2>"The whole wheel"</h2>
+      </hgroup>
+      <p class="muted">
+        "Hue changes smoothly clockwise from the top, and the glass darkens from center to rim. "
+        "The six riveted panes are already right."
+      </p>
+      <div class="tools">
+        <Crate/>
+        <p role="status" class="hint">{hint()}</p>
+      </div>
+    </section>
+  </div>
+}
+
+fn hint() -> Text {
+  if workshop.met_anchor { return "That pane is riveted in. Match the others to it." }
+  if workshop.chosen is some(place) {
+    is_gap = workshop.rose.board.pane_at(place) is none
+    return if is_gap { "Now choose the pane that goes there." } else { "Now choose where it goes." }
+  }
+
+  match workshop.rose.board.loose_count() {
+    0 => "All set. Swap any two that look out of step."
+    else => "{workshop.rose.board.loose_count()} to set. Choose a pane, then its place."
+  }
+}
