@@ -35,7 +35,7 @@ fn is_change_of_mind(first: Place, second: Place) -> Bool {
 }
 
 pub fn exchange(first: Place, second: Place) {
-  let_go()
+  (@chosen, @met_anchor) = (none, second.is_fixed())
   (from, to) = if @rose.board.pane_at(first) is none { (second, first) } else { (first, second) }
   pane = @rose.board.pane_at(from) else return
   @sitting.move(pane, to)

@@ -30,8 +30,17 @@
 .slot[aria-pressed="true"] { box-shadow: 0 0 0 2px #0b0b0b, 0 0 0 5px #fff; }
 .slot svg { display: block; width: 100%; height: 100%; }
 
+#frame, .crate { user-select: none; -webkit-user-select: none; -webkit-tap-highlight-color: transparent; }
+
+/* Browsers differ over touch-action on the shapes in an <svg>, so the whole frame has it. */
+#frame, .slot:has(svg) { touch-action: none; }
+.socket.lifted { fill: #0b0b0b; }
+.slot.lifted svg { opacity: 0; }
+.socket.target:not(.anchor) { stroke: #fff; stroke-width: 6; }
+.slot.target { box-shadow: 0 0 0 2px #fff; }
+
 @media (hover: hover) {
-  .socket:hover:not(.anchor, [aria-pressed="true"]) { stroke: #a0a0a0; }
+  .socket:hover:not(.anchor, .target, [aria-pressed="true"]) { stroke: #a0a0a0; }
 }
 
 @media (max-width: 820px) {

@@ -3,6 +3,7 @@
 import ../rules/board { Place, Slot }
 import ../rules/frame { Socket }
 import ../workshop
+import ./carrying
 import ./stonework { Stonework }
 import ./tracery
 
@@ -30,7 +31,10 @@ view FrameSocket(socket: Socket) {
     aria-label={describe(@place)}
     aria-pressed={workshop.chosen == @place}
     class.anchor={@place.is_fixed()}
+    class.lifted={carrying.origin == @place}
+    class.target={carrying.target == @place}
     on.click={workshop.touch(@place)}
+    on.pointerdown={carrying.press(@place, event)}
   />
   if @place.is_fixed() {
     center = tracery.center_of(socket)
@@ -53,7 +57,10 @@ view CrateSlot(slot: Slot) {
     class="plain slot"
     aria-label={describe(@place)}
     aria-pressed={workshop.chosen == @place}
+    class.lifted={carrying.origin == @place}
+    class.target={carrying.target == @place}
     on.click={workshop.touch(@place)}
+    on.pointerdown={carrying.press(@place, event)}
   >
     if workshop.rose.color_at(@place) is some(color) {
       <svg aria-hidden="true"><rect width="100%" height="100%" fill={color}/></svg>

@@ -1,6 +1,7 @@
 // The screen on which the player puts a window together.
 import ../workshop
 import ./bench { Crate, Frame }
+import ./carrying { CarriedPane }
 
 pub view Sorting() {
   live grade = workshop.rose.design.grade
@@ -23,6 +24,7 @@ pub view Sorting() {
         <p role="status" class="hint">{hint()}</p>
       </div>
     </section>
+    <CarriedPane/>
   </div>
 }
 

@@ -66,3 +66,20 @@ fn foil(lobes: Int) -> Text {
 pub fn center_of(socket: Socket) -> Point {
   polar([136.0, 238.0, roundel_distance][frame.ring(socket)], angle_of(socket))
 }
+
+// The socket that a pane dropped here belongs to. The stone round a socket counts as part of it.
+pub fn socket_near(point: Point) -> Socket? {
+  distance = point.x.hypot(point.y)
+  if distance < 56.0 or distance > width / 2.0 { return none }
+  angle = point.x.atan2(-point.y).to_degrees().floor_mod(360.0)
+  spoke = (angle / spoke_angle).floor().to_int_clamped(0, frame.spokes - 1)
+
+  // The inner ring's arches are pointed, so they reach furthest along the middle of their spoke.
+  inner_reach = 192.0 - 0.2 * (angle - angle_of(spoke)).powi(2)
+  ring = [inner_reach, 302.0].count(reach => distance > reach)
+  ring * frame.spokes + spoke
+}
+
+expect frame.sockets.all(socket => socket_near(center_of(socket)) == socket)
+expect socket_near(polar(20.0, 45.0)) is none and socket_near(polar(600.0, 45.0)) is none
+expect socket_near(polar(178.0, 45.0)) == 1 and socket_near(polar(178.0, 57.0)) == 13

@@ -1,0 +1,58 @@
+// Dragging a pane. Nothing moves until the drop, so an interrupted drag has nothing to undo.
+import page
+import extra/sortable/dragging
+import ../rules/board { Place }
+import ../workshop
+import ./tracery
+
+// Where the pane was lifted from, and where it would land.
+pub var origin: Place? = none
+pub var target: Place? = none
+
+live drag = dragging.drag<Place>(
+  on.lift: @origin = value,
+  on.follow: @target = place_at(@drag.pointer),
+  on.drop: drop(),
+  on.cancel: forget(),
+)
+
+// Glass has `touch-action: none`, so a finger can lift it without first resting on it.
+pub fn press(place: Place, event: PointerEvent) {
+  if place.is_fixed() or workshop.rose.board.pane_at(place) is none { return }
+  @drag.begin(place, event.handle, on_handle: true)
+}
+
+// A pane that's dropped where it was had an unsteady click, which its click handler will hear.
+fn drop() {
+  if @origin is some(from) and @target is some(to) and from != to { workshop.exchange(from, to) }
+  forget()
+}
+
+fn forget() { (@origin, @target) = (none, none) }
+
+fn place_at(pointer: dragging.Point) -> Place? {
+  for slot in 0..board.crate_size {
+    if is_over(try page.rect("#slot-{slot}"), pointer) { return :slot(slot) }
+  }
+
+  box = try page.rect("#frame")
+  x = ((pointer.x - box.x) / box.width - 0.5) * tracery.width
+  y = ((pointer.y - box.y) / box.height - 0.5) * tracery.width
+  :socket(try tracery.socket_near(tracery.Point { x, y }))
+}
+
+// This allows a few pixels, so that there's no crack between two slots.
+fn is_over(box: page.Rect, pointer: dragging.Point) -> Bool {
+  box.overlaps(page.Rect { x: pointer.x - 3.0, y: pointer.y - 3.0, width: 6.0, height: 6.0 })
+}
+
+pub view CarriedPane() {
+  if @origin is some(from) and workshop.rose.color_at(from) is some(color) {
+    <div
+      class="carried"
+      style.left="{@drag.pointer.x}px"
+      style.top="{@drag.pointer.y}px"
+      style.background-color="{color}"
+    ></div>
+  }
+}

@@ -1,0 +1,56 @@
+import test_tabs { css, open_blank_tab, open_tab }
+import ../player { slot, slot_color, socket, socket_color }
+
+with test_tabs
+
+test "a pane can be dragged to the frame, across it and back to the crate" {
+  tab = open_tab("/")
+  (first, last) = (slot_color(tab, 0), slot_color(tab, 29))
+  tab.drag(slot(0), socket(4))
+  expect socket_color(tab, 4) == first
+  tab.drag(socket(4), socket(31))
+  expect socket_color(tab, 31) == first and socket_color(tab, 4) is none
+  tab.drag(socket(31), slot(29))
+  expect slot_color(tab, 29) == first and socket_color(tab, 31) == last
+  expect tab.count(css("[aria-pressed=true]")) == 0
+}
+
+test "a pane that's dropped on an anchor or on the wall goes back" {
+  tab = open_tab("/")
+  first = slot_color(tab, 0)
+  tab.drag(slot(0), socket(24))
+  expect tab.has_text(css(".hint"), "riveted in")
+  tab.drag(slot(0), css("h1"))
+  expect slot_color(tab, 0) == first and tab.count(css(".carried")) == 0
+}
+
+test "an unsteady click still chooses its pane" {
+  tab = open_tab("/")
+  tab.point_at(slot(0), 20.0, 25.0)
+  tab.pointer_down()
+  tab.point_at(slot(0), 32.0, 25.0)
+  tab.pointer_up()
+  expect tab.attribute(slot(0), "aria-pressed") == "true"
+}
+
+test "a finger can drag or tap, and an interrupted drag moves nothing" {
+  tab = open_blank_tab()
+  tab.add_touch_screen()
+  tab.resize(390, 800)
+  tab.visit("/")
+  first = slot_color(tab, 0)
+  tab.finger_down(slot(0), 15.0, 20.0)
+  tab.finger_move(css("#frame"), 101.0, 379.0)
+  expect tab.count(css(".carried")) == 1 and tab.count(css("#socket-29.target")) == 1
+  tab.cancel_touch()
+  expect tab.count(css(".carried, .target")) == 0 and slot_color(tab, 0) == first
+
+  tab.finger_down(slot(0), 15.0, 20.0)
+  tab.finger_move(css("#frame"), 101.0, 379.0)
+  tab.finger_up()
+  expect socket_color(tab, 29) == first
+
+  tab.tap(socket(29))
+  tab.tap(socket(5))
+  expect socket_color(tab, 5) == first
+}
