@@ -5,19 +5,26 @@
 
 :root {
   --font-heading: "Iowan Old Style", "Palatino Linotype", Palatino, Georgia, "Liberation Serif", serif;
+  --font-size: 15px;
   --radius: 6px;
 }
 
 body { background: #141414; }
 
-h1, h2, h3 { font-weight: 400; letter-spacing: 0; }
+h1, h2, h3 { font-family: var(--font-heading); font-weight: 400; letter-spacing: 0; }
 h1 { font-size: 1.45rem; font-style: italic; }
 h2 { font-size: 2rem; line-height: 1.1; }
 h3 { font-size: 1.3rem; }
 
-.page { max-width: 1400px; margin: 0 auto; padding: 0 32px 20px; }
+h2:focus { outline: none; }
+button.primary { min-height: 44px; }
+
+/* The sun's rays reach past the page's edges, and mustn't make it scroll. */
+.page { min-height: 100dvh; padding: 0 max(32px, 50% - 700px) 20px; overflow: clip; }
 
 .masthead {
+  position: relative;
+  z-index: 1;
   display: flex;
   flex-wrap: wrap;
   align-items: center;
@@ -35,7 +42,7 @@ h3 { font-size: 1.3rem; }
   gap: 40px;
 }
 
-.panel { display: flex; flex-direction: column; gap: 14px; min-width: 0; }
+.panel { position: relative; display: flex; flex-direction: column; gap: 14px; min-width: 0; }
 
 .eyebrow {
   margin-bottom: 4px;

@@ -1,5 +1,8 @@
 // Steps for page tests. Like a person, they know nothing about a pane but the color on the screen.
+import colors
 import test_tabs { BrowserTab, css }
+import ./rules/design { Design }
+import ./rules/frame
 
 pub fn socket(at: Int) -> Text { css("#socket-{at}") }
 
@@ -15,4 +18,17 @@ pub fn slot_color(tab: BrowserTab, at: Int) -> Text? {
 pub fn click_both(tab: BrowserTab, first: Str, second: Str) {
   tab.click(first)
   tab.click(second)
+}
+
+// Sets every pane of a full crate where `expected` has its color, and then swaps these sockets.
+// It panics if the page has dealt any other design.
+pub fn restore(tab: BrowserTab, expected: Design, swaps: [(Int, Int)] = []) {
+  wanted = frame.sockets.map(pane => expected.shade(pane).color())
+  for at in 0..30 {
+    seen = colors.parse(slot_color(tab, at) else panic("slot {at} is empty"))
+    home = wanted.find_where(color => seen == color)
+    click_both(tab, slot(at), socket(home else panic("slot {at} isn't of the expected design")))
+  }
+
+  for (a, b) in swaps { click_both(tab, socket(a), socket(b)) }
 }

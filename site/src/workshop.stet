@@ -11,6 +11,7 @@ pub var chosen: Place? = none
 pub var met_anchor = false
 
 pub live rose = @sitting.current
+pub live is_lit = @sitting.is_lit
 pub live number = @sitting.number()
 
 fn new_seed() -> Int { Random.below(1_000_000_000) }
@@ -39,6 +40,11 @@ pub fn exchange(first: Place, second: Place) {
   (from, to) = if @rose.board.pane_at(first) is none { (second, first) } else { (first, second) }
   pane = @rose.board.pane_at(from) else return
   @sitting.move(pane, to)
+}
+
+pub fn let_sun_in() {
+  let_go()
+  @sitting.let_sun_in()
 }
 
 pub fn let_go() { (@chosen, @met_anchor) = (none, false) }

@@ -19,9 +19,15 @@ pub type Board { places: List<Place> } where places.size == frame.size
     if frame.is_anchor(pane) { @places[pane] == :socket(pane) }
   }
 
+pub fn Board.solved() -> Board {
+  claim every pane: Pane { result.place_of(pane) == :socket(pane) }
+
+  Board { places: List.filled_by(frame.size, pane => Place.socket(pane)) }
+}
+
 // A frame that holds only its anchors, with the other panes shuffled in the crate.
 pub fn Board.deal(seed: Int) -> Board {
-  var board = Board { places: List.filled_by(frame.size, pane => Place.socket(pane)) }
+  var board = Board.solved()
   var loose = frame.sockets.filter(pane => not frame.is_anchor(pane))
   var rng = random.new(seed)
   rng.shuffle(edit loose)

@@ -7,6 +7,8 @@ import ./glass { Shade }
 
 pub data Rose { design: Design, board: Board }
 
+pub fn Rose.as_made(self) -> Rose { Rose { ..self, board: Board.solved() } }
+
 // The color of the pane that's in this place, if there is one.
 pub fn Rose.color_at(self, place: Place) -> Color? {
   @design.shade(try @board.pane_at(place)).color()
@@ -36,4 +38,13 @@ pub fn Rose.mistakes(self) -> List<Mistake> {
   }
 
   found
+}
+
+pub fn Rose.is_swap(self, mistake: Mistake) -> Bool {
+  @board.place_of(mistake.socket) == :socket(mistake.pane)
+}
+
+// The mistakes, with just one for each pair of panes that took each other's places.
+pub fn Rose.mixups(self) -> List<Mistake> {
+  @mistakes().filter(mistake => mistake.pane < mistake.socket or not @is_swap(mistake))
 }

@@ -1,4 +1,5 @@
 // The screen on which the player puts a window together.
+import icons { Icon }
 import ../workshop
 import ./bench { Crate, Frame }
 import ./carrying { CarriedPane }
@@ -22,6 +23,14 @@ pub view Sorting() {
       <div class="tools">
         <Crate/>
         <p role="status" class="hint">{hint()}</p>
+        <button
+          class="primary"
+          disabled={not workshop.rose.board.is_full()}
+          on.click={workshop.let_sun_in()}
+        >
+          <Icon name={icons.sun}/>
+          "Let the sun in"
+        </button>
       </div>
     </section>
     <CarriedPane/>

@@ -18,6 +18,11 @@ pub fn polar(distance: F64, angle: F64) -> Point {
   Point { x: distance * angle.to_radians().sin(), y: -distance * angle.to_radians().cos() }
 }
 
+fn Point.moved(self, distance: F64, angle: F64) -> Point {
+  step = polar(distance, angle)
+  Point { x: @x + step.x, y: @y + step.y }
+}
+
 // The point as it's written in a path.
 pub fn Point.pair(self) -> Text { "{@x.to_fixed(1)} {@y.to_fixed(1)}" }
 
@@ -52,19 +57,26 @@ fn half_width(distance: F64) -> F64 {
 fn foil(lobes: Int) -> Text {
   turn = 360.0 / F64(lobes)
   half_turn = (turn / 2.0).to_radians()
-  cusp_distance = (roundel_radius - 6.0) / (half_turn.cos() + half_turn.sin())
-  lobe = (cusp_distance * half_turn.sin()).floor()
-  cusps = List.filled_by(lobes + 1, at => {
-    cusp = polar(cusp_distance, (F64(at) + 0.5) * turn)
-    Point { x: cusp.x, y: cusp.y - roundel_distance }.pair()
-  })
-
+  reach = (roundel_radius - 6.0) / (half_turn.cos() + half_turn.sin())
+  lobe = (reach * half_turn.sin()).floor()
+  center = polar(roundel_distance, 0.0)
+  cusps = List.filled_by(lobes + 1, at => center.moved(reach, (F64(at) + 0.5) * turn).pair())
   "M {cusps.join(" A {lobe} {lobe} 0 0 1 ")} Z"
 }
 
 // The middle of a socket's glass, where a rivet or a label goes.
 pub fn center_of(socket: Socket) -> Point {
   polar([136.0, 238.0, roundel_distance][frame.ring(socket)], angle_of(socket))
+}
+
+// A curve from beside one socket's label to beside another's. It keeps to its left, so the two
+// arrows of a swap don't lie on each other.
+pub fn arrow(from: Socket, to: Socket) -> Text {
+  (start, end) = (center_of(from), center_of(to))
+  left = (end.x - start.x).atan2(start.y - end.y).to_degrees() - 90.0
+  middle = Point { x: (start.x + end.x) / 2.0, y: (start.y + end.y) / 2.0 }
+  (tail, head) = (start.moved(32.0, left + 25.0), end.moved(36.0, left - 25.0))
+  "M {tail.pair()} Q {middle.moved(56.0, left).pair()} {head.pair()}"
 }
 
 // The socket that a pane dropped here belongs to. The stone round a socket counts as part of it.

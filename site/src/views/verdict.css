@@ -1,0 +1,33 @@
+.rays { position: relative; isolation: isolate; }
+
+/* Shafts of sunlight fan out behind the window. */
+.rays::before {
+  content: "";
+  position: absolute;
+  z-index: -1;
+  inset: -16%;
+  background: repeating-conic-gradient(#ffd98a30 0deg, #ffe3a8a0 3.75deg, #ffd98a30 7.5deg);
+  mask: radial-gradient(closest-side, #000 68%, #0005 84%, transparent);
+  pointer-events: none;
+  animation: sunrise 2s backwards;
+}
+
+@keyframes sunrise { from { opacity: 0; scale: 0.8; rotate: -8deg; } }
+
+@media (prefers-reduced-motion: reduce) {
+  .rays::before { animation: none; }
+}
+
+.mistakes {
+  display: grid;
+  grid-template-columns: repeat(auto-fill, minmax(66px, 1fr));
+  gap: 8px;
+  margin: 0;
+  padding: 0;
+  list-style: none;
+  font-size: 0.75rem;
+  text-align: center;
+}
+
+.mistakes li { margin: 0; }
+.mistakes svg { display: block; width: 100%; height: 32px; margin-bottom: 2px; border-radius: 4px; }

@@ -1,0 +1,59 @@
+// The screen that shows a finished window in the sun.
+import ../rules/board
+import ../rules/frame
+import ../rules/rose { Mistake }
+import ../workshop
+import ./sunlight { SunlitRose }
+
+pub view Verdict() {
+  var shows_original = false
+  live mistakes = workshop.rose.mistakes()
+
+  <div class="stage">
+    <div class="picture rays">
+      <SunlitRose shown={if @shows_original { workshop.rose.as_made() } else { workshop.rose }}/>
+    </div>
+    <section class="panel">
+      <hgroup>
+        <p class="eyebrow">"Window {workshop.number} in the sun"</p>
+        <h2 tabindex="-1" autofocus>{headline(@mistakes.size)}</h2>
+      </hgroup>
+      if not @mistakes.is_empty() {
+        <p class="muted">
+          "The {@mistakes.size} in shadow are misplaced. These are the shades that you took for each other."
+        </p>
+        <ul class="mistakes" aria-label="Misplaced panes">
+          for mistake in workshop.rose.mixups() { <MistakeRow mistake={mistake}/> }
+        </ul>
+        <label>
+          <input type="checkbox" role="switch" checked={edit @shows_original}/>
+          "Show it as it was made"
+        </label>
+      }
+    </section>
+  </div>
+}
+
+fn headline(misplaced: Int) -> Text {
+  if misplaced == 0 { return "Every pane is home" }
+  "{board.crate_size - misplaced} of {board.crate_size} found their way home"
+}
+
+// The two colors touch, which makes a small difference easier to see than it was across the stone.
+view MistakeRow(mistake: Mistake) {
+  live link = if workshop.rose.is_swap(mistake) { "↔" } else { "in" }
+
+  <li>
+    <svg viewBox="0 0 2 1" preserveAspectRatio="none" aria-hidden="true">
+      <rect class="placed" width="2" height="1" fill={mistake.shade.color()}/>
+      <rect
+        class="wanted"
+        x="1"
+        width="1"
+        height="1"
+        fill={workshop.rose.design.shade(mistake.socket).color()}
+      />
+    </svg>
+    "{frame.label(mistake.pane)} {@link} {frame.label(mistake.socket)}"
+  </li>
+}

@@ -1,0 +1,45 @@
+import test_tabs { css, open_tab }
+import ../player { click_both, restore, slot, socket }
+import ../rules/design
+
+with test_tabs
+
+test "the sun waits for a full frame, and finds nothing wrong with a flawless one" {
+  set_time_limit(120s)
+  tab = open_tab("/")
+  restore(tab, design.opening)
+  click_both(tab, socket(1), slot(0))
+  expect tab.is_disabled("Let the sun in")
+  click_both(tab, socket(1), slot(0))
+  tab.click("Let the sun in")
+  expect tab.texts(css("h2")) == ["Every pane is home"] and tab.is_focused(css("h2"))
+  expect tab.count(css(".gleam")) == 36 and tab.count(css(".shadow, .arrow, .misplaced")) == 0
+}
+
+test "the sun shows just the misplaced panes, where they are and where they belong" {
+  set_time_limit(120s)
+  tab = open_tab("/")
+
+  // The first two swaps send three panes round in a circle, so that "from" and "to" differ.
+  restore(tab, design.opening, swaps: [(1, 2), (2, 26), (17, 18)])
+  tab.click("Let the sun in")
+  expect tab.texts(css("h2")) == ["25 of 30 found their way home"]
+  expect tab.texts(css(".mistakes li")) == ["A2 in C3", "A3 in A2", "B6 ↔ B7", "C3 in A3"]
+  expect tab.attribute(css(".mistakes li:first-child .placed"), "fill") == "#f4a294ff"
+  expect tab.attribute(css(".mistakes li:first-child .wanted"), "fill") == "#a86e3bff"
+
+  expect tab.count(css(".shadow")) == 5 and tab.count(css(".arrow")) == 5
+  expect tab.count(css("#lit-1 + .shadow, #lit-2 + .shadow, #lit-26 + .shadow")) == 3
+  expect tab.texts(css("#label-26.misplaced")) == ["A2"]
+  expect tab.attribute(css("#lit-26"), "fill") == "#f4a294ff"
+
+  // A2's arrow starts by C3, which is at 379, -101, and ends by its home at 96, -96.
+  numbers =
+    (tab.attribute(css("#arrow-1"), "d") else "").words().list().filter_map(word => word.to_float())
+  expect (numbers[0] - 379.0).hypot(numbers[1] + 101.0) < 40.0
+  expect (numbers[4] - 96.0).hypot(numbers[5] + 96.0) < 40.0
+
+  tab.click("Show it as it was made")
+  expect tab.attribute(css("#lit-26"), "fill") == "#a86e3bff" and tab.count(css(".shadow")) == 0
+  expect tab.texts(css("h2")) == ["25 of 30 found their way home"]
+}
