@@ -11,6 +11,8 @@ pub var chosen: Place? = none
 pub var met_anchor = false
 
 pub live rose = @sitting.current
+pub live reason = @sitting.reason
+pub live finished = @sitting.finished
 pub live is_lit = @sitting.is_lit
 pub live number = @sitting.number()
 
@@ -46,5 +48,7 @@ pub fn let_sun_in() {
   let_go()
   @sitting.let_sun_in()
 }
+
+pub fn begin_next() { @sitting.begin_next(new_seed()) }
 
 pub fn let_go() { (@chosen, @met_anchor) = (none, false) }

@@ -1,4 +1,4 @@
-#frame { display: block; width: 100%; }
+#frame { display: block; width: 100%; outline: none; }
 
 .socket { stroke: #0b0b0b; stroke-width: 4; stroke-linejoin: round; cursor: pointer; }
 .socket.vacant { fill: #0b0b0b; }

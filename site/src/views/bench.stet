@@ -10,7 +10,7 @@ import ./tracery
 pub view Frame() {
   live grade = workshop.rose.design.grade
 
-  <svg id="frame" viewBox={tracery.view_box} role="group" aria-label="Rose window">
+  <svg id="frame" viewBox={tracery.view_box} role="group" tabindex="-1" aria-label="Rose window">
     <Stonework grade={@grade}/>
     for socket in frame.sockets { <FrameSocket socket={socket}/> }
   </svg>

@@ -3,19 +3,17 @@ import icons { Icon }
 import ../workshop
 import ./bench { Crate, Frame }
 import ./carrying { CarriedPane }
+import ./wording
 
 pub view Sorting() {
-  live grade = workshop.rose.design.grade
-
   <div class="stage">
     <div class="picture"><Frame/></div>
     <section class="panel">
       <hgroup>
-        <p class="eyebrow">
-          "Window {workshop.number} · {@grade.title} · steps of {@grade.hue_step}°"
-        </p>
-        <h2>"The whole wheel"</h2>
+        <p class="eyebrow">"Window {workshop.number} · {wording.steps(workshop.rose.design)}"</p>
+        <h2>{wording.title(workshop.rose.design)}</h2>
       </hgroup>
+      <p>{wording.explain(workshop.reason)}</p>
       <p class="muted">
         "Hue changes smoothly clockwise from the top, and the glass darkens from center to rim. "
         "The six riveted panes are already right."
@@ -46,6 +44,7 @@ fn hint() -> Text {
 
   match workshop.rose.board.loose_count() {
     0 => "All set. Swap any two that look out of step."
-    else => "{workshop.rose.board.loose_count()} to set. Choose a pane, then its place."
+    else =>
+      "{workshop.rose.board.loose_count()} to set. Drag a pane, or choose it and then its place."
   }
 }

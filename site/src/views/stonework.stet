@@ -24,6 +24,9 @@ pub view Stonework(grade: Grade) {
         transform="rotate({tracery.angle_of(socket)})"
       />
     }
+    // The keystone marks where the hues begin and end, and points the way that they run.
+    <path class="keystone" d="M -30 -518 H 30 L 22 -446 H -22 Z"/>
+    <path class="chevron" d="M -7 -497 L 8 -483 L -7 -469"/>
     <circle class="roundel" r="56"/>
     for lobe in 0..6 {
       <circle class="eyelet" cy="-31" r="13" transform="rotate({60 * lobe})"/>

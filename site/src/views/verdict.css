@@ -31,3 +31,5 @@
 
 .mistakes li { margin: 0; }
 .mistakes svg { display: block; width: 100%; height: 32px; margin-bottom: 2px; border-radius: 4px; }
+
+.next { display: grid; gap: 10px; padding-top: 16px; border-top: 1px solid var(--border); }

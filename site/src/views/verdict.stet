@@ -1,9 +1,11 @@
 // The screen that shows a finished window in the sun.
 import ../rules/board
 import ../rules/frame
+import ../rules/planner
 import ../rules/rose { Mistake }
 import ../workshop
 import ./sunlight { SunlitRose }
+import ./wording
 
 pub view Verdict() {
   var shows_original = false
@@ -30,6 +32,7 @@ pub view Verdict() {
           "Show it as it was made"
         </label>
       }
+      <NextWindow/>
     </section>
   </div>
 }
@@ -56,4 +59,25 @@ view MistakeRow(mistake: Mistake) {
     </svg>
     "{frame.label(mistake.pane)} {@link} {frame.label(mistake.socket)}"
   </li>
+}
+
+view NextWindow() {
+  live plan = planner.next(workshop.finished)
+
+  fn begin() {
+    workshop.begin_next()
+    Window.focus("frame")
+  }
+
+  <div class="next">
+    <hgroup>
+      <p class="eyebrow">"Next · {wording.steps(@plan.design)}"</p>
+      <h3>{wording.title(@plan.design)}</h3>
+    </hgroup>
+    <p class="muted">{wording.explain(@plan.reason)}</p>
+    // This can appear under a double click on "Let the sun in", which mustn't skip the result.
+    <button class="primary" on.click={if event.click_count < 2 { begin() }}>
+      "Open the next crate"
+    </button>
+  </div>
 }

@@ -43,3 +43,23 @@ test "the sun shows just the misplaced panes, where they are and where they belo
   expect tab.attribute(css("#lit-26"), "fill") == "#a86e3bff" and tab.count(css(".shadow")) == 0
   expect tab.texts(css("h2")) == ["25 of 30 found their way home"]
 }
+
+test "the next crate holds finer steps across the panes that were swapped" {
+  set_time_limit(120s)
+  tab = open_tab("/")
+  restore(tab, design.opening, swaps: [(30, 31)])  // These are the darkest at 180° and 210°.
+  tab.click("Let the sun in")
+  why = "A closer look at the colors of 2 panes that you misplaced in window 1."
+  expect tab.texts(css(".next p, .next h3"))
+    == ["Next · Gentle steps of 12°", "Olive into blue", why]
+
+  tab.double_click("Open the next crate")
+  expect tab.texts(css("hgroup > *")) == ["Window 2 · Gentle steps of 12°", "Olive into blue"]
+  expect tab.is_visible(why) and tab.count(css(".slot rect")) == 30
+
+  restore(tab, design.Design { grade: :gentle, first_hue: 132, lightness: 66 })
+  tab.click("Let the sun in")
+  expect tab.texts(css("h2")) == ["Every pane is home"]
+  expect tab.texts(css(".eyebrow")) == ["Window 2 in the sun", "Next · Subtle steps of 6°"]
+  expect tab.has_text(css(".next"), "There's no mistake to look at more closely")
+}

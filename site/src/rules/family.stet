@@ -1,0 +1,27 @@
+// Names for the twelve parts of the circle of hues. The first is centered on 0°.
+import ./glass { Hue }
+
+pub table Family | title: Str {
+  rose           | "Rose"
+  coral          | "Coral"
+  amber          | "Amber"
+  gold           | "Gold"
+  olive          | "Olive"
+  green          | "Green"
+  jade           | "Jade"
+  teal           | "Teal"
+  sky            | "Sky"
+  blue           | "Blue"
+  violet         | "Violet"
+  orchid         | "Orchid"
+}
+
+pub fn Family.hue(self) -> Hue { 30 * Int(self) }
+
+pub fn nearest(hue: Hue) -> Family {
+  claim glass.degrees_apart(result.hue(), hue) < 15
+
+  Family.all[(hue + 15) % 360 / 30]
+}
+
+expect [344, 346, 14, 16].map(hue => nearest(hue)) == [:orchid, :rose, :rose, :coral]
