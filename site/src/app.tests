@@ -1,5 +1,8 @@
+import json
 import test_tabs { css, open_tab }
-import ./player { click_both, slot, slot_color, socket, socket_color }
+import ./player {
+  click_both, open_after, open_saved, played, slot, slot_color, socket, socket_color,
+}
 
 with test_tabs
 
@@ -55,4 +58,29 @@ test "an anchor says why it won't move, and the chosen pane stays chosen" {
   expect socket_color(tab, 0) == "#f09fb8ff"
   tab.click(socket(1))
   expect socket_color(tab, 1) == held
+}
+
+test "a reload keeps the work, but another tab has a session of its own" {
+  tab = open_after([[(1, 2)]])
+  tab.click("Open the next crate")
+  (first, second) = (slot_color(tab, 0), slot_color(tab, 1))
+  click_both(tab, slot(0), socket(1))
+  tab.reload()
+  expect socket_color(tab, 1) == first and slot_color(tab, 1) == second
+  expect tab.texts(css(".eyebrow")) == ["Window 2 · Gentle steps of 12°"]
+  expect tab.stored_keys(:local).is_empty()
+  expect open_tab("/").texts(css(".eyebrow")) == ["Window 1 · Bold steps of 30°"]
+}
+
+test "a saved session that breaks a rule isn't loaded" {
+  (good, bad) = each(
+    (`{"socket":4}`, `{"socket":5}`),
+    (`{"socket":4}`, `{"slot":4}`),
+    (`"lightness":69`, `"lightness":75`),
+  )
+
+  saved = json.encode(played([[]]))
+  expect saved.contains(good)
+  tab = open_saved(saved.replace(good, bad))
+  expect tab.count(css(".slot rect")) == 30
 }

@@ -1,8 +1,10 @@
 // Steps for page tests. Like a person, they know nothing about a pane but the color on the screen.
 import colors
-import test_tabs { BrowserTab, css }
+import json
+import test_tabs { BrowserTab, css, open_blank_tab }
 import ./rules/design { Design }
-import ./rules/frame
+import ./rules/frame { Pane }
+import ./rules/session { Session }
 
 pub fn socket(at: Int) -> Text { css("#socket-{at}") }
 
@@ -31,4 +33,28 @@ pub fn restore(tab: BrowserTab, expected: Design, swaps: [(Int, Int)] = []) {
   }
 
   for (a, b) in swaps { click_both(tab, socket(a), socket(b)) }
+}
+
+// A session in which each window was finished with these pairs of panes swapped. The last is lit.
+pub fn played(windows: [List<(Pane, Pane)>]) -> Session {
+  var sitting = Session(0)
+  for seed, swaps in windows {
+    sitting.begin_next(seed)
+    for pane in frame.sockets { sitting.move(pane, :socket(pane)) }
+    for (a, b) in swaps { sitting.move(a, sitting.current.board.place_of(b)) }
+    sitting.let_sun_in()
+  }
+
+  sitting
+}
+
+pub fn open_saved(saved: Str) -> BrowserTab {
+  tab = open_blank_tab()
+  tab.store(:session, "session", saved)
+  tab.visit("/")
+  tab
+}
+
+pub fn open_after(windows: [List<(Pane, Pane)>]) -> BrowserTab {
+  open_saved(json.encode(played(windows)))
 }

@@ -1,8 +1,13 @@
 // The session that's being played. Views read it from here, and change it by these functions.
+import storage
 import ./rules/board { Place }
 import ./rules/session { Session }
 
-var sitting = Session(new_seed())
+var first_session = Session(new_seed())
+
+// Results are about one screen and one sitting, so they outlast a reload but not the tab.
+live saved = storage.slot("session", @first_session, area: :session)
+live sitting = @saved.value
 
 // The first of the two places that make a move. It may hold a pane or be empty.
 pub var chosen: Place? = none
@@ -41,14 +46,17 @@ pub fn exchange(first: Place, second: Place) {
   (@chosen, @met_anchor) = (none, second.is_fixed())
   (from, to) = if @rose.board.pane_at(first) is none { (second, first) } else { (first, second) }
   pane = @rose.board.pane_at(from) else return
-  @sitting.move(pane, to)
+  @saved.change(it => it.move(pane, to))
 }
 
 pub fn let_sun_in() {
   let_go()
-  @sitting.let_sun_in()
+  @saved.change(it => it.let_sun_in())
 }
 
-pub fn begin_next() { @sitting.begin_next(new_seed()) }
+pub fn begin_next() {
+  seed = new_seed()
+  @saved.change(it => it.begin_next(seed))
+}
 
 pub fn let_go() { (@chosen, @met_anchor) = (none, false) }

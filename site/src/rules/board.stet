@@ -1,4 +1,5 @@
 // Where each pane is: set in a socket of the frame, or lying in a slot of the crate.
+import json { Json }
 import random
 import ./frame { Pane, Socket }
 
@@ -18,6 +19,8 @@ pub type Board { places: List<Place> } where places.size == frame.size
   claim every pane in 0..frame.size {
     if frame.is_anchor(pane) { @places[pane] == :socket(pane) }
   }
+
+pub Board is Json
 
 pub fn Board.solved() -> Board {
   claim every pane: Pane { result.place_of(pane) == :socket(pane) }

@@ -1,4 +1,5 @@
 // One sitting: the windows that the sun has judged, and the one that's being worked on.
+import json { Json }
 import ./board { Board, Place }
 import ./frame { Pane }
 import ./planner { Reason }
@@ -14,6 +15,8 @@ pub type Session {
   // Only full windows are judged.
   claim every judged in @finished { judged.board.is_full() }
   claim if @is_lit { @finished.last() == @current }
+
+pub Session is Json
 
 pub fn Session.new(seed: Int) -> Session { Session.after([], seed) }
 
