@@ -4,6 +4,8 @@
 .socket.vacant { fill: #0b0b0b; }
 .socket.anchor { cursor: not-allowed; }
 .socket[aria-pressed="true"] { stroke: #fff; stroke-width: 8; }
+.socket:focus { outline: none; }
+.socket:focus-visible:not([aria-pressed="true"]) { stroke: #fff; stroke-width: 6; stroke-dasharray: 12 8; }
 .rivet { fill: #8a8a8a; stroke: #1a1a1a; stroke-width: 4; pointer-events: none; }
 
 .crate {

@@ -4,6 +4,7 @@ import ../rules/board { Place, Slot }
 import ../rules/frame { Socket }
 import ../workshop
 import ./carrying
+import ./keys
 import ./stonework { Stonework }
 import ./tracery
 
@@ -28,6 +29,7 @@ view FrameSocket(socket: Socket) {
     transform="rotate({tracery.angle_of(socket)})"
     fill={@color}
     role="button"
+    tabindex={if keys.socket_stop == socket { 0 } else { -1 }}
     aria-label={describe(@place)}
     aria-pressed={workshop.chosen == @place}
     class.anchor={@place.is_fixed()}
@@ -35,6 +37,8 @@ view FrameSocket(socket: Socket) {
     class.target={carrying.target == @place}
     on.click={workshop.touch(@place)}
     on.pointerdown={carrying.press(@place, event)}
+    on.focus={keys.remember_socket(socket)}
+    on.keydown={keys.press_on_socket(socket, event)}
   />
   if @place.is_fixed() {
     center = tracery.center_of(socket)
@@ -55,12 +59,15 @@ view CrateSlot(slot: Slot) {
   <button
     id="slot-{slot}"
     class="plain slot"
+    tabindex={if keys.slot_stop == slot { 0 } else { -1 }}
     aria-label={describe(@place)}
     aria-pressed={workshop.chosen == @place}
     class.lifted={carrying.origin == @place}
     class.target={carrying.target == @place}
     on.click={workshop.touch(@place)}
     on.pointerdown={carrying.press(@place, event)}
+    on.focus={keys.remember_slot(slot)}
+    on.keydown={keys.press_on_slot(slot, event)}
   >
     if workshop.rose.color_at(@place) is some(color) {
       <svg aria-hidden="true"><rect width="100%" height="100%" fill={color}/></svg>

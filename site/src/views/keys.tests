@@ -1,0 +1,19 @@
+import test_tabs { open_tab }
+import ../player { slot, slot_color, socket, socket_color }
+
+with test_tabs
+
+test "a pane can be set with the keyboard alone" {
+  tab = open_tab("/")
+  wanted = slot_color(tab, 7)
+  tab.focus(slot(0))
+  for key in ["left", "right", "down", "enter", "shift+tab"] { tab.press(key) }
+  expect tab.is_focused(socket(1))
+
+  // This goes out to the rim and stops there, and then anticlockwise past the top.
+  for key in ["up", "up", "up", "left", "left", "left", "space"] { tab.press(key) }
+  expect socket_color(tab, 34) == wanted
+
+  tab.press("tab")
+  expect tab.is_focused(slot(7))
+}
