@@ -1,13 +1,36 @@
 // A game of putting stained glass back in order, which maps the shades that the player confuses.
+import icons { Icon }
+import widgets/shortcuts
+import ./views/help { Help }
 import ./views/sorting { Sorting }
 import ./views/verdict { Verdict }
 import ./workshop
 
+var listener = shortcuts.Listener()
+var shows_help = false
+
+fn run_shortcut(event: KeyEvent) {
+  shortcut = @listener.press(event, help.commands) else return
+  match shortcut {
+    :undo => workshop.undo_move()
+    :let_go => workshop.let_go()
+    :help => @shows_help = true
+  }
+}
+
 view Page() {
-  <div class="page dark">
-    <header class="masthead"><h1>"The Panes Lost Their Numbers"</h1></header>
+  <div class="page dark" on.keydown={run_shortcut(event)}>
+    <header class="masthead">
+      <h1>"The Panes Lost Their Numbers"</h1>
+      <div class="row">
+        <button class="ghost" on.click={@shows_help = true}>
+          <Icon name={icons.circle_help}/>"Help"
+        </button>
+      </div>
+    </header>
     <main>
       if workshop.is_lit { <Verdict/> } else { <Sorting/> }
     </main>
+    if @shows_help { <Help on.close={@shows_help = false}/> }
   </div>
 }

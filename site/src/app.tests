@@ -84,3 +84,27 @@ test "a saved session that breaks a rule isn't loaded" {
   tab = open_saved(saved.replace(good, bad))
   expect tab.count(css(".slot rect")) == 30
 }
+
+test "Undo takes back one move at a time, and Escape puts a pane down" {
+  tab = open_tab("/")
+  (first, second) = (slot_color(tab, 0), slot_color(tab, 1))
+  click_both(tab, slot(0), socket(1))
+  click_both(tab, slot(1), socket(1))
+  tab.click("Undo")
+  expect socket_color(tab, 1) == first and slot_color(tab, 1) == second
+  tab.press("ctrl+z")
+  expect slot_color(tab, 0) == first and tab.is_disabled("Undo")
+
+  tab.click(slot(0))
+  tab.press("escape")
+  tab.click(socket(1))
+  expect socket_color(tab, 1) is none
+}
+
+test "help opens and closes" {
+  tab = open_tab("/")
+  tab.click("Help")
+  expect tab.has_text(css("dialog"), "Undo a move")
+  tab.click("Back to the glass")
+  expect tab.count(css("dialog")) == 0
+}

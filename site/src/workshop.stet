@@ -1,6 +1,7 @@
 // The session that's being played. Views read it from here, and change it by these functions.
 import storage
-import ./rules/board { Place }
+import extra/undo { History }
+import ./rules/board { Board, Place }
 import ./rules/session { Session }
 
 var first_session = Session(new_seed())
@@ -8,6 +9,8 @@ var first_session = Session(new_seed())
 // Results are about one screen and one sitting, so they outlast a reload but not the tab.
 live saved = storage.slot("session", @first_session, area: :session)
 live sitting = @saved.value
+
+var history = History<Board>.new()
 
 // The first of the two places that make a move. It may hold a pane or be empty.
 pub var chosen: Place? = none
@@ -19,6 +22,7 @@ pub live rose = @sitting.current
 pub live reason = @sitting.reason
 pub live finished = @sitting.finished
 pub live is_lit = @sitting.is_lit
+pub live can_undo = @history.can_undo()
 pub live number = @sitting.number()
 
 fn new_seed() -> Int { Random.below(1_000_000_000) }
@@ -46,11 +50,20 @@ pub fn exchange(first: Place, second: Place) {
   (@chosen, @met_anchor) = (none, second.is_fixed())
   (from, to) = if @rose.board.pane_at(first) is none { (second, first) } else { (first, second) }
   pane = @rose.board.pane_at(from) else return
+  if to.is_fixed() { return }
+  @history.record(@rose.board)
   @saved.change(it => it.move(pane, to))
+}
+
+pub fn undo_move() {
+  let_go()
+  var earlier = copy @rose.board
+  if @history.undo(edit earlier) { @saved.change(it => it.rearrange(copy earlier)) }
 }
 
 pub fn let_sun_in() {
   let_go()
+  @history.clear()
   @saved.change(it => it.let_sun_in())
 }
 

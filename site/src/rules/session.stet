@@ -41,6 +41,14 @@ pub fn Session.move(edit self, pane: Pane, to: Place) {
   if not @is_lit { @current.board.move(pane, to) }
 }
 
+// Goes back to an earlier arrangement of the current window, for Undo.
+pub fn Session.rearrange(edit self, take earlier: Board) {
+  claim @finished == old @finished
+  claim if old @is_lit { identical(self, old self) }
+
+  if not @is_lit { @current.board = earlier }
+}
+
 pub fn Session.let_sun_in(edit self) {
   // A full window counts exactly once.
   spec counts = not old @is_lit and old @current.board.is_full()

@@ -1,5 +1,7 @@
 .tools { display: grid; gap: 10px; }
-.hint { text-align: center; }
+.hint { margin: 0; font-size: 0.9rem; text-align: center; white-space: nowrap; }
+.actions { display: grid; grid-template-columns: auto 1fr; gap: 8px; }
+.actions button { min-height: 44px; }
 
 /* On a phone the crate comes straight after the frame, so that both fit on the screen. */
 @media (max-width: 820px) {

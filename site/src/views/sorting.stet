@@ -21,14 +21,20 @@ pub view Sorting() {
       <div class="tools">
         <Crate/>
         <p role="status" class="hint">{hint()}</p>
-        <button
-          class="primary"
-          disabled={not workshop.rose.board.is_full()}
-          on.click={workshop.let_sun_in()}
-        >
-          <Icon name={icons.sun}/>
-          "Let the sun in"
-        </button>
+        <div class="actions">
+          <button disabled={not workshop.can_undo} on.click={workshop.undo_move()}>
+            <Icon name={icons.undo_2}/>
+            "Undo"
+          </button>
+          <button
+            class="primary"
+            disabled={not workshop.rose.board.is_full()}
+            on.click={workshop.let_sun_in()}
+          >
+            <Icon name={icons.sun}/>
+            "Let the sun in"
+          </button>
+        </div>
       </div>
     </section>
     <CarriedPane/>
@@ -44,7 +50,6 @@ fn hint() -> Text {
 
   match workshop.rose.board.loose_count() {
     0 => "All set. Swap any two that look out of step."
-    else =>
-      "{workshop.rose.board.loose_count()} to set. Drag a pane, or choose it and then its place."
+    else => "{workshop.rose.board.loose_count()} to set. Drag, or pick a pane and a place."
   }
 }

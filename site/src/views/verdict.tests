@@ -14,6 +14,12 @@ test "the sun waits for a full frame, and finds nothing wrong with a flawless on
   tab.click("Let the sun in")
   expect tab.texts(css("h2")) == ["Every pane is home"] and tab.is_focused(css("h2"))
   expect tab.count(css(".gleam")) == 36 and tab.count(css(".shadow, .arrow, .misplaced")) == 0
+
+  // Undo reaches neither behind the sunlight nor back from the next window.
+  tab.press("ctrl+z")
+  expect tab.count(css(".gleam")) == 36
+  tab.click("Open the next crate")
+  expect tab.is_disabled("Undo")
 }
 
 test "the sun shows just the misplaced panes, where they are and where they belong" {
