@@ -1,0 +1,27 @@
+import ./fixtures { restored }
+
+test "nothing is said before anything is tried" {
+  expect mark([], :bold, 0) is none and hardest_families([]).is_empty()
+  expect widest_mixup([]) is none and finest_in_order([]) is none
+}
+
+test "a swap along a spoke is about lightness, and one round a ring is about hue" {
+  trials = trials_in([restored(:bold, 0, swaps: [(1, 13), (6, 7)])])
+  expect trials.size == 30
+  expect mark(trials, :bold, 0) == :home and mark(trials, :bold, 30) == :wrong_lightness
+  expect mark(trials, :bold, 180) == :wrong_hue and mark(trials, :gentle, 180) is none
+  expect hardest_families(trials) == [:jade, :teal]
+}
+
+test "a later success doesn't erase a mix-up" {
+  trials = trials_in([restored(:subtle, 0, swaps: [(1, 2)]), restored(:subtle, 0)])
+  expect mark(trials, :subtle, 6) == :wrong_hue
+}
+
+test "a flawless fine window doesn't outweigh a mix-up in a coarser one" {
+  trials =
+    trials_in([restored(:gentle, 0), restored(:subtle, 0, swaps: [(1, 2)]), restored(:faint, 0)])
+  (rose, coral) = (of_family(trials, :rose), of_family(trials, :coral))
+  expect finest_in_order(rose) == :gentle and widest_mixup(rose) == :subtle
+  expect finest_in_order(coral) == :faint and widest_mixup(coral) is none
+}
