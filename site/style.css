@@ -16,6 +16,7 @@ h1 { font-size: 1.45rem; font-style: italic; }
 h2 { font-size: 2rem; line-height: 1.1; }
 h3 { font-size: 1.3rem; }
 
+h1, .panel p { margin-block: 0; }
 h2:focus { outline: none; }
 button.primary { min-height: 44px; }
 
@@ -44,8 +45,10 @@ button.primary { min-height: 44px; }
 
 .panel { position: relative; display: flex; flex-direction: column; gap: 14px; min-width: 0; }
 
+.summary { font-size: 1.1rem; }
+.caution { color: var(--muted-foreground); font: italic 1rem/1.35 var(--font-heading); }
+
 .eyebrow {
-  margin-bottom: 4px;
   color: var(--muted-foreground);
   font-size: 0.75rem;
   letter-spacing: 0.12em;

@@ -1,18 +1,26 @@
 // A game of putting stained glass back in order, which maps the shades that the player confuses.
 import icons { Icon }
 import widgets/shortcuts
+import widgets/tabs
+import ./views/findings { Findings }
 import ./views/help { Help }
 import ./views/sorting { Sorting }
 import ./views/verdict { Verdict }
 import ./workshop
 
+table Room | title: Str {
+  bench    | "Workshop"
+  map      | "Your map"
+}
+
+var room = Room.bench
 var listener = shortcuts.Listener()
 var shows_help = false
 
 fn run_shortcut(event: KeyEvent) {
   shortcut = @listener.press(event, help.commands) else return
   match shortcut {
-    :undo => workshop.undo_move()
+    :undo => if @room == :bench { workshop.undo_move() }
     :let_go => workshop.let_go()
     :help => @shows_help = true
   }
@@ -23,13 +31,28 @@ view Page() {
     <header class="masthead">
       <h1>"The Panes Lost Their Numbers"</h1>
       <div class="row">
+        <tabs.Tabs
+          id="rooms"
+          aria-label="Screens"
+          items={Room.all}
+          selected={@room}
+          on.select={@room = value}
+        >
+          view label(tab) { {tab.title} }
+        </tabs.Tabs>
         <button class="ghost" on.click={@shows_help = true}>
           <Icon name={icons.circle_help}/>"Help"
         </button>
       </div>
     </header>
     <main>
-      if workshop.is_lit { <Verdict/> } else { <Sorting/> }
+      <tabs.Panel id="rooms">
+        match @room {
+          :map => <Findings/>
+          :bench if workshop.is_lit => <Verdict on.show_map={@room = :map}/>
+          :bench => <Sorting/>
+        }
+      </tabs.Panel>
     </main>
     if @shows_help { <Help on.close={@shows_help = false}/> }
   </div>

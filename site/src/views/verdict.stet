@@ -7,7 +7,7 @@ import ../workshop
 import ./sunlight { SunlitRose }
 import ./wording
 
-pub view Verdict() {
+pub view Verdict(on.show_map) {
   var shows_original = false
   live mistakes = workshop.rose.mistakes()
 
@@ -33,6 +33,8 @@ pub view Verdict() {
         </label>
       }
       <NextWindow/>
+      <button on.click={on.show_map()}>"See your map"</button>
+      <p class="caution">"This describes this screen and this session, and is not a diagnosis."</p>
     </section>
   </div>
 }

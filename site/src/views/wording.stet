@@ -1,4 +1,5 @@
-// What the page calls a window, and how it explains why that one was chosen.
+// The sentences that the page builds from a window, a plan or the results.
+import ../rules/chart { Trial }
 import ../rules/design { Design }
 import ../rules/family
 import ../rules/frame
@@ -26,5 +27,22 @@ pub fn explain(reason: Reason) -> Text {
   }
 }
 
+pub fn summarize(trials: [Trial]) -> Text {
+  if chart.widest_mixup(trials) is some(widest) {
+    places = listed(chart.hardest_families(trials))
+    return "The widest steps of hue that you mixed up were {widest.hue_step}°, in {places}."
+  }
+
+  finest = chart.finest_in_order(trials) else return "Finish a window, and your map begins here."
+  "You have put every hue in order so far, in steps as fine as {finest.hue_step}°."
+}
+
+fn listed(families: [family.Family]) -> Text {
+  names = families.map(it => Text(it.name))
+  if names.size < 2 { return names.join("") }
+  "{names[..names.size - 1].join(", ")} and {names[names.size - 1]}"
+}
+
+expect listed([:sky]) == "sky" and listed([:rose, :jade, :sky]) == "rose, jade and sky"
 expect title(Design.around(:subtle, 0)) == "Orchid into coral"
 expect title(Design.around(:hairline, 210)) == "A study in teal"

@@ -1,0 +1,34 @@
+// The screen with the player's map, and what it says in words.
+import ../rules/chart { Trial }
+import ../workshop
+import ./wheel { Legend, Wheel }
+import ./wording
+
+pub view Findings() {
+  live trials = chart.trials_in(workshop.finished)
+
+  <div class="stage">
+    <Wheel trials={@trials}/>
+    <section class="panel">
+      <hgroup>
+        <p class="eyebrow">{progress(@trials)}</p>
+        <h2>"The shades you confuse"</h2>
+      </hgroup>
+      <p class="summary">{wording.summarize(@trials)}</p>
+      <p class="muted">
+        "Each window you finish glazes an arc of this map. The further out it lies, the finer its steps of hue were."
+      </p>
+      <Legend/>
+      <p class="caution">
+        "This describes this screen and this session, and is not a diagnosis. "
+        "Brightness, night filters, the light in the room and tired eyes can all change it."
+      </p>
+    </section>
+  </div>
+}
+
+fn progress(trials: [Trial]) -> Text {
+  if trials.is_empty() { return "No windows yet" }
+  windows = workshop.finished.size.with_noun("window", "windows")
+  "{windows} · {trials.count(trial => trial.outcome == :home)} of {trials.size} panes home"
+}

@@ -1,0 +1,54 @@
+import test_tabs { BrowserTab, css, open_tab }
+import ../player { open_after }
+
+with test_tabs
+
+// The hues in a band of the map that have a shape of this kind.
+fn hues(tab: BrowserTab, band: Str, step: Int, kind: Str) -> List<Int> {
+  List
+    .filled_by(360 / step, at => at * step)
+    .filter(hue => tab.count(css("#band-{band} {kind}[data-hue='{hue}']")) == 1)
+}
+
+// The first window has a swap of 180° and 210°. So the second runs from 132° to 264° in steps of
+// 12°, and there 144° changes rings while 228° and 240° are swapped.
+fn open_map() -> BrowserTab {
+  tab = open_after([[(30, 31)], [(1, 13), (8, 9)]])
+  tab.click("See your map")
+  tab
+}
+
+test "the map is blank until a window is finished" {
+  tab = open_tab("/")
+  tab.click("Your map")
+  expect tab.texts(css(".summary")) == ["Finish a window, and your map begins here."]
+  expect tab.count(css(".cell")) == 372 and tab.count(css(".cell.untried")) == 372
+}
+
+test "the map marks just the hues that were tried, and those that were mixed up" {
+  tab = open_map()
+  expect tab.texts(css(".eyebrow")) == ["2 windows · 54 of 60 panes home"]
+  expect tab.texts(css(".summary"))
+    == ["The widest steps of hue that you mixed up were 30°, in jade and teal."]
+  expect tab.count(css(".cell:not(.untried)")) == 24
+  expect hues(tab, "gentle", 12, ".cell:not(.untried)") == List.filled_by(12, at => 132 + 12 * at)
+  expect hues(tab, "bold", 30, ".mixed-hue") == [180, 210]
+  expect hues(tab, "gentle", 12, ".mixed-hue") == [228, 240]
+  expect hues(tab, "gentle", 12, ".mixed-lightness") == [144]
+}
+
+test "a flawless player is credited with only the steps that they've tried" {
+  tab = open_after([[], [], []])
+  tab.click("Open the next crate")
+  tab.click("Your map")
+  expect tab.texts(css(".summary"))
+    == ["You have put every hue in order so far, in steps as fine as 6°."]
+}
+
+test "both screens of results say that they aren't a diagnosis" {
+  caution = "This describes this screen and this session, and is not a diagnosis."
+  tab = open_after([[(1, 2)]])
+  expect tab.has_text(css("main"), caution)
+  tab.click("Your map")
+  expect tab.has_text(css("main"), caution)
+}

@@ -1,0 +1,29 @@
+.wheel { display: block; width: 100%; overflow: visible; }
+
+text { fill: var(--muted-foreground); text-anchor: middle; dominant-baseline: central; }
+.family { fill: var(--foreground); font: 28px var(--font-heading); }
+.caveat { font: italic 28px var(--font-heading); }
+.step { font-size: 26px; }
+
+.cell { stroke: #141414; stroke-width: 2; }
+.untried { opacity: 0.13; }
+.mixed-hue { fill: url(#hatching); stroke: #fff; stroke-width: 3; stroke-linejoin: round; }
+.mixed-lightness { fill: #141414; }
+
+.legend {
+  display: grid;
+  grid-template-columns: auto auto;
+  gap: 8px;
+  margin: 0;
+  padding: 0;
+  font-size: 0.85rem;
+}
+
+.legend li { display: flex; align-items: center; gap: 8px; margin: 0; }
+.legend i { flex: none; width: 22px; height: 22px; border-radius: 3px; background-color: #5abfad; }
+.dotted { background-image: radial-gradient(#141414 4px, transparent 5px); }
+
+.hatched {
+  border: 2px solid #fff;
+  background-image: repeating-linear-gradient(-45deg, #141414 0 4px, transparent 4px 6px);
+}
