@@ -2,8 +2,8 @@
 
 .bloom { filter: blur(34px) saturate(1.4); opacity: 0.42; animation: dawn 1.8s backwards; pointer-events: none; }
 .glass { stroke: #0b0b0b; stroke-width: 5; stroke-linejoin: round; }
-.gleam { fill: url(#gleam); mix-blend-mode: overlay; animation: dawn 0.7s backwards; }
-.shadow { fill: #000; opacity: 0.45; animation: dawn 0.7s backwards; }
+.gleam { fill: url(#gleam); animation: dawn 0.7s backwards; }
+.shadow { fill: #000; opacity: 0.5; animation: dawn 0.7s backwards; }
 
 .label { animation: dawn 0.7s 1.1s backwards; }
 .label rect { fill: #fff8e2; stroke: #0b0b0b; stroke-width: 2; }

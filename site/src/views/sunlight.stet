@@ -16,8 +16,8 @@ pub view SunlitRose(shown: Rose) {
   >
     <defs>
       <radialGradient id="gleam" cy="0.42" r="0.7">
-        <stop offset="0" stop-color="#fff" stop-opacity="0.7"/>
-        <stop offset="0.8" stop-color="#fff" stop-opacity="0.15"/>
+        <stop offset="0" stop-color="#fff" stop-opacity="0.36"/>
+        <stop offset="0.8" stop-color="#fff" stop-opacity="0.02"/>
       </radialGradient>
       <marker
         id="arrowhead"
