@@ -4,7 +4,7 @@ import ./glass { Hue, Shade }
 import ./rose { Mistake, Rose }
 
 // `follow_up` is about the finished window at this index, and spans `covered` of its mistakes.
-pub type Reason = opening | follow_up(index: Int, covered: Int) | survey
+pub type Reason = opening | follow_up(index: Int, covered: Int) | after_flawless | after_finest
 
 pub data Plan { design: Design, reason: Reason }
 
@@ -21,7 +21,10 @@ pub fn next(finished: [Rose]) -> Plan {
       and covered == count_spanned(result.design, finished[index].mistakes())
   }
 
-  if finished.is_empty() { return Plan { design: design.opening, reason: :opening } }
+  claim if result.reason == :after_flawless { finished.last()?.mistakes().is_empty() == true }
+  claim if result.reason == :after_finest { finished.last()?.design.grade == :hairline }
+
+  latest = finished.last() else return Plan { design: design.opening, reason: :opening }
   if follow_up(finished, finished.size - 1) is some(plan) { return plan }
 
   // One window may not reach all of another's mistakes, so the rest have waited until now.
@@ -29,7 +32,10 @@ pub fn next(finished: [Rose]) -> Plan {
     if follow_up(finished, index) is some(plan) { return plan }
   }
 
-  Plan { design: survey(finished), reason: :survey }
+  match latest.design.grade.finer() {
+    some(finer) => Plan { design: survey(finished, finer), reason: :after_flawless }
+    none => Plan { design: survey(finished, easiest_unfinished(finished)), reason: :after_finest }
+  }
 }
 
 spec fn follows_up(next_design: Design, earlier: Rose) -> Bool {
@@ -80,8 +86,7 @@ fn fit(candidate: Design, mistakes: [Mistake]) -> (Int, Int) {
 
 // With no mistakes to follow, this picks the most hues that are new at a grade, and then those that
 // the player has seen least.
-fn survey(finished: [Rose]) -> Design {
-  grade = survey_grade(finished)
+fn survey(finished: [Rose], grade: Grade) -> Design {
   candidates = grade.hues().map(hue => Design.around(grade, hue))
   best = candidates.min_by(candidate => {
     repeated = candidate.hues().count(hue => is_tried(finished, grade, hue))
@@ -92,10 +97,8 @@ fn survey(finished: [Rose]) -> Design {
   best else panic("every grade has hues")
 }
 
-// A flawless window earns a finer one. After the finest, the player gets a rest at the easiest
-// grade that hasn't yet been all round the circle.
-fn survey_grade(finished: [Rose]) -> Grade {
-  if finished.last()?.design.grade.finer() is some(finer) { return finer }
+// After the finest grade, the player gets a rest at one that hasn't yet been all round the circle.
+fn easiest_unfinished(finished: [Rose]) -> Grade {
   unfinished =
     Grade.all.first_where(grade => { not grade.hues().all(hue => is_tried(finished, grade, hue)) })
 

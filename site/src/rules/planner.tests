@@ -26,19 +26,19 @@ test "the larger cluster of mistakes comes first, and the other isn't forgotten"
   expect second.reason == :follow_up(0, 2)
 
   finished.push(restored(:gentle, 348))
-  expect next(finished).reason == :survey
+  expect next(finished).reason == :after_flawless
 }
 
 test "flawless windows get finer, and move on to new hues" {
   expect next([restored(:bold, 0)]).design.grade == :gentle
   plan = next([restored(:bold, 0), restored(:gentle, 300)])
-  expect plan.reason == :survey and plan.design.grade == :subtle
+  expect plan.reason == :after_flawless and plan.design.grade == :subtle
   expect plan.design.hues().all(hue => 72 < hue < 300)
 }
 
 test "mistakes at the finest grade don't trap the player there" {
   plan = next([restored(:bold, 0), restored(:gentle, 0), restored(:hairline, 40, swaps: [(1, 2)])])
-  expect plan.reason == :survey and plan.design.grade == :gentle
+  expect plan.reason == :after_finest and plan.design.grade == :gentle
   expect plan.design.hues().all(hue => hue > 132)
 }
 

@@ -67,5 +67,5 @@ test "the next crate holds finer steps across the panes that were swapped" {
   tab.click("Let the sun in")
   expect tab.texts(css("h2")) == ["Every pane is home"]
   expect tab.texts(css(".eyebrow")) == ["Window 2 in the sun", "Next · Subtle steps of 6°"]
-  expect tab.has_text(css(".next"), "There's no mistake to look at more closely")
+  expect tab.has_text(css(".next"), "Nothing was misplaced, so the steps get finer")
 }

@@ -22,8 +22,8 @@ pub fn explain(reason: Reason) -> Text {
       panes = covered.with_noun("pane", "panes")
       "A closer look at the colors of {panes} that you misplaced in window {index + 1}."
     }
-    :survey =>
-      "There's no mistake to look at more closely, so this one tries hues you've seen less of."
+    :after_flawless => "Nothing was misplaced, so the steps get finer, in hues you've seen less of."
+    :after_finest => "Steps don't come any finer, so it's time for hues you've seen less of."
   }
 }
 
