@@ -1,6 +1,7 @@
 // The screen with the player's map, and what it says in words.
 import ../rules/chart { Trial }
 import ../workshop
+import ./ledger { Ledger }
 import ./wheel { Legend, Wheel }
 import ./wording
 
@@ -25,6 +26,12 @@ pub view Findings() {
       </p>
     </section>
   </div>
+  if not @trials.is_empty() {
+    <section class="appendix">
+      <h3>"Hue by hue"</h3>
+      <Ledger trials={@trials}/>
+    </section>
+  }
 }
 
 fn progress(trials: [Trial]) -> Text {

@@ -37,6 +37,23 @@ test "the map marks just the hues that were tried, and those that were mixed up"
   expect hues(tab, "gentle", 12, ".mixed-lightness") == [144]
 }
 
+test "the table has the figures for each family of hues" {
+  expect open_map().texts(css("tbody tr")) == [
+    "Rose 30° – 0 0 1",
+    "Coral 30° – 0 0 3",
+    "Amber 30° – 0 0 3",
+    "Gold 30° – 0 0 2",
+    "Olive 12° – 0 0 4",
+    "Green 12° – 0 2 9",
+    "Jade – 30° 1 0 11",
+    "Teal – 30° 1 0 9",
+    "Sky 30° 12° 2 0 10",
+    "Blue 12° – 0 0 4",
+    "Violet 30° – 0 0 3",
+    "Orchid 30° – 0 0 1",
+  ]
+}
+
 test "a flawless player is credited with only the steps that they've tried" {
   tab = open_after([[], [], []])
   tab.click("Open the next crate")

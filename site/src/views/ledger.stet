@@ -1,0 +1,63 @@
+// The map's figures as a table, with a row for each family of hues.
+import fields
+import extra/data_table
+import ../rules/chart { Trial }
+import ../rules/family { Family }
+import ../rules/glass { Shade }
+
+data Entry {
+  hues: Family,
+  finest: Int?,
+  widest: Int?,
+  wrong_hue: Int,
+  wrong_lightness: Int,
+  panes: Int,
+}
+
+Entry is fields.Fields
+
+fn entry_for(hues: Family, all_trials: [Trial]) -> Entry {
+  trials = chart.of_family(all_trials, hues)
+  Entry {
+    hues,
+    finest: chart.finest_in_order(trials)?.hue_step,
+    widest: chart.widest_mixup(trials)?.hue_step,
+    wrong_hue: trials.count(trial => trial.outcome == :wrong_hue),
+    wrong_lightness: trials.count(trial => trial.outcome == :wrong_lightness),
+    panes: trials.size,
+  }
+}
+
+pub view Ledger(trials: List<Trial>) {
+  live columns = [
+    data_table.column("hues", "Hues"),
+    data_table.column("finest", "Finest steps in order", numeric: true),
+    data_table.column("widest", "Widest steps mixed up", numeric: true),
+    data_table.column("wrong_hue", "Wrong hue", numeric: true),
+    data_table.column("wrong_lightness", "Wrong lightness only", numeric: true),
+    data_table.column("panes", "Panes set", numeric: true),
+  ]
+  live entries = Family.all.map(hues => entry_for(hues, trials))
+  live table = data_table.table(@entries, entry => entry.hues.name, @columns)
+
+  <data_table.Table table={@table} label="Results by hue" cards={false} class="pin-first">
+    view cell(entry, field) {
+      match field {
+        "hues" => <FamilyName hues={entry.hues}/>
+        "finest" => "{degrees(entry.finest)}"
+        "widest" => "{degrees(entry.widest)}"
+        else => "{@table.cell_text(entry, field)}"
+      }
+    }
+  </data_table.Table>
+}
+
+fn degrees(step: Int?) -> Text { step.map(it => "{it}°") else "–" }
+
+view FamilyName(hues: Family) {
+  <span
+    class="swatch"
+    style.background-color="{Shade { hue: hues.hue(), lightness: 74 }.color()}"
+  ></span>
+  {hues.title}
+}
