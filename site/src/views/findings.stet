@@ -1,6 +1,7 @@
 // The screen with the player's map, and what it says in words.
 import ../rules/chart { Trial }
 import ../workshop
+import ./gallery { Gallery }
 import ./ledger { Ledger }
 import ./wheel { Legend, Wheel }
 import ./wording
@@ -27,6 +28,10 @@ pub view Findings() {
     </section>
   </div>
   if not @trials.is_empty() {
+    <section class="appendix">
+      <h3>"Your windows"</h3>
+      <Gallery finished={workshop.finished}/>
+    </section>
     <section class="appendix">
       <h3>"Hue by hue"</h3>
       <Ledger trials={@trials}/>

@@ -54,6 +54,18 @@ test "the table has the figures for each family of hues" {
   ]
 }
 
+test "the gallery has each window with its own mix-ups" {
+  tab = open_map()
+  expect tab.texts(css(".gallery > li")) == [
+    "1. The whole wheel Bold steps of 30° C7 ↔ C8",
+    "2. Olive into blue Gentle steps of 12° A2 ↔ B2 A9 ↔ A10",
+  ]
+
+  expect tab.count(css(".gallery > :last-child .misplaced")) == 4
+  expect tab.attribute(css(".gallery > :first-child .misplaced + .misplaced"), "fill")
+    == "#1e907fff"
+}
+
 test "a flawless player is credited with only the steps that they've tried" {
   tab = open_after([[], [], []])
   tab.click("Open the next crate")

@@ -43,7 +43,7 @@ pub view SunlitRose(shown: Rose) {
 view Bloom(shown: Rose) {
   <g class="bloom">
     for socket in frame.sockets {
-      if shown.board.pane_at(:socket(socket)) != socket { continue }
+      if not shown.board.is_home(socket) { continue }
       center = tracery.center_of(socket)
       <circle
         cx={center.x}
@@ -58,7 +58,7 @@ view Bloom(shown: Rose) {
 // The light sweeps round the window, a spoke at a time.
 view LitPane(shown: Rose, socket: Socket) {
   live outline = tracery.outline(socket, shown.design.grade)
-  live is_home = shown.board.pane_at(:socket(socket)) == socket
+  live is_home = shown.board.is_home(socket)
 
   <g transform="rotate({tracery.angle_of(socket)})">
     <path id="lit-{socket}" class="glass" d={@outline} fill={shown.color_at(:socket(socket))}/>

@@ -1,9 +1,8 @@
 // The screen that shows a finished window in the sun.
 import ../rules/board
-import ../rules/frame
 import ../rules/planner
-import ../rules/rose { Mistake }
 import ../workshop
+import ./mixups { Mixups }
 import ./sunlight { SunlitRose }
 import ./wording
 
@@ -24,9 +23,7 @@ pub view Verdict(on.show_map) {
         <p class="muted">
           "The {@mistakes.size} in shadow are misplaced. These are the shades that you took for each other."
         </p>
-        <ul class="mistakes" aria-label="Misplaced panes">
-          for mistake in workshop.rose.mixups() { <MistakeRow mistake={mistake}/> }
-        </ul>
+        <Mixups judged={workshop.rose}/>
         <label>
           <input type="checkbox" role="switch" checked={edit @shows_original}/>
           "Show it as it was made"
@@ -42,25 +39,6 @@ pub view Verdict(on.show_map) {
 fn headline(misplaced: Int) -> Text {
   if misplaced == 0 { return "Every pane is home" }
   "{board.crate_size - misplaced} of {board.crate_size} found their way home"
-}
-
-// The two colors touch, which makes a small difference easier to see than it was across the stone.
-view MistakeRow(mistake: Mistake) {
-  live link = if workshop.rose.is_swap(mistake) { "↔" } else { "in" }
-
-  <li>
-    <svg viewBox="0 0 2 1" preserveAspectRatio="none" aria-hidden="true">
-      <rect class="placed" width="2" height="1" fill={mistake.shade.color()}/>
-      <rect
-        class="wanted"
-        x="1"
-        width="1"
-        height="1"
-        fill={workshop.rose.design.shade(mistake.socket).color()}
-      />
-    </svg>
-    "{frame.label(mistake.pane)} {@link} {frame.label(mistake.socket)}"
-  </li>
 }
 
 view NextWindow() {
