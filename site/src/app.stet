@@ -1,5 +1,6 @@
 // A game of putting stained glass back in order, which maps the shades that the player confuses.
 import icons { Icon }
+import widgets/dialog
 import widgets/shortcuts
 import widgets/tabs
 import ./views/findings { Findings }
@@ -48,12 +49,13 @@ view Page() {
     <main>
       <tabs.Panel id="rooms">
         match @room {
-          :map => <Findings/>
+          :map => <Findings on.start_over={@room = :bench}/>
           :bench if workshop.is_lit => <Verdict on.show_map={@room = :map}/>
           :bench => <Sorting/>
         }
       </tabs.Panel>
     </main>
+    <dialog.ConfirmDialog/>
     if @shows_help { <Help on.close={@shows_help = false}/> }
   </div>
 }

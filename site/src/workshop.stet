@@ -72,4 +72,10 @@ pub fn begin_next() {
   @saved.change(it => it.begin_next(seed))
 }
 
+pub fn start_over() {
+  let_go()
+  @history.clear()
+  @saved.set(Session(new_seed()))
+}
+
 pub fn let_go() { (@chosen, @met_anchor) = (none, false) }

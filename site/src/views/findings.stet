@@ -1,4 +1,5 @@
 // The screen with the player's map, and what it says in words.
+import widgets/dialog
 import ../rules/chart { Trial }
 import ../workshop
 import ./gallery { Gallery }
@@ -6,8 +7,23 @@ import ./ledger { Ledger }
 import ./wheel { Legend, Wheel }
 import ./wording
 
-pub view Findings() {
+pub view Findings(on.start_over) {
   live trials = chart.trials_in(workshop.finished)
+
+  action start_over() {
+    skip if running
+
+    detail = "Your windows and your map will be cleared."
+    if await dialog.confirm(
+      "Start a new session?",
+      detail: detail,
+      accept: "Clear them",
+      is_destructive: true,
+    ) {
+      workshop.start_over()
+      await on.start_over()
+    }
+  }
 
   <div class="stage">
     <Wheel trials={@trials}/>
@@ -25,6 +41,9 @@ pub view Findings() {
         "This describes this screen and this session, and is not a diagnosis. "
         "Brightness, night filters, the light in the room and tired eyes can all change it."
       </p>
+      if not @trials.is_empty() {
+        <button on.click={start_over()}>"Start a new session"</button>
+      }
     </section>
   </div>
   if not @trials.is_empty() {

@@ -1,5 +1,5 @@
 import test_tabs { BrowserTab, css, open_tab }
-import ../player { open_after }
+import ../player { click_both, open_after, slot, socket }
 
 with test_tabs
 
@@ -80,4 +80,21 @@ test "both screens of results say that they aren't a diagnosis" {
   expect tab.has_text(css("main"), caution)
   tab.click("Your map")
   expect tab.has_text(css("main"), caution)
+}
+
+test "starting a new session asks first, and then clears everything" {
+  tab = open_after([[(1, 2)]])
+  tab.click("Open the next crate")
+  click_both(tab, slot(0), socket(1))
+  tab.click(slot(1))
+  tab.click("Your map")
+  click_both(tab, "Start a new session", "Cancel")
+  expect tab.count(css(".gallery > li")) == 1
+
+  click_both(tab, "Start a new session", "Clear them")
+  expect tab.texts(css(".eyebrow")) == ["Window 1 · Bold steps of 30°"]
+  expect tab.is_disabled("Undo") and tab.count(css("[aria-pressed=true]")) == 0
+  tab.reload()
+  tab.click("Your map")
+  expect tab.texts(css(".eyebrow")) == ["No windows yet"]
 }
