@@ -16,7 +16,7 @@ h1 { font-size: 1.45rem; font-style: italic; }
 h2 { font-size: 2rem; line-height: 1.1; }
 h3 { font-size: 1.3rem; }
 
-h1, .panel p { margin-block: 0; }
+h1, .panel p, .appendix > :is(h3, p) { margin-block: 0; }
 h2:focus { outline: none; }
 button.primary { min-height: 44px; }
 
@@ -61,5 +61,13 @@ button.primary { min-height: 44px; }
   h2 { font-size: 1.5rem; }
   .page { padding: 8px 12px 20px; }
   .masthead { justify-content: center; min-height: 0; margin-bottom: 8px; }
-  .stage { grid-template-columns: minmax(0, 600px); gap: 10px; }
+  .stage { grid-template-columns: minmax(0, 600px); gap: 12px; }
+  .picture { width: min(100%, max(100dvh - 200px, 280px)); margin-inline: auto; }
+}
+
+/* The table's headings wrap on a phone, so that all six columns fit. */
+@media (max-width: 820px) {
+  .appendix :is(th, td) { padding-inline: 3px; }
+  .appendix th, .appendix th button { height: auto; font-size: 0.72rem; white-space: normal; }
+  .appendix th svg { display: none; }
 }

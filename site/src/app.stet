@@ -49,7 +49,7 @@ view Page() {
     <main>
       <tabs.Panel id="rooms">
         match @room {
-          :map => <Findings on.start_over={@room = :bench}/>
+          :map => <Findings on.leave={@room = :bench}/>
           :bench if workshop.is_lit => <Verdict on.show_map={@room = :map}/>
           :bench => <Sorting/>
         }

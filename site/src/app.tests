@@ -108,3 +108,17 @@ test "help opens and closes" {
   tab.click("Back to the glass")
   expect tab.count(css("dialog")) == 0
 }
+
+test "every screen fits a phone, and the frame and the crate show together" {
+  tab = open_after([[(1, 2)]])
+  tab.resize(360, 640)
+  for step in ["See your map", "Back to the workshop", "Open the next crate"] {
+    tab.click(step)
+    panel = tab.bounding_box(css(".panel"))
+    expect panel.x + panel.width <= 360.0 and not tab.overflows_horizontally(css(".panel"))
+    if step == "See your map" { expect tab.bounding_box(css("table")).width <= 360.0 }
+  }
+
+  crate = tab.bounding_box(css(".crate"))
+  expect tab.bounding_box(css("#frame")).y >= -1.0 and crate.y + crate.height <= 640.0
+}

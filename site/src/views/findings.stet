@@ -7,7 +7,7 @@ import ./ledger { Ledger }
 import ./wheel { Legend, Wheel }
 import ./wording
 
-pub view Findings(on.start_over) {
+pub view Findings(on.leave) {
   live trials = chart.trials_in(workshop.finished)
 
   action start_over() {
@@ -21,7 +21,7 @@ pub view Findings(on.start_over) {
       is_destructive: true,
     ) {
       workshop.start_over()
-      await on.start_over()
+      await on.leave()
     }
   }
 
@@ -41,8 +41,9 @@ pub view Findings(on.start_over) {
         "This describes this screen and this session, and is not a diagnosis. "
         "Brightness, night filters, the light in the room and tired eyes can all change it."
       </p>
+      <button class="primary" on.click={on.leave()}>"Back to the workshop"</button>
       if not @trials.is_empty() {
-        <button on.click={start_over()}>"Start a new session"</button>
+        <button class="ghost" on.click={start_over()}>"Start a new session"</button>
       }
     </section>
   </div>
@@ -53,6 +54,9 @@ pub view Findings(on.start_over) {
     </section>
     <section class="appendix">
       <h3>"Hue by hue"</h3>
+      <p class="muted">
+        "A few panes are thin evidence, since one slip or one lucky guess can change a row."
+      </p>
       <Ledger trials={@trials}/>
     </section>
   }

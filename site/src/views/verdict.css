@@ -14,6 +14,10 @@
 
 @keyframes sunrise { from { opacity: 0; scale: 0.8; rotate: -8deg; } }
 
+@media (max-width: 820px) {
+  .rays::before { inset: -7%; }
+}
+
 @media (prefers-reduced-motion: reduce) {
   .rays::before { animation: none; }
 }
