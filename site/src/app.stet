@@ -3,6 +3,7 @@ import icons { Icon }
 import widgets/dialog
 import widgets/shortcuts
 import widgets/tabs
+import ./views/carrying
 import ./views/findings { Findings }
 import ./views/help { Help }
 import ./views/sorting { Sorting }
@@ -21,8 +22,11 @@ var shows_help = false
 fn run_shortcut(event: KeyEvent) {
   shortcut = @listener.press(event, help.commands) else return
   match shortcut {
-    :undo => if @room == :bench { workshop.undo_move() }
-    :let_go => workshop.let_go()
+    :undo => if @room == :bench and carrying.origin is none { workshop.undo_move() }
+    :let_go => {
+      carrying.cancel()
+      workshop.let_go()
+    }
     :help => @shows_help = true
   }
 }

@@ -122,3 +122,17 @@ test "every screen fits a phone, and the frame and the crate show together" {
   crate = tab.bounding_box(css(".crate"))
   expect tab.bounding_box(css("#frame")).y >= -1.0 and crate.y + crate.height <= 640.0
 }
+
+test "the game goes on when the browser can't save" {
+  tab = open_tab("/")
+  tab.set_storage_full(true)
+  (first, second) = (slot_color(tab, 0), slot_color(tab, 1))
+  click_both(tab, slot(0), socket(1))
+  click_both(tab, slot(1), socket(2))
+  expect socket_color(tab, 1) == first and socket_color(tab, 2) == second
+}
+
+test "random use breaks nothing" {
+  set_time_limit(120s)
+  open_after([[(1, 2)]]).run_random_steps(60)
+}

@@ -10,7 +10,7 @@ pub var origin: Place? = none
 pub var target: Place? = none
 
 live drag = dragging.drag<Place>(
-  on.lift: @origin = value,
+  on.lift: lift(value),
   on.follow: @target = place_at(@drag.pointer),
   on.drop: drop(),
   on.cancel: forget(),
@@ -22,9 +22,17 @@ pub fn press(place: Place, event: PointerEvent) {
   @drag.begin(place, event.handle, on_handle: true)
 }
 
+// A quick flick may have only the one move that lifts the pane, so that has to aim it too.
+fn lift(from: Place) { (@origin, @target) = (from, place_at(@drag.pointer)) }
+
 // A pane that's dropped where it was had an unsteady click, which its click handler will hear.
 fn drop() {
   if @origin is some(from) and @target is some(to) and from != to { workshop.exchange(from, to) }
+  forget()
+}
+
+pub fn cancel() {
+  @drag.stop()
   forget()
 }
 

@@ -54,3 +54,17 @@ test "a finger can drag or tap, and an interrupted drag moves nothing" {
   tab.tap(socket(5))
   expect socket_color(tab, 5) == first
 }
+
+test "Escape ends a drag, and Undo can't change the pane that's in the hand" {
+  tab = open_tab("/")
+  first = slot_color(tab, 0)
+  tab.drag(slot(0), socket(29))
+  for (key, lands_in) in [("escape", 29), ("ctrl+z", 30)] {
+    tab.hover(socket(29))
+    tab.pointer_down()
+    tab.point_at(css("#frame"), -101.0, 379.0)
+    tab.press(key)
+    tab.pointer_up()
+    expect socket_color(tab, lands_in) == first
+  }
+}

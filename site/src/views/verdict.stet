@@ -30,11 +30,16 @@ pub view Verdict(on.show_map) {
         </label>
       }
       <NextWindow/>
-      <button on.click={on.show_map()}>"See your map"</button>
+      <button on.click={if is_deliberate(event) { on.show_map() }}>
+        "See your map"
+      </button>
       <p class="caution">"This describes this screen and this session, and is not a diagnosis."</p>
     </section>
   </div>
 }
+
+// A button can appear under a double click on "Let the sun in", which mustn't skip the result.
+fn is_deliberate(click: PointerEvent) -> Bool { click.click_count < 2 }
 
 fn headline(misplaced: Int) -> Text {
   if misplaced == 0 { return "Every pane is home" }
@@ -55,8 +60,7 @@ view NextWindow() {
       <h3>{wording.title(@plan.design)}</h3>
     </hgroup>
     <p class="muted">{wording.explain(@plan.reason)}</p>
-    // This can appear under a double click on "Let the sun in", which mustn't skip the result.
-    <button class="primary" on.click={if event.click_count < 2 { begin() }}>
+    <button class="primary" on.click={if is_deliberate(event) { begin() }}>
       "Open the next crate"
     </button>
   </div>

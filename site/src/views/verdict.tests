@@ -1,6 +1,9 @@
+import json
 import test_tabs { css, open_tab }
-import ../player { click_both, restore, slot, socket }
+import ../player { click_both, open_after, open_saved, restore, slot, socket }
 import ../rules/design
+import ../rules/frame
+import ../rules/session { Session }
 
 with test_tabs
 
@@ -68,4 +71,23 @@ test "the next crate holds finer steps across the panes that were swapped" {
   expect tab.texts(css("h2")) == ["Every pane is home"]
   expect tab.texts(css(".eyebrow")) == ["Window 2 in the sun", "Next · Subtle steps of 6°"]
   expect tab.has_text(css(".next"), "Nothing was misplaced, so the steps get finer")
+}
+
+test "a double click on the sun doesn't press the button that appears under it" {
+  var sitting = Session(0)
+  for pane in frame.sockets { sitting.move(pane, :socket(pane)) }
+
+  // The more mistakes there are to list, the lower the buttons come.
+  for pane in 1..each(0, 22, 28, 35) { sitting.move(pane, :socket(1)) }
+
+  tab = open_saved(json.encode(sitting))
+  tab.double_click("Let the sun in")
+  expect tab.count(css(".sunlit")) == 1
+}
+
+test "coming back to a sunlit window by the arrow keys leaves the focus on the tabs" {
+  tab = open_after([[]])
+  tab.click("Your map")
+  tab.press("left")
+  expect tab.count(css(".sunlit")) == 1 and tab.is_focused("Workshop")
 }
