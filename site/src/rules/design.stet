@@ -83,3 +83,18 @@ pub proof fn spokes_are_smooth(design: Design, a: Pane, b: Pane) {
   claim design.shade(b).lightness == design.shade(a).lightness - design.grade.lightness_step
   claim design.shade(b).hue == design.shade(a).hue
 }
+
+// The planner's claims rest on `spans`, so this ties it to the glass that the player will see.
+pub proof fn spans_just_its_own_hues(design: Design, hue: Hue) {
+  claim every pane: Pane { design.spans(design.shade(pane).hue) }
+  claim if design.spans(hue) {
+    any pane: Pane {
+      glass.degrees_apart(design.shade(pane).hue, hue) < design.grade.hue_step
+    }
+  }
+
+  if design.spans(hue) {
+    spoke = (hue - design.first_hue).floor_mod(360) / design.grade.hue_step
+    prove glass.degrees_apart(design.shade(spoke).hue, hue) < design.grade.hue_step
+  }
+}

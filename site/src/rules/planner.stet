@@ -1,6 +1,6 @@
 // Chooses the next window from the ones that the player has finished.
 import ./design { Design, Grade }
-import ./glass { Hue, Shade }
+import ./glass { Hue }
 import ./rose { Mistake, Rose }
 
 // `follow_up` is about the finished window at this index, and spans `covered` of its mistakes.
@@ -18,7 +18,7 @@ pub fn next(finished: [Rose]) -> Plan {
   claim if result.reason is :follow_up(index, covered) {
     0 <= index < finished.size
       and follows_up(result.design, finished[index])
-      and covered == count_spanned(result.design, finished[index].mistakes())
+      and covered == finished[index].mistakes().count(it => result.design.spans(it.shade.hue))
   }
 
   claim if result.reason == :after_flawless { finished.last()?.mistakes().is_empty() == true }
@@ -99,9 +99,7 @@ fn survey(finished: [Rose], grade: Grade) -> Design {
 
 // After the finest grade, the player gets a rest at one that hasn't yet been all round the circle.
 fn easiest_unfinished(finished: [Rose]) -> Grade {
-  unfinished =
-    Grade.all.first_where(grade => { not grade.hues().all(hue => is_tried(finished, grade, hue)) })
-
+  unfinished = Grade.all.first_where(it => not it.hues().all(hue => is_tried(finished, it, hue)))
   unfinished else :hairline
 }
 
