@@ -45,7 +45,14 @@ button.primary { min-height: 44px; }
 
 .panel { position: relative; display: flex; flex-direction: column; gap: 14px; min-width: 0; }
 
-.appendix { display: flex; flex-direction: column; gap: 12px; max-width: 1080px; margin: 36px auto 0; }
+.appendix {
+  display: flex;
+  flex-direction: column;
+  gap: 12px;
+  max-width: 1080px;
+  margin: 36px auto 0;
+}
+
 .summary { font-size: 1.1rem; }
 .caution { color: var(--muted-foreground); font: italic 1rem/1.35 var(--font-heading); }
 

@@ -5,7 +5,13 @@
 .socket.anchor { cursor: not-allowed; }
 .socket[aria-pressed="true"] { stroke: #fff; stroke-width: 8; }
 .socket:focus { outline: none; }
-.socket:focus-visible:not([aria-pressed="true"]) { stroke: #fff; stroke-width: 6; stroke-dasharray: 12 8; }
+
+.socket:focus-visible:not([aria-pressed="true"]) {
+  stroke: #fff;
+  stroke-width: 6;
+  stroke-dasharray: 12 8;
+}
+
 .rivet { fill: #8a8a8a; stroke: #1a1a1a; stroke-width: 4; pointer-events: none; }
 
 .crate {
@@ -32,7 +38,11 @@
 .slot[aria-pressed="true"] { box-shadow: 0 0 0 2px #0b0b0b, 0 0 0 5px #fff; }
 .slot svg { display: block; width: 100%; height: 100%; }
 
-#frame, .crate { user-select: none; -webkit-user-select: none; -webkit-tap-highlight-color: transparent; }
+#frame, .crate {
+  user-select: none;
+  -webkit-user-select: none;
+  -webkit-tap-highlight-color: transparent;
+}
 
 /* Browsers differ over touch-action on the shapes in an <svg>, so the whole frame has it. */
 #frame, .slot:has(svg) { touch-action: none; }

@@ -34,7 +34,8 @@ pub view Findings(on.leave) {
       </hgroup>
       <p class="summary">{wording.summarize(@trials)}</p>
       <p class="muted">
-        "Each window you finish glazes an arc of this map. The further out it lies, the finer its steps of hue were."
+        "Each window you finish glazes an arc of this map. The further out it lies, the finer its "
+        "steps of hue were."
       </p>
       <Legend/>
       <p class="caution">

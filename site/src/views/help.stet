@@ -16,22 +16,25 @@ pub view Help(on.close) {
       <h2 tabindex="-1" autofocus>"How to restore a window"</h2>
       <ol>
         <li>
-          "Sort by lightness first. The palest glass goes in the inner ring, and the darkest at the rim."
+          "Sort by lightness first. The palest glass goes in the inner ring, and the darkest at "
+          "the rim."
         </li>
         <li>
-          "Then sort by hue. It starts to the right of the keystone, and runs clockwise in even steps "
-          "to the keystone's left. The three panes of a spoke share one hue."
+          "Then sort by hue. It starts to the right of the keystone, and runs clockwise in even "
+          "steps to the keystone's left. The three panes of a spoke share one hue."
         </li>
         <li>
-          "Put one pane on another to swap them. You can also drag panes about in the crate, to compare them."
+          "Put one pane on another to swap them. You can also drag panes about in the crate, to "
+          "compare them."
         </li>
         <li>
-          "Let the sun in. The next window spreads out the colors that you mixed up, in finer steps."
+          "Let the sun in. The next window spreads out the colors that you mixed up, in finer "
+          "steps."
         </li>
       </ol>
       <p class="muted">
-        "On a keyboard, Tab goes between the window and the crate, and Enter chooses. In the window, "
-        "Left and Right go round a ring, Up goes outward and Down goes inward."
+        "On a keyboard, Tab goes between the window and the crate, and Enter chooses. In the "
+        "window, Left and Right go round a ring, Up goes outward and Down goes inward."
       </p>
       <shortcuts.Sheet commands={commands}/>
       <button class="primary" on.click={on.close()}>"Back to the glass"</button>

@@ -1,6 +1,12 @@
 .sunlit { --daylight: #fff8e2; --stone: #101010; display: block; width: 100%; overflow: visible; }
 
-.bloom { filter: blur(34px) saturate(1.4); opacity: 0.42; animation: dawn 1.8s backwards; pointer-events: none; }
+.bloom {
+  filter: blur(34px) saturate(1.4);
+  opacity: 0.42;
+  animation: dawn 1.8s backwards;
+  pointer-events: none;
+}
+
 .glass { stroke: #0b0b0b; stroke-width: 5; stroke-linejoin: round; }
 .gleam { fill: url(#gleam); animation: dawn 0.7s backwards; }
 .shadow { fill: #000; opacity: 0.5; animation: dawn 0.7s backwards; }

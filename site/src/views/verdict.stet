@@ -21,7 +21,8 @@ pub view Verdict(on.show_map) {
       </hgroup>
       if not @mistakes.is_empty() {
         <p class="muted">
-          "The {@mistakes.size} in shadow are misplaced. These are the shades that you took for each other."
+          "The {@mistakes.size} in shadow are misplaced. These are the shades that you took for "
+          "each other."
         </p>
         <Mixups judged={workshop.rose}/>
         <label>
