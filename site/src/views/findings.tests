@@ -37,6 +37,30 @@ test "the map marks just the hues that were tried, and those that were mixed up"
   expect hues(tab, "gentle", 12, ".mixed-lightness") == [144]
 }
 
+// A point's distance from the map's center, and its angle clockwise from the top.
+fn bearing(x: F64, y: F64) -> (F64, F64) {
+  (x.hypot(y).round(), x.atan2(-y).to_degrees().floor_mod(360.0).round())
+}
+
+fn numbers(tab: BrowserTab, selector: Str, attribute: Str) -> List<F64> {
+  text = tab.attribute(selector, attribute) else panic("there's no {attribute}")
+  text.words().list().filter_map(word => word.to_float())
+}
+
+test "a mix-up is drawn in its own color, by its family's name and in its step's band" {
+  tab = open_map()
+  (cell, jade) = (css("#band-bold .cell[data-hue='180']"), css(".family", text: "Jade"))
+  expect tab.attribute(cell, "fill") == "#59c0adff"
+
+  // Jade is the seventh of twelve families in 338°, so it runs from the bottom to 208°.
+  path = numbers(tab, css("#band-bold .mixed-hue[data-hue='180']"), "d")
+  expect path == numbers(tab, cell, "d")
+  expect bearing(path[0], path[1]) == (175.0, 180.0)
+    and bearing(path[9], path[10]) == (114.0, 208.0)
+  expect bearing(numbers(tab, jade, "x")[0], numbers(tab, jade, "y")[0]).1 == 194.0
+  expect numbers(tab, css(".step", text: "30°"), "y") == [-144.5]
+}
+
 test "the table has the figures for each family of hues" {
   expect open_map().texts(css("tbody tr")) == [
     "Rose 30° – 0 0 1",
