@@ -31,16 +31,11 @@ pub view Verdict(on.show_map) {
         </label>
       }
       <NextWindow/>
-      <button on.click={if is_deliberate(event) { on.show_map() }}>
-        "See your map"
-      </button>
+      <button on.click={on.show_map()}>"See your map"</button>
       <p class="caution">"This describes this screen and this session, and is not a diagnosis."</p>
     </section>
   </div>
 }
-
-// A button can appear under a double click on "Let the sun in", which mustn't skip the result.
-fn is_deliberate(click: PointerEvent) -> Bool { click.click_count < 2 }
 
 fn headline(misplaced: Int) -> Text {
   if misplaced == 0 { return "Every pane is home" }
@@ -61,8 +56,6 @@ view NextWindow() {
       <h3>{wording.title(@plan.design)}</h3>
     </hgroup>
     <p class="muted">{wording.explain(@plan.reason)}</p>
-    <button class="primary" on.click={if is_deliberate(event) { begin() }}>
-      "Open the next crate"
-    </button>
+    <button class="primary" on.click={begin()}>"Open the next crate"</button>
   </div>
 }
