@@ -93,6 +93,7 @@ pub proof fn spans_just_its_own_hues(design: Design, hue: Hue) {
     }
   }
 
+  // The pane in question is on the last spoke that the hue has reached.
   if design.spans(hue) {
     spoke = (hue - design.first_hue).floor_mod(360) / design.grade.hue_step
     prove glass.degrees_apart(design.shade(spoke).hue, hue) < design.grade.hue_step
