@@ -18,11 +18,21 @@ pub fn Grade.finer(self) -> Grade? {
     finer.hue_step < @hue_step and finer.lightness_step < @lightness_step
   }
 
+  // No grade is skipped.
+  claim every other: Grade {
+    if result is some(finer) and other.hue_step < @hue_step { other.hue_step <= finer.hue_step }
+  }
+
   Grade.all.get(Int(self) + 1)
 }
 
 // All the hues that windows of this grade are made from.
-pub fn Grade.hues(self) -> List<Hue> { List.filled_by(360 / @hue_step, at => at * @hue_step) }
+pub fn Grade.hues(self) -> List<Hue> {
+  claim result.size * @hue_step == 360
+  claim every at, hue in result { hue == at * @hue_step }
+
+  List.filled_by(360 / @hue_step, at => at * @hue_step)
+}
 
 // `lightness` is the middle ring's. Hues are multiples of the step, so that all the windows of one
 // grade share their hues, and their results can be added up.

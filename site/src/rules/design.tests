@@ -1,5 +1,8 @@
 import colors
 
+expect Grade.all.map(grade => grade.hue_step) == [30, 12, 6, 4, 2]
+expect Grade.all.filter_map(grade => grade.finer()?.hue_step) == [12, 6, 4, 2]
+
 // These colors were worked out separately, from Oklab's published matrices.
 test "the opening window runs from pale rose at the center to deep magenta at the rim" {
   expect opening.shade(0).color() == colors.parse("#f09fb8")

@@ -21,6 +21,11 @@ pub fn ring(socket: Socket) -> Int { socket / spokes }
 
 pub fn spoke(socket: Socket) -> Int { socket % spokes }
 
+// The claims about smooth rings and spokes would say nothing if these gave a socket no neighbors.
+pub proof fn sockets_go_ring_by_ring(socket: Socket) {
+  claim 0 <= spoke(socket) < 12 and socket == 12 * ring(socket) + spoke(socket)
+}
+
 // The anchors show the first and the last hue at both the palest and the darkest lightness. So a
 // window that's turned, mirrored or inside out doesn't fit them, and each pane has only one home.
 pub fn is_anchor(socket: Socket) -> Bool {
