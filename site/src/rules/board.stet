@@ -41,7 +41,11 @@ pub fn Board.deal(seed: Int) -> Board {
 
 pub fn Board.place_of(self, pane: Pane) -> Place { @places[pane] }
 
-pub fn Board.is_home(self, pane: Pane) -> Bool { @place_of(pane) == :socket(pane) }
+pub fn Board.is_home(self, pane: Pane) -> Bool {
+  claim result == (@pane_at(:socket(pane)) == pane)
+
+  @place_of(pane) == :socket(pane)
+}
 
 pub fn Board.pane_at(self, place: Place) -> Pane? {
   claim every pane: Pane { (result == pane) == (@place_of(pane) == place) }

@@ -7,10 +7,19 @@ import ./glass { Shade }
 
 pub data Rose { design: Design, board: Board }
 
-pub fn Rose.as_made(self) -> Rose { Rose { ..self, board: Board.solved() } }
+pub fn Rose.as_made(self) -> Rose {
+  claim result.design == @design and every pane: Pane { result.board.is_home(pane) }
+
+  Rose { ..self, board: Board.solved() }
+}
 
 // The color of the pane that's in this place, if there is one.
 pub fn Rose.color_at(self, place: Place) -> Color? {
+  claim (result is none) == every pane: Pane { @board.place_of(pane) != place }
+  claim every pane: Pane {
+    if @board.place_of(pane) == place { result == @design.shade(pane).color() }
+  }
+
   @design.shade(try @board.pane_at(place)).color()
 }
 
@@ -30,6 +39,13 @@ pub fn Rose.mistakes(self) -> List<Mistake> {
     }
   }
 
+  // No pane is listed twice, so the size is the number of misplaced panes.
+  claim every later in 0..result.size {
+    every earlier in 0..later { result[earlier].pane < result[later].pane }
+  }
+
+  claim result.size == range_list(0, frame.size).count(pane => @is_misplaced(pane))
+
   var found = List<Mistake>()
   for pane in 0..frame.size {
     if @board.place_of(pane) is :socket(socket) and socket != pane {
@@ -40,11 +56,30 @@ pub fn Rose.mistakes(self) -> List<Mistake> {
   found
 }
 
+pub spec fn Rose.is_misplaced(self, pane: Pane) -> Bool {
+  @board.place_of(pane) is :socket(socket) and socket != pane
+}
+
 pub fn Rose.is_swap(self, mistake: Mistake) -> Bool {
+  claim result == (@board.pane_at(:socket(mistake.pane)) == mistake.socket)
+
   @board.place_of(mistake.socket) == :socket(mistake.pane)
 }
 
 // The mistakes, with just one for each pair of panes that took each other's places.
 pub fn Rose.mixups(self) -> List<Mistake> {
+  claim every shown in result { @mistakes().has(shown) }
+  claim every mistake in @mistakes() {
+    any shown in result { is_same_pair(shown, mistake) }
+  }
+
+  claim every later in 0..result.size {
+    every earlier in 0..later { not is_same_pair(result[earlier], result[later]) }
+  }
+
   @mistakes().filter(mistake => mistake.pane < mistake.socket or not @is_swap(mistake))
+}
+
+spec fn is_same_pair(a: Mistake, b: Mistake) -> Bool {
+  (a.pane, a.socket) == (b.pane, b.socket) or (a.pane, a.socket) == (b.socket, b.pane)
 }
