@@ -30,13 +30,28 @@ pub fn Board.solved() -> Board {
 
 // A frame that holds only its anchors, with the other panes shuffled in the crate.
 pub fn Board.deal(seed: Int) -> Board {
+  claim result.is_freshly_dealt()
+
   var board = Board.solved()
   var loose = frame.sockets.filter(pane => not frame.is_anchor(pane))
   var rng = random.new(seed)
   rng.shuffle(edit loose)
-  for slot, pane in loose { board.move(pane, :slot(slot)) }
+  for slot, pane in loose {
+    // The next slot is always empty, so no pane that has been dealt is sent back to the frame.
+    invariant every other: Pane {
+      if board.place_of(other) is :slot(at) { at < slot }
+    }
+
+    invariant every dealt in loose[..slot] { board.place_of(dealt) is :slot(_) }
+
+    board.move(pane, :slot(slot))
+  }
 
   board
+}
+
+pub spec fn Board.is_freshly_dealt(self) -> Bool {
+  every pane: Pane { frame.is_anchor(pane) or @place_of(pane) is :slot(_) }
 }
 
 pub fn Board.place_of(self, pane: Pane) -> Place { @places[pane] }

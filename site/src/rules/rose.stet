@@ -5,6 +5,8 @@ import ./design { Design }
 import ./frame { Pane, Socket }
 import ./glass { Shade }
 
+part one_home
+
 pub data Rose { design: Design, board: Board }
 
 pub fn Rose.as_made(self) -> Rose {
