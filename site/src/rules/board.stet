@@ -72,17 +72,23 @@ pub fn Place.is_fixed(self) -> Bool { self is :socket(socket) and frame.is_ancho
 
 // Moves a pane, and trades places with any pane that's there. Anchors neither move nor give way.
 pub fn Board.move(edit self, pane: Pane, to: Place) {
-  spec is_allowed = not frame.is_anchor(pane) and not to.is_fixed()
-  claim if is_allowed { @place_of(pane) == to } else { identical(self, old self) }
-  claim every other: Pane {
-    if is_allowed and other != pane {
-      @place_of(other) == old @place_of(if @place_of(other) == to { pane } else { other })
-    }
-  }
+  claim @is_after_move(old self, pane, to)
 
   if frame.is_anchor(pane) or to.is_fixed() { return }
   if @pane_at(to) is some(other) { @places[other] = @places[pane] }
   @places[pane] = to
+}
+
+pub spec fn Board.is_after_move(self, earlier: Board, pane: Pane, to: Place) -> Bool {
+  if frame.is_anchor(pane) or (to is :socket(socket) and frame.is_anchor(socket)) {
+    return identical(self, earlier)
+  }
+
+  @place_of(pane) == to and every other: Pane {
+    if other != pane {
+      @place_of(other) == earlier.place_of(if earlier.place_of(other) == to { pane } else { other })
+    }
+  }
 }
 
 pub fn Board.loose_count(self) -> Int { @places.count(place => place is :slot(_)) }

@@ -38,8 +38,9 @@ pub fn next(finished: [Rose]) -> Plan {
   }
 }
 
-spec fn follows_up(next_design: Design, earlier: Rose) -> Bool {
-  next_design.grade.hue_step < earlier.design.grade.hue_step
+pub spec fn follows_up(next_design: Design, earlier: Rose) -> Bool {
+  earlier.design.grade.finer() == next_design.grade
+    and next_design.grade.hue_step < earlier.design.grade.hue_step
     and next_design.grade.lightness_step < earlier.design.grade.lightness_step
     and any mistake in earlier.mistakes() { next_design.spans(mistake.shade.hue) }
 }

@@ -2,8 +2,9 @@
 import json { Json }
 import ./board { Board, Place }
 import ./frame { Pane }
-import ./planner { Reason }
+import ./planner { Plan, Reason }
 import ./rose { Rose }
+import ./design
 
 // `reason` is why the current window was chosen. Once it's lit, it's also the last of `finished`.
 pub type Session {
@@ -18,7 +19,19 @@ pub type Session {
 
 pub Session is Json
 
-pub fn Session.new(seed: Int) -> Session { Session.after([], seed) }
+pub fn Session.new(seed: Int) -> Session {
+  claim result.finished.is_empty() and result.current.design == design.opening
+  claim result.has_just_begun_window()
+
+  Session.after([], seed)
+}
+
+// The window on the bench is the one that was planned, and nothing has been done to it yet.
+pub spec fn Session.has_just_begun_window(self) -> Bool {
+  planner.next(@finished) == Plan { design: @current.design, reason: @reason }
+    and @current.board.is_freshly_dealt()
+    and not @is_lit
+}
 
 fn Session.after(take finished: List<Rose>, seed: Int) -> Session {
   proved require every judged in finished { judged.board.is_full() }
@@ -37,6 +50,8 @@ pub fn Session.move(edit self, pane: Pane, to: Place) {
   // A result can't be mended after the sun has shown it.
   claim @finished == old @finished
   claim if old @is_lit { identical(self, old self) }
+  claim if not @is_lit { @current.board.is_after_move(old @current.board, pane, to) }
+  claim @differs_only_in_board(old self)
 
   if not @is_lit { @current.board.move(pane, to) }
 }
@@ -45,8 +60,17 @@ pub fn Session.move(edit self, pane: Pane, to: Place) {
 pub fn Session.rearrange(edit self, take earlier: Board) {
   claim @finished == old @finished
   claim if old @is_lit { identical(self, old self) }
+  claim if not @is_lit { @current.board == earlier }
+  claim @differs_only_in_board(old self)
 
   if not @is_lit { @current.board = earlier }
+}
+
+pub spec fn Session.differs_only_in_board(self, earlier: Session) -> Bool {
+  @finished == earlier.finished
+    and @current.design == earlier.current.design
+    and @reason == earlier.reason
+    and @is_lit == earlier.is_lit
 }
 
 pub fn Session.let_sun_in(edit self) {
@@ -54,6 +78,7 @@ pub fn Session.let_sun_in(edit self) {
   spec counts = not old @is_lit and old @current.board.is_full()
   claim if counts { @is_lit and @finished == old @finished + [old @current] }
   claim if not counts { identical(self, old self) }
+  claim @current == old @current and @reason == old @reason
 
   if @is_lit or not @current.board.is_full() { return }
   @finished.push(@current)
@@ -64,6 +89,13 @@ pub fn Session.begin_next(edit self, seed: Int) {
   // Work that hasn't been judged is never thrown away.
   claim if not old @is_lit { identical(self, old self) }
   claim @finished == old @finished and not @is_lit
+  claim if old @is_lit { @has_just_begun_window() }
+
+  // Whatever the planner does, a window with mistakes is followed by a finer one across them.
+  spec judged = old @current
+  claim if old @is_lit and judged.design.grade != :hairline {
+    judged.mistakes().is_empty() or planner.follows_up(@current.design, judged)
+  }
 
   if @is_lit { self = Session.after(@finished, seed) }
 }

@@ -17,3 +17,15 @@ test "a session goes from the opening window to a finer one across its mistakes"
   expect session.current.design.spans(180) and session.current.design.spans(210)
   expect session.current.board == Board.deal(8)
 }
+
+test "a window can be rearranged until the sun has shown it, and not afterward" {
+  var session = Session(7)
+  session.move(1, :socket(2))
+  expect session.current.board.pane_at(:socket(2)) == 1
+
+  session.rearrange(Board.solved())
+  session.let_sun_in()
+  session.move(1, :socket(2))
+  session.rearrange(Board.deal(7))
+  expect session.is_lit and session.current.board == Board.solved()
+}
