@@ -13,20 +13,53 @@ pub type Outcome = home | wrong_lightness | wrong_hue
 pub data Trial { grade: Grade, hue: Hue, outcome: Outcome }
 
 pub fn trials_in(finished: [Rose]) -> List<Trial> {
-  finished.flat_map(judged => frame.sockets.filter_map(pane => trial_of(judged, pane)))
+  // Each pane that the player set is counted once, and nothing else is.
+  claim every trial: Trial {
+    result.count(it => it == trial) == finished.sum(judged => times_seen(trial, judged))
+  }
+
+  // So the map neither makes up a mix-up nor hides one.
+  claim every trial: Trial {
+    result.has(trial) == any judged in finished {
+      any pane: Pane { is_about(trial, judged, pane) }
+    }
+  }
+
+  var trials = List<Trial>()
+  for judged in finished { trials.append(trials_of(judged)) }
+
+  trials
+}
+
+fn trials_of(judged: Rose) -> List<Trial> {
+  claim every trial: Trial { result.count(it => it == trial) == times_seen(trial, judged) }
+
+  var trials = List<Trial>()
+  for pane in 0..frame.size {
+    if trial_of(judged, pane) is some(trial) { trials.push(trial) }
+  }
+
+  trials
+}
+
+spec fn times_seen(trial: Trial, judged: Rose) -> Int {
+  range_list(0, frame.size).count(pane => is_about(trial, judged, pane))
+}
+
+// The code goes by position. This goes by the shades that were exchanged.
+spec fn is_about(trial: Trial, judged: Rose, pane: Pane) -> Bool {
+  :socket(at) = judged.board.place_of(pane) else return false
+  (placed, wanted) = (judged.design.shade(pane), judged.design.shade(at))
+  not frame.is_anchor(pane)
+    and trial.grade == judged.design.grade
+    and trial.hue == placed.hue
+    and (trial.outcome == :home) == (placed == wanted)
+    and (trial.outcome == :wrong_hue) == (placed.hue != wanted.hue)
 }
 
 fn trial_of(judged: Rose, pane: Pane) -> Trial? {
   claim if judged.board.is_full() { (result is none) == frame.is_anchor(pane) }
-
-  // The outcome goes by position, and has to agree with the shades that were exchanged.
-  claim if result is some(trial) and judged.board.place_of(pane) is :socket(at) {
-    (placed, wanted) = (judged.design.shade(pane), judged.design.shade(at))
-    trial.grade == judged.design.grade
-      and trial.hue == placed.hue
-      and (trial.outcome == :home) == (placed == wanted)
-      and (trial.outcome == :wrong_hue) == (placed.hue != wanted.hue)
-  }
+  claim every trial: Trial { (result == trial) == is_about(trial, judged, pane) }
 
   if frame.is_anchor(pane) { return none }
   :socket(socket) = judged.board.place_of(pane) else return none
@@ -52,6 +85,8 @@ pub fn mark(trials: [Trial], grade: Grade, hue: Hue) -> Outcome? {
 }
 
 pub fn of_family(trials: [Trial], wanted: Family) -> List<Trial> {
+  claim result == trials.filter(trial => wanted.holds(trial.hue))
+
   trials.filter(trial => family.nearest(trial.hue) == wanted)
 }
 
@@ -78,6 +113,13 @@ pub fn finest_in_order(trials: [Trial]) -> Grade? {
       and trials.all(trial => trial.outcome != :wrong_hue or trial.grade.hue_step < grade.hue_step)
   }
 
+  // Credit that was earned is never withheld.
+  claim every trial in trials {
+    if trials.all(it => it.outcome != :wrong_hue or it.grade.hue_step < trial.grade.hue_step) {
+      result is some(grade) and grade.hue_step <= trial.grade.hue_step
+    }
+  }
+
   failed_step = widest_mixup(trials)?.hue_step else 0
   Grade.all.last_where(
     grade => grade.hue_step > failed_step and trials.any(it => it.grade == grade)
@@ -86,6 +128,16 @@ pub fn finest_in_order(trials: [Trial]) -> Grade? {
 
 // The families in which the widest mix-ups happened.
 pub fn hardest_families(trials: [Trial]) -> List<Family> {
+  claim every named: Family {
+    result.has(named) == any trial in trials {
+      named.holds(trial.hue) and trial.outcome == :wrong_hue and widest_mixup(trials) == trial.grade
+    }
+  }
+
+  // The map's sentence about mix-ups always has a family to name.
+  claim result.is_empty() == (widest_mixup(trials) is none)
+
   widest = widest_mixup(trials) else return []
-  Family.all.filter(it => widest_mixup(of_family(trials, it)) == widest)
+  worst = trials.filter(trial => trial.grade == widest and trial.outcome == :wrong_hue)
+  Family.all.filter(named => worst.any(trial => family.nearest(trial.hue) == named))
 }

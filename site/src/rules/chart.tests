@@ -25,3 +25,14 @@ test "a flawless fine window doesn't outweigh a mix-up in a coarser one" {
   expect finest_in_order(rose) == :gentle and widest_mixup(rose) == :subtle
   expect finest_in_order(coral) == :faint and widest_mixup(coral) is none
 }
+
+test "only the families of the widest mix-ups are named, once each and in the wheel's order" {
+  fine = restored(:faint, 120, swaps: [(1, 2)])
+  wide = restored(:gentle, 300, swaps: [(3, 4), (5, 6)])  // These are 336°, 348°, 0° and 12°.
+  expect hardest_families(trials_in([fine, wide, wide])) == [:rose, :orchid]
+}
+
+test "a mix-up of lightness alone costs no credit for hue" {
+  trials = trials_in([restored(:hairline, 0, swaps: [(1, 25)]), restored(:bold, 0)])
+  expect finest_in_order(trials) == :hairline and hardest_families(trials).is_empty()
+}

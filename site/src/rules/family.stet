@@ -18,8 +18,11 @@ pub table Family | title: Str {
 
 pub fn Family.hue(self) -> Hue { 30 * Int(self) }
 
+pub spec fn Family.holds(self, hue: Hue) -> Bool { glass.degrees_apart(@hue(), hue) < 15 }
+
 pub fn nearest(hue: Hue) -> Family {
-  claim glass.degrees_apart(result.hue(), hue) < 15
+  // A hue is in just one family, so the table's rows neither share a pane nor leave one out.
+  claim every named: Family { named.holds(hue) == (named == result) }
 
   Family.all[(hue + 15) % 360 / 30]
 }
