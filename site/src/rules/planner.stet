@@ -21,7 +21,22 @@ pub fn next(finished: [Rose]) -> Plan {
       and covered == finished[index].mistakes().count(it => result.design.spans(it.shade.hue))
   }
 
-  claim if result.reason == :after_flawless { finished.last()?.mistakes().is_empty() == true }
+  // No mistake is forgotten: other hues are only tried when none is waiting for a closer look.
+  claim result.reason is :follow_up(_, _) or every index in 0..finished.size {
+    every mistake in finished[index].mistakes() { not is_waiting(finished, index, mistake) }
+  }
+
+  claim if result.reason is :follow_up(index, _) {
+    is_best_follow_up(result.design, finished, index)
+  }
+
+  claim (result.reason == :opening) == finished.is_empty()
+  claim if result.reason == :after_flawless {
+    finished.last() is some(last)
+      and last.mistakes().is_empty()
+      and last.design.grade.finer() == result.design.grade
+  }
+
   claim if result.reason == :after_finest { finished.last()?.design.grade == :hairline }
 
   latest = finished.last() else return Plan { design: design.opening, reason: :opening }
@@ -45,9 +60,33 @@ pub spec fn follows_up(next_design: Design, earlier: Rose) -> Bool {
     and any mistake in earlier.mistakes() { next_design.spans(mistake.shade.hue) }
 }
 
+// A mistake waits until a later window, one grade finer, has spanned its hue.
+spec fn is_waiting(finished: [Rose], index: Int, mistake: Mistake) -> Bool {
+  finer = finished[index].design.grade.finer() else return false
+  every later in finished[index + 1..] {
+    later.design.grade != finer or not later.design.spans(mistake.shade.hue)
+  }
+}
+
+// It spans a mistake that's waiting, and no design of its grade would span more of them.
+spec fn is_best_follow_up(chosen: Design, finished: [Rose], index: Int) -> Bool {
+  spans_the_most(chosen, finished[index].mistakes().filter(it => is_waiting(finished, index, it)))
+}
+
+spec fn spans_the_most(chosen: Design, mistakes: [Mistake]) -> Bool {
+  spanned = mistakes.count(it => chosen.spans(it.shade.hue))
+  spanned > 0 and every other: Design {
+    other.grade != chosen.grade or mistakes.count(it => other.spans(it.shade.hue)) <= spanned
+  }
+}
+
 // A finer window across those of one window's mistakes that no finer one has spanned since.
 fn follow_up(finished: [Rose], index: Size) -> Plan? {
   require index < finished.size
+  claim (result is none)
+    == every mistake in finished[index].mistakes() { not is_waiting(finished, index, mistake) }
+
+  claim if result is some(plan) { is_best_follow_up(plan.design, finished, index) }
 
   grade = try finished[index].design.grade.finer()
   mistakes = finished[index].mistakes()
@@ -68,11 +107,29 @@ fn across(grade: Grade, mistakes: [Mistake]) -> Design {
   require not mistakes.is_empty()
   claim result.grade == grade
   claim any mistake in mistakes { result.spans(mistake.shade.hue) }
+  claim spans_the_most(result, mistakes)
 
   var best = Design.around(grade, mistakes[0].shade.hue)
-  for hue in grade.hues() {
+  hues = grade.hues()
+  for at, hue in hues {
+    invariant every tried in hues[..at] {
+      count_spanned(Design.around(grade, tried), mistakes) <= count_spanned(best, mistakes)
+    }
+
     candidate = Design.around(grade, hue)
     if fit(candidate, mistakes) > fit(best, mistakes) { best = candidate }
+  }
+
+  // Any design has the same arc as the candidate that's around its center.
+  prove every other: Design {
+    if other.grade == grade {
+      count_spanned(other, mistakes) <= count_spanned(best, mistakes)
+    }
+  } by {
+    prove hues[other.center_hue() / grade.hue_step] == other.center_hue()
+    prove Design.around(grade, other.center_hue()).first_hue == other.first_hue
+    prove count_spanned(Design.around(grade, other.center_hue()), mistakes)
+      == count_spanned(other, mistakes)
   }
 
   spanned = mistakes.filter(mistake => best.spans(mistake.shade.hue))
