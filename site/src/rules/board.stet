@@ -31,6 +31,7 @@ pub fn Board.solved() -> Board {
 // A frame that holds only its anchors, with the other panes shuffled in the crate.
 pub fn Board.deal(seed: Int) -> Board {
   claim result.is_freshly_dealt()
+  claim never panics
 
   var board = Board.solved()
   var loose = frame.sockets.filter(pane => not frame.is_anchor(pane))

@@ -39,6 +39,9 @@ pub fn next(finished: [Rose]) -> Plan {
 
   claim if result.reason == :after_finest { finished.last()?.design.grade == :hairline }
 
+  // There's always a next window, however the earlier ones went.
+  claim never panics
+
   latest = finished.last() else return Plan { design: design.opening, reason: :opening }
   if follow_up(finished, finished.size - 1) is some(plan) { return plan }
 
@@ -112,6 +115,7 @@ fn across(grade: Grade, mistakes: [Mistake]) -> Design {
   var best = Design.around(grade, mistakes[0].shade.hue)
   hues = grade.hues()
   for at, hue in hues {
+    invariant count_spanned(best, mistakes) > 0
     invariant every tried in hues[..at] {
       count_spanned(Design.around(grade, tried), mistakes) <= count_spanned(best, mistakes)
     }
@@ -138,7 +142,11 @@ fn across(grade: Grade, mistakes: [Mistake]) -> Design {
 
 fn fit(candidate: Design, mistakes: [Mistake]) -> (Int, Int) {
   hues = mistakes.map(mistake => mistake.shade.hue).filter(hue => candidate.spans(hue))
-  spread = hues.sum(hue => glass.degrees_apart(hue, candidate.center_hue()).pow(2))
+  spread = hues.sum(hue => {
+    gap = glass.degrees_apart(hue, candidate.center_hue())
+    gap * gap
+  })
+
   (count_spanned(candidate, mistakes), -spread)
 }
 
