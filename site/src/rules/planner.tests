@@ -64,3 +64,101 @@ test "no window of the same grade spans more mistakes" (swaps: List<(Pane, Pane)
 
   expect next([last]).reason == :follow_up(0, counts.max() else 0)
 }
+
+// What follows judges each plan of a whole session. It has its own arithmetic, so that it shares no
+// slip with the planner, and it accepts any of the designs that tie.
+type Swaps = List<(Pane, Pane)> where it.size <= 4
+type Windows = List<Swaps> where it.size <= 12
+
+test "each window of a session is the best that could follow" (windows: Windows) {
+  var finished = List<Rose>()
+
+  // The flawless windows at the end reach the finest grade, and the mistakes that had to wait.
+  for number in 0..windows.size + 8 {
+    board = restored(:bold, 0, swaps: windows.get(number) else []).board
+    finished.push(Rose { design: next(finished).design, board })
+    expect_best_plan(finished)
+  }
+}
+
+test "play goes on at the finest grade once every hue of every grade has been tried" {
+  var finished = List<Rose>()
+  for _ in 0..45 {
+    finished.push(Rose { design: next(finished).design, board: restored(:bold, 0).board })
+    expect_best_plan(finished)
+  }
+
+  expect next(finished).reason == :after_finest and next(finished).design.grade == :hairline
+}
+
+fn expect_best_plan(finished: [Rose]) {
+  plan = next(finished)
+
+  // The latest window's mistakes come first, and then the oldest window's.
+  turns = List.filled_by(finished.size, at => (at - 1).floor_mod(finished.size))
+  if turns.first_where(at => not left_over(finished, at).is_empty()) is some(index) {
+    expect plan.reason is :follow_up(about, _) and about == index
+    expect_centered(plan.design, left_over(finished, index))
+  } else {
+    expect plan.design.grade.hue_step == step_with_no_mistakes(finished)
+    expect rivals(plan.design)
+      .all(it => staleness(it, finished) >= staleness(plan.design, finished))
+  }
+}
+
+fn expect_centered(chosen: Design, waiting: [Mistake]) {
+  expect rivals(chosen).all(rival => misfit(rival, waiting) >= misfit(chosen, waiting))
+
+  reached = waiting.filter(it => is_on_arc(chosen, it.shade.hue))
+  mean = reached.sum(it => it.shade.lightness) / reached.size
+  step = chosen.grade.lightness_step
+  expect chosen.lightness == min(max(mean, 59 + step), 79 - step)
+}
+
+// How many mistakes a design misses, and then how far the others are from its sixth spoke.
+fn misfit(rival: Design, waiting: [Mistake]) -> (Int, Int) {
+  reached = waiting.filter(it => is_on_arc(rival, it.shade.hue))
+  gaps = reached.map(it => degrees_along(rival, it.shade.hue) - 5 * rival.grade.hue_step)
+  (waiting.size - reached.size, gaps.sum(gap => gap * gap))
+}
+
+// How many of a design's hues were tried at its grade, and then how often they were seen at any.
+fn staleness(rival: Design, finished: [Rose]) -> (Int, Int) {
+  step = rival.grade.hue_step
+  hues = List.filled_by(12, spoke => rival.first_hue + spoke * step)
+  seen = finished.sum(earlier => hues.count(hue => is_on_arc(earlier.design, hue)))
+  (hues.count(hue => was_shown(finished, step, hue)), seen)
+}
+
+fn step_with_no_mistakes(finished: [Rose]) -> Int {
+  if finer_step(finished[finished.size - 1]) is some(step) { return step }
+  for step in [30, 12, 6, 4] {
+    if List.filled_by(360 / step, at => at * step).any(hue => not was_shown(finished, step, hue)) {
+      return step
+    }
+  }
+
+  2
+}
+
+fn left_over(finished: [Rose], index: Int) -> List<Mistake> {
+  step = finer_step(finished[index]) else return []
+  finished[index].mistakes().filter(it => not was_shown(finished[index + 1..], step, it.shade.hue))
+}
+
+fn finer_step(judged: Rose) -> Int? {
+  [12, 6, 4, 2].first_where(step => step < judged.design.grade.hue_step)
+}
+
+fn rivals(chosen: Design) -> List<Design> {
+  step = chosen.grade.hue_step
+  List.filled_by(360 / step, at => Design { ..chosen, first_hue: at * step })
+}
+
+fn was_shown(roses: [Rose], step: Int, hue: Int) -> Bool {
+  roses.any(it => it.design.grade.hue_step == step and is_on_arc(it.design, hue))
+}
+
+fn is_on_arc(arc: Design, hue: Int) -> Bool { degrees_along(arc, hue) <= 11 * arc.grade.hue_step }
+
+fn degrees_along(arc: Design, hue: Int) -> Int { (hue + 360 - arc.first_hue) % 360 }
