@@ -136,3 +136,18 @@ test "random use breaks nothing" {
   set_time_limit(120s)
   open_after([[(1, 2)]]).run_random_steps(60)
 }
+
+// Two copies of the page in one tab's history share its storage, and Back can wake the older one.
+test "Undo doesn't reach into a window that another copy of the page has dealt" {
+  tab = open_tab("/")
+  click_both(tab, slot(0), socket(1))
+  click_both(tab, slot(1), socket(2))
+
+  var later = played([[]])
+  later.begin_next(1)
+  tab.store(:session, "session", json.encode(later), is_heard: false)
+  tab.click("Undo")
+  expect tab.texts(css(".eyebrow")) == ["Window 2 · Gentle steps of 12°"]
+  expect tab.count(css(".slot rect")) == 30
+  expect tab.is_disabled("Undo")
+}

@@ -1,16 +1,19 @@
 // The session that's being played. Views read it from here, and change it by these functions.
 import storage
 import extra/undo { History }
-import ./rules/board { Board, Place }
+import ./rules/board { Place }
+import ./rules/rose { Rose }
 import ./rules/session { Session }
 
 var first_session = Session(new_seed())
 
 // Results are about one screen and one sitting, so they outlast a reload but not the tab.
-live saved = storage.slot("session", @first_session, area: :session)
+live saved =
+  storage.slot("session", @first_session, area: :session, on.outside_change: forget_moves())
+
 live sitting = @saved.value
 
-var history = History<Board>.new()
+var history = History<Rose>.new()
 
 // The first of the two places that make a move. It may hold a pane or be empty.
 pub var chosen: Place? = none
@@ -51,31 +54,36 @@ pub fn exchange(first: Place, second: Place) {
   (from, to) = if @rose.board.pane_at(first) is none { (second, first) } else { (first, second) }
   pane = @rose.board.pane_at(from) else return
   if to.is_fixed() { return }
-  @history.record(@rose.board)
+  @history.record(@rose)
   @saved.change(it => it.move(pane, to))
 }
 
 pub fn undo_move() {
   let_go()
-  var earlier = copy @rose.board
+  var earlier = copy @rose
   if @history.undo(edit earlier) { @saved.change(it => it.rearrange(copy earlier)) }
 }
 
 pub fn let_sun_in() {
-  let_go()
-  @history.clear()
+  forget_moves()
   @saved.change(it => it.let_sun_in())
 }
 
 pub fn begin_next() {
+  // A drag that was under way when the sun came in may have been dropped since.
+  forget_moves()
   seed = new_seed()
   @saved.change(it => it.begin_next(seed))
 }
 
 pub fn start_over() {
+  forget_moves()
+  @saved.set(Session(new_seed()))
+}
+
+fn forget_moves() {
   let_go()
   @history.clear()
-  @saved.set(Session(new_seed()))
 }
 
 pub fn let_go() { (@chosen, @met_anchor) = (none, false) }

@@ -57,13 +57,16 @@ pub fn Session.move(edit self, pane: Pane, to: Place) {
 }
 
 // Goes back to an earlier arrangement of the current window, for Undo.
-pub fn Session.rearrange(edit self, take earlier: Board) {
+pub fn Session.rearrange(edit self, take earlier: Rose) {
   claim @finished == old @finished
   claim if old @is_lit { identical(self, old self) }
-  claim if not @is_lit { @current.board == earlier }
   claim @differs_only_in_board(old self)
 
-  if not @is_lit { @current.board = earlier }
+  // Work on other glass is never passed off as work on this.
+  claim @current == earlier or identical(self, old self)
+  claim if not @is_lit and earlier.design == @current.design { @current == earlier }
+
+  if not @is_lit and earlier.design == @current.design { @current = earlier }
 }
 
 pub spec fn Session.differs_only_in_board(self, earlier: Session) -> Bool {

@@ -1,3 +1,5 @@
+import ./fixtures { restored }
+
 test "a session goes from the opening window to a finer one across its mistakes" {
   var session = Session(7)
   expect session.number() == 1 and session.current.design.grade == :bold
@@ -23,9 +25,15 @@ test "a window can be rearranged until the sun has shown it, and not afterward" 
   session.move(1, :socket(2))
   expect session.current.board.pane_at(:socket(2)) == 1
 
-  session.rearrange(Board.solved())
+  session.rearrange(session.current.as_made())
   session.let_sun_in()
   session.move(1, :socket(2))
-  session.rearrange(Board.deal(7))
+  session.rearrange(Session(7).current)
   expect session.is_lit and session.current.board == Board.solved()
+}
+
+test "an arrangement of other glass is refused" {
+  var session = Session(7)
+  session.rearrange(restored(:gentle, 0))
+  expect session == Session(7)
 }

@@ -1,5 +1,7 @@
+import json
 import test_tabs { css, open_blank_tab, open_tab }
-import ../player { slot, slot_color, socket, socket_color }
+import ../player { open_saved, slot, slot_color, socket, socket_color }
+import ../rules/session { Session }
 
 with test_tabs
 
@@ -67,4 +69,22 @@ test "Escape ends a drag, and Undo can't change the pane that's in the hand" {
     tab.pointer_up()
     expect socket_color(tab, lands_in) == first
   }
+}
+
+test "a pane that's dropped after the sun has come in leaves nothing for the next window's Undo" {
+  var sitting = Session(0)
+  sitting.rearrange(sitting.current.as_made())
+  tab = open_saved(json.encode(sitting))
+  tab.hover(socket(29))
+  tab.pointer_down()
+  tab.point_at(css("#frame"), -101.0, 379.0)
+  expect tab.count(css("#socket-30.target")) == 1
+  tab.press_in("Let the sun in", "enter")
+  tab.pointer_up()
+  expect tab.texts(css("h2")) == ["Every pane is home"]
+
+  tab.click("Open the next crate")
+  expect tab.is_disabled("Undo")
+  tab.press("ctrl+z")
+  expect tab.count(css(".slot rect")) == 30 and tab.count(css(".carried, .lifted, .target")) == 0
 }
