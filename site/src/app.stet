@@ -10,6 +10,9 @@ import ./views/sorting { Sorting }
 import ./views/verdict { Verdict }
 import ./workshop
 
+// Starting over clears the results, so no handler may do it until the player has said yes.
+claim before workshop.start_over() { dialog.confirm returned true }
+
 table Room | title: Str {
   bench    | "Workshop"
   map      | "Your map"

@@ -51,8 +51,7 @@ fn is_change_of_mind(first: Place, second: Place) -> Bool {
 
 pub fn exchange(first: Place, second: Place) {
   (@chosen, @met_anchor) = (none, second.is_fixed())
-  (from, to) = if @rose.board.pane_at(first) is none { (second, first) } else { (first, second) }
-  pane = @rose.board.pane_at(from) else return
+  (pane, to) = @rose.board.move_between(first, second) else return
   if to.is_fixed() { return }
   @history.record(@rose)
   @saved.change(it => it.move(pane, to))

@@ -92,6 +92,16 @@ pub spec fn Board.is_after_move(self, earlier: Board, pane: Pane, to: Place) -> 
   }
 }
 
+// The move that exchanges what two places hold, unless both are empty.
+pub fn Board.move_between(self, first: Place, second: Place) -> (Pane, Place)? {
+  claim (result is none) == (@pane_at(first) is none and @pane_at(second) is none)
+  claim if result is some((pane, to)) {
+    (@place_of(pane), to) == (first, second) or (@place_of(pane), to) == (second, first)
+  }
+
+  if @pane_at(first) is some(pane) { (pane, second) } else { (try @pane_at(second), first) }
+}
+
 pub fn Board.loose_count(self) -> Int { @places.count(place => place is :slot(_)) }
 
 pub fn Board.is_full(self) -> Bool {
