@@ -122,3 +122,14 @@ test "starting a new session asks first, and then clears everything" {
   tab.click("Your map")
   expect tab.texts(css(".eyebrow")) == ["No windows yet"]
 }
+
+test "a window that's still on the bench isn't on the map" {
+  tab = open_after([[(1, 13)]])
+  tab.click("Open the next crate")
+  for at in 0..4 { click_both(tab, slot(at), socket(at + 1)) }
+
+  tab.click("Your map")
+  expect tab.texts(css(".eyebrow")) == ["1 window · 28 of 30 panes home"]
+  expect tab.texts(css(".summary"))
+    == ["You have put every hue in order so far, in steps as fine as 30°."]
+}

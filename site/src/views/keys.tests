@@ -1,4 +1,4 @@
-import test_tabs { open_tab }
+import test_tabs { css, open_tab }
 import ../player { slot, slot_color, socket, socket_color }
 
 with test_tabs
@@ -16,4 +16,16 @@ test "a pane can be set with the keyboard alone" {
 
   tab.press("tab")
   expect tab.is_focused(slot(7))
+}
+
+test "the arrow keys go clockwise and inward, and follow the crate's columns at either width" {
+  tab = open_tab("/")
+  tab.resize(each(390, 1280), 800)
+  tab.focus(socket(35))
+  for key in ["right", "right", "down", "down", "down"] { tab.press(key) }
+  expect tab.is_focused(socket(1))
+
+  tab.press_in(slot(23), "up")
+  (from, to) = (tab.bounding_box(slot(23)), tab.bounding_box(css(":focus")))
+  expect to.x == from.x and from.height < from.y - to.y < 2.0 * from.height
 }

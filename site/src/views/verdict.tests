@@ -1,6 +1,8 @@
 import json
 import test_tabs { css, open_tab }
-import ../player { click_both, open_after, open_saved, restore, slot, socket }
+import ../player {
+  click_both, open_after, open_saved, restore, slot, slot_color, socket, socket_color,
+}
 import ../rules/design
 import ../rules/frame
 import ../rules/session { Session }
@@ -90,4 +92,31 @@ test "coming back to a sunlit window by the arrow keys leaves the focus on the t
   tab.click("Your map")
   tab.press("left")
   expect tab.count(css(".sunlit")) == 1 and tab.is_focused("Workshop")
+}
+
+test "the finest window is drawn in 36 colors, and an easier one follows it" {
+  set_time_limit(120s)
+
+  // These swap 180° with 150°, 168°, 174° and 176°, so the fifth window is centered on 178°.
+  tab = open_after(List.filled(4, [(17, 18)]))
+  tab.click("Open the next crate")
+  expect tab.texts(css(".eyebrow")) == ["Window 5 · Hairline steps of 2°"]
+  loose = List.filled_by(30, at => at).filter_map(at => slot_color(tab, at))
+  expect Set.of(loose + frame.sockets.filter_map(at => socket_color(tab, at))).size == 36
+
+  restore(tab, design.Design { grade: :hairline, first_hue: 168, lightness: 69 }, swaps: [(1, 2)])
+  tab.click("Let the sun in")
+  expect tab.texts(css("h2")) == ["28 of 30 found their way home"]
+  expect tab.texts(css(".next p")) == [
+    "Next · Gentle steps of 12°",
+    "Steps don't come any finer, so it's time for hues you've seen less of.",
+  ]
+}
+
+test "mistakes that had to wait are put down to their own window" {
+  tab = open_after([[(1, 2), (7, 8), (31, 32)], []])
+  expect tab.texts(css(".next p")) == [
+    "Next · Gentle steps of 12°",
+    "A closer look at the colors of 2 panes that you misplaced in window 1.",
+  ]
 }
