@@ -21,20 +21,32 @@ In site/src, rules/ has the rules, workshop.stet has the state, and views/ has t
 - The page can't know whether a given screen really shows all 8 bits. The glow and shadow of a sunlit window are decoration, and glass that's being sorted is drawn flat.
 
 **Every pane has exactly one home.**
-- Proved: each pane is in one place, no two share a place, and the anchors never move. A move changes only its pane and the one that it displaces. A window's mistakes are just the panes that sit in another's socket.
-- Proved: only a full window is judged, it counts once, and no move or Undo changes it afterward.
-- Only tested: that the crate is dealt full and shuffled.
+- Proved: with the anchors in place, just one arrangement has smooth rings, and it's the one with every pane at home. Smooth means that neighbors are equally light and one step of hue apart, in either direction.
+- Proved: each pane is in one place, no two share a place, and the anchors never move. A new window has all its other panes in the crate.
+- Proved: a move in the session puts its pane where it was sent, trades places with any pane there, and changes nothing else. It does nothing if it involves an anchor.
+- Proved: a window's mistakes are just the panes that sit in another's socket, each counted once. The list of mix-ups has each pair once.
+- Proved: only a full window is judged, it counts once, and no move or Undo changes it afterward. Undo never brings in an arrangement from a window of other shades.
+- Only tested: that the crate is shuffled, and that Undo goes back one move at a time.
 
 **Finer steps come from the player's actual errors.**
-- Proved: a window with mistakes, unless it's of the finest grade, is followed by one with finer steps whose arc of hues takes in at least one misplaced pane. When a window is said to follow up on some number of misplaced panes, that number is right.
-- Only tested: that it takes in as many of them as it can, is centered on their hues and lightness, and that the rest get a window later.
-- The brief doesn't say what follows when there's no error to follow. Here a flawless window leads to a finer one in hues that have been tried less. After the finest grade, play goes back to the easiest one that hasn't been all round the circle. The page says which of these happened.
+- Proved: after a window with mistakes, unless it's of the finest grade, the session deals one of the very next grade, whose arc of hues takes in at least one misplaced pane. When a window is said to follow up on some number of misplaced panes, that number is right.
+- Proved: a mistake waits until a later window, one grade finer, has taken in its hue. While any is waiting, the next window is a follow-up, and no arc of its grade would take in more of the waiting mistakes of the window that it's about. Mistakes at the finest grade don't wait.
+- Proved: planning and dealing a window never panic.
+- Only tested, against a plain model over generated sessions: that a follow-up is centered on its mistakes' hues and lightness, and that older windows get their turn oldest first.
+- The brief doesn't say what follows when no mistake is waiting. Here a flawless window leads to the next grade, which is proved, in hues that have been tried less. After the finest grade, play goes back to the easiest one that hasn't been all round the circle, or stays at the finest if they all have. Those choices of hues and of an easier grade are only tested. The page says which of these happened.
 
 **Results describe this screen and session, and are never a diagnosis.**
-- Proved: a hue's mark is the worst outcome that it had at that grade, and it has none if it wasn't tried. Anchors earn no credit. The "widest steps mixed up" are the widest at which a hue was, and the "finest steps in order" were tried, and are wider than those.
-- Only tested: gathering the panes of all windows and grouping them by family, that no finer steps deserved the credit, that both screens of results say they aren't a diagnosis, and that results stay in their tab.
+- Proved: the results count each pane that the player set in a finished window once, with its own hue, grade and outcome. Anchors earn no credit. Each pane is counted in just one family, the one nearest to its hue.
+- Proved: a hue's mark is the worst outcome that it had at that grade, and it has none if it wasn't tried.
+- Proved: the "widest steps mixed up" are the widest at which a hue was, and the families named with them are just those in which that happened. The "finest steps in order" are the finest that were tried and are wider than those, and are only left blank if there are none.
+- Proved, on Stet's experimental model of a page: no handler calls `workshop.start_over`, which clears the results, until the player has said yes.
+- Only tested: the table's counts, the order in which families are named, that both screens of results say they aren't a diagnosis, and that results stay in their tab.
 
-All that's drawn, and every gesture, is only tested. The page tests sort panes by the colors on the screen, and read back the verdict, the map, the gallery and the table.
+## Where the proofs stop
+- Apart from the one about starting over, they cover rules/, up to the `Session` that the page keeps and the figures that it reads.
+- All that's drawn or worded, every gesture, and what workshop.stet passes to the session are only tested. The page tests sort panes by their colors, compare a run of clicks, drags, Undo and reloads with a plain list, and read back the verdict, the map, the gallery and the table.
+- Those tests read each pane's `fill`, and not its pixels, so they wouldn't notice a style that tinted the glass.
+- A saved session is checked as it's loaded, and a new one begins if a board, a design or a judged window breaks its rules. That its windows were the ones planned isn't checked again.
 
 ## Stet's parts
 
