@@ -58,3 +58,10 @@ pub fn open_saved(saved: Str) -> BrowserTab {
 pub fn open_after(windows: [List<(Pane, Pane)>]) -> BrowserTab {
   open_saved(json.encode(played(windows)))
 }
+
+// The first window with every pane at home, before the sun has come in.
+pub fn open_full_frame() -> BrowserTab {
+  var sitting = Session(0)
+  sitting.rearrange(sitting.current.as_made())
+  open_saved(json.encode(sitting))
+}

@@ -1,7 +1,5 @@
-import json
 import test_tabs { css, open_blank_tab, open_tab }
-import ../player { open_saved, slot, slot_color, socket, socket_color }
-import ../rules/session { Session }
+import ../player { open_full_frame, slot, slot_color, socket, socket_color }
 
 with test_tabs
 
@@ -72,9 +70,7 @@ test "Escape ends a drag, and Undo can't change the pane that's in the hand" {
 }
 
 test "a pane that's dropped after the sun has come in leaves nothing for the next window's Undo" {
-  var sitting = Session(0)
-  sitting.rearrange(sitting.current.as_made())
-  tab = open_saved(json.encode(sitting))
+  tab = open_full_frame()
   tab.hover(socket(29))
   tab.pointer_down()
   tab.point_at(css("#frame"), -101.0, 379.0)
@@ -87,4 +83,18 @@ test "a pane that's dropped after the sun has come in leaves nothing for the nex
   expect tab.is_disabled("Undo")
   tab.press("ctrl+z")
   expect tab.count(css(".slot rect")) == 30 and tab.count(css(".carried, .lifted, .target")) == 0
+}
+
+test "two panes that are each held up to an anchor and put back don't trade places" {
+  tab = open_full_frame()
+  for at in [29, 30] {
+    tab.hover(socket(at))
+    tab.pointer_down()
+    tab.hover(socket(35))
+    tab.hover(socket(at))
+    tab.pointer_up()
+  }
+
+  tab.click("Let the sun in")
+  expect tab.texts(css("h2")) == ["Every pane is home"]
 }
