@@ -1,5 +1,5 @@
-import test_tabs { css, open_blank_tab, open_tab }
-import ../player { open_full_frame, slot, slot_color, socket, socket_color }
+import test_tabs { BrowserTab, css, open_blank_tab, open_tab }
+import ../player { click_both, open_full_frame, slot, slot_color, socket, socket_color }
 
 with test_tabs
 
@@ -97,4 +97,49 @@ test "two panes that are each held up to an anchor and put back don't trade plac
 
   tab.click("Let the sun in")
   expect tab.texts(css("h2")) == ["Every pane is home"]
+}
+
+// The ways to end a drag without putting the pane in another place.
+type Retreat = put_back | onto_anchor | onto_wall | escape_away | escape_back | escape_at_once
+
+fn lift_and_retreat(tab: BrowserTab, from: Str, retreat: Retreat) {
+  tab.hover(from)
+  tab.pointer_down()
+  if retreat != :escape_at_once { tab.hover(socket(35)) }
+  if retreat is :put_back | :escape_back { tab.hover(from) }
+  if retreat == :onto_wall { tab.hover(css("h1")) }
+  if retreat == :escape_away { tab.hover(socket(33)) }
+  if retreat is :escape_away | :escape_back | :escape_at_once { tab.press("escape") }
+  tab.pointer_up()
+}
+
+test "a drag that takes its pane nowhere moves nothing, and chooses nothing" {
+  set_time_limit(120s)
+  (from, chosen) = (each(slot(0), socket(29)), each(none, some(socket(1)), some(socket(2))))
+  tab = open_full_frame()
+  click_both(tab, socket(1), slot(0))
+  tab.reload()
+  for retreat in Retreat.all {
+    if chosen is some(place) { tab.click(place) }
+    lift_and_retreat(tab, from, retreat)
+    expect tab.is_disabled("Undo") and tab.attribute(from, "aria-pressed") == "false"
+    tab.press("escape")
+  }
+}
+
+test "a click, a tap or Enter still chooses a pane after a drag that took it nowhere" {
+  set_time_limit(120s)
+  means = each("click", "tap", "enter")
+  tab = open_tab("/")
+  for retreat in Retreat.all {
+    lift_and_retreat(tab, slot(0), retreat)
+    match means {
+      "click" => tab.click(slot(0))
+      "tap" => tab.tap(slot(0))
+      else => tab.press_in(slot(0), means)
+    }
+
+    expect tab.attribute(slot(0), "aria-pressed") == "true"
+    tab.press("escape")
+  }
 }
