@@ -1,37 +1,53 @@
 // Dragging a pane. Nothing moves until the drop, so an interrupted drag has nothing to undo.
+import browser
 import page
 import extra/sortable/dragging
 import ../rules/board { Place }
 import ../workshop
 import ./tracery
 
+// A click may wander this many pixels. A pane that goes any further has been carried.
+const click_slack = 16.0
+
 // Where the pane was lifted from, and where it would land.
 pub var origin: Place? = none
 pub var target: Place? = none
 
-live drag = dragging.drag<Place>(
-  on.lift: lift(value),
-  on.follow: @target = place_at(@drag.pointer),
-  on.drop: drop(),
-  on.cancel: forget(),
-)
+var pressed_at = dragging.Point { x: 0.0, y: 0.0 }
+
+live drag =
+  dragging.drag<Place>(on.lift: lift(value), on.follow: aim(), on.drop: drop(), on.cancel: forget())
 
 // Glass has `touch-action: none`, so a finger can lift it without first resting on it.
 pub fn press(place: Place, event: PointerEvent) {
   if place.is_fixed() or workshop.rose.board.pane_at(place) is none { return }
-  @drag.begin(place, event.handle, on_handle: true)
+  if @drag.begin(place, event.handle, on_handle: true) {
+    @pressed_at = dragging.Point { x: event.client_x, y: event.client_y }
+  }
 }
 
 // A quick flick may have only the one move that lifts the pane, so that has to aim it too.
-fn lift(from: Place) { (@origin, @target) = (from, place_at(@drag.pointer)) }
+fn lift(from: Place) {
+  @origin = from
+  aim()
+}
 
-// A pane that's dropped where it was had an unsteady click, which its click handler will hear.
+fn aim() {
+  pointer = @drag.pointer
+  @target = place_at(pointer)
+  if (pointer.x - @pressed_at.x).hypot(pointer.y - @pressed_at.y) > click_slack { prevent_click() }
+}
+
+// The browser would take a release over the place that was pressed for a click on it.
+fn prevent_click() { @drag.capture_in(document.body) }
+
 fn drop() {
   if @origin is some(from) and @target is some(to) and from != to { workshop.exchange(from, to) }
   forget()
 }
 
 pub fn cancel() {
+  prevent_click()
   @drag.stop()
   forget()
 }

@@ -1,4 +1,4 @@
-import test_tabs { BrowserTab, css, open_blank_tab, open_tab }
+import test_tabs { BrowserTab, css, open_blank_tab, open_tab, wait }
 import ../player { click_both, open_full_frame, slot, slot_color, socket, socket_color }
 
 with test_tabs
@@ -135,7 +135,10 @@ test "a click, a tap or Enter still chooses a pane after a drag that took it now
     lift_and_retreat(tab, slot(0), retreat)
     match means {
       "click" => tab.click(slot(0))
-      "tap" => tab.tap(slot(0))
+      "tap" => {
+        wait(500ms)  // Stet takes a tap at the instant of the mouse's release for a double press.
+        tab.tap(slot(0))
+      }
       else => tab.press_in(slot(0), means)
     }
 
