@@ -146,3 +146,15 @@ test "a click, a tap or Enter still chooses a pane after a drag that took it now
     tab.press("escape")
   }
 }
+
+test "a drag that began in one window sets no pane of the next" {
+  tab = open_full_frame()
+  tab.hover(socket(29))
+  tab.pointer_down()
+  tab.hover(socket(30))
+  tab.press_in("Let the sun in", "enter")
+  tab.press_in("Open the next crate", "enter")
+  tab.hover(slot(3))
+  tab.pointer_up()
+  expect tab.count(css(".slot rect")) == 30
+}
