@@ -1,5 +1,7 @@
+import json
 import test_tabs { BrowserTab, css, open_blank_tab, open_tab, wait }
 import ../player { click_both, open_full_frame, slot, slot_color, socket, socket_color }
+import ../rules/session { Session }
 
 with test_tabs
 
@@ -157,4 +159,41 @@ test "a drag that began in one window sets no pane of the next" {
   tab.hover(slot(3))
   tab.pointer_up()
   expect tab.count(css(".slot rect")) == 30
+}
+
+// What the keyboard, or another copy of the page, can do while the mouse holds a pane.
+type Interruption = undo_button | undo_key | swap | next_window | new_session | outside_change
+
+fn interrupt(tab: BrowserTab, interruption: Interruption, held: Str) {
+  match interruption {
+    :undo_button => enter_each(tab, ["Undo"])
+    :undo_key => tab.press("ctrl+z")
+    :swap => enter_each(tab, [held, socket(5)])
+    :next_window => enter_each(tab, ["Let the sun in", "Open the next crate"])
+    :new_session =>
+      enter_each(tab, ["Let the sun in", "See your map", "Start a new session", "Clear them"])
+    :outside_change => tab.store(:session, "session", json.encode(Session(1)))
+  }
+}
+
+fn enter_each(tab: BrowserTab, targets: [Text]) {
+  for control in targets { tab.press_in(control, "enter") }
+}
+
+test "whatever happens during a drag, its release sets down the pane that was pressed, or none" {
+  set_time_limit(120s)
+  (interruption, is_lifted) = (each(Interruption.all), each(true, false))
+  tab = open_full_frame()
+  click_both(tab, socket(28), socket(29))
+  pressed = socket_color(tab, 29)
+  tab.hover(socket(29))
+  tab.pointer_down()
+  if is_lifted { tab.hover(socket(30)) }
+  interrupt(tab, interruption, socket(29))
+
+  was_there = slot_color(tab, 3)
+  tab.hover(slot(3))
+  tab.pointer_up()
+  expect [was_there, pressed].has(slot_color(tab, 3))
+  expect tab.count(css(".carried, .lifted, .target")) == 0
 }
