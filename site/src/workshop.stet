@@ -69,7 +69,6 @@ pub fn let_sun_in() {
 }
 
 pub fn begin_next() {
-  // A drag that was under way when the sun came in may have been dropped since.
   forget_moves()
   seed = new_seed()
   @saved.change(it => it.begin_next(seed))

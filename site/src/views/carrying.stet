@@ -18,6 +18,13 @@ var pressed_at = dragging.Point { x: 0.0, y: 0.0 }
 live drag =
   dragging.drag<Place>(on.lift: lift(value), on.follow: aim(), on.drop: drop(), on.cancel: forget())
 
+// A drag is about the window as it was pressed, so it ends if anything else changes that.
+task end_stale_drag {
+  restart on workshop.rose, workshop.is_lit
+
+  cancel()
+}
+
 // Glass has `touch-action: none`, so a finger can lift it without first resting on it.
 pub fn press(place: Place, event: PointerEvent) {
   if place.is_fixed() or workshop.rose.board.pane_at(place) is none { return }
@@ -47,7 +54,7 @@ fn drop() {
 }
 
 pub fn cancel() {
-  prevent_click()
+  if @drag.is_pressed { prevent_click() }
   @drag.stop()
   forget()
 }
