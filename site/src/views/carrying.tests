@@ -197,3 +197,15 @@ test "whatever happens during a drag, its release sets down the pane that was pr
   expect [was_there, pressed].has(slot_color(tab, 3))
   expect tab.count(css(".carried, .lifted, .target")) == 0
 }
+
+test "a pane that's carried by scrolling lands where it's let go" {
+  tab = open_tab("/")
+  tab.resize(700, 500)
+  held = slot_color(tab, 0)
+  tab.hover(slot(0))
+  tab.pointer_down()
+  tab.hover(socket(29))
+  tab.scroll_by(socket(29), 0.0, 75.0)
+  tab.pointer_up()
+  expect socket_color(tab, 29) is none and slot_color(tab, 5) == held
+}
