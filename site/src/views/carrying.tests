@@ -1,5 +1,5 @@
 import json
-import test_tabs { BrowserTab, css, open_blank_tab, open_tab, wait }
+import test_tabs { BoundingBox, BrowserTab, css, open_blank_tab, open_tab, wait }
 import ../player { click_both, open_full_frame, slot, slot_color, socket, socket_color }
 import ../rules/session { Session }
 
@@ -208,4 +208,34 @@ test "a pane that's carried by scrolling lands where it's let go" {
   tab.scroll_by(socket(29), 0.0, 75.0)
   tab.pointer_up()
   expect socket_color(tab, 29) is none and slot_color(tab, 5) == held
+}
+
+fn middle_of(tab: BrowserTab, place: Str) -> BoundingBox {
+  box = tab.bounding_box(place)
+  BoundingBox { x: box.x + box.width / 2.0, y: box.y + box.height / 2.0, width: 1.0, height: 1.0 }
+}
+
+test "however the page moves under a pane, the slot beneath it is marked and then takes it" {
+  set_time_limit(120s)
+  tab = open_full_frame()
+  tab.resize(700, 500)
+  held = socket_color(tab, 29)
+  tab.scroll_by(socket(29), 0.0, 150.0)
+  tab.hover(socket(29))
+  tab.pointer_down()
+  tab.hover(slot(18))
+  pointer = middle_of(tab, slot(18))
+  match each("down", "up", "narrower", "away") {
+    "down" => tab.scroll_by(slot(18), 0.0, 60.0)
+    "up" => tab.scroll_by(slot(18), 0.0, -60.0)
+    "narrower" => tab.resize(600, 500)
+    else => tab.resize(1280, 800)
+  }
+
+  wait(100ms)
+  beneath = tab.bounding_boxes(css(".slot")).find_where(box => box.overlaps(pointer))
+  expect tab.count(css(".slot.target")) == Int(beneath is not none)
+  if beneath is some(at) { expect tab.count(css("#slot-{at}.target")) == 1 }
+  tab.pointer_up()
+  expect List.filled_by(30, at => slot_color(tab, at)).find(held) == beneath
 }
