@@ -25,6 +25,16 @@ task end_stale_drag {
   cancel()
 }
 
+// The page can scroll or be laid out afresh while the pointer rests.
+task keep_aiming {
+  run while @origin is not none
+
+  loop {
+    _ = await Window.next_frame()
+    aim()
+  }
+}
+
 // Glass has `touch-action: none`, so a finger can lift it without first resting on it.
 pub fn press(place: Place, event: PointerEvent) {
   if place.is_fixed() or workshop.rose.board.pane_at(place) is none { return }
@@ -49,7 +59,10 @@ fn aim() {
 fn prevent_click() { @drag.capture_in(document.body) }
 
 fn drop() {
-  if @origin is some(from) and @target is some(to) and from != to { workshop.exchange(from, to) }
+  if @origin is some(from) and place_at(@drag.pointer) is some(to) and from != to {
+    workshop.exchange(from, to)
+  }
+
   forget()
 }
 
