@@ -151,3 +151,10 @@ test "Undo doesn't reach into a window that another copy of the page has dealt" 
   expect tab.count(css(".slot rect")) == 30
   expect tab.is_disabled("Undo")
 }
+
+test "See your map shows the map on a short phone" {
+  tab = open_after([[(1, 2), (4, 5), (6, 7), (16, 17), (30, 31)]])
+  tab.resize(375, 553)
+  tab.click("See your map")
+  expect tab.bounding_box(css(".wheel")).y >= 0.0
+}
