@@ -1,7 +1,8 @@
 import json
 import test_tabs { css, open_tab }
 import ./player {
-  click_both, open_after, open_saved, played, slot, slot_color, socket, socket_color,
+  click_both, open_after, open_full_frame, open_saved, played, slot, slot_color, socket,
+  socket_color,
 }
 
 with test_tabs
@@ -157,4 +158,29 @@ test "See your map shows the map on a short phone" {
   tab.resize(375, 553)
   tab.click("See your map")
   expect tab.bounding_box(css(".wheel")).y >= 0.0
+}
+
+test "each button that changes the screen brings its picture into view" {
+  set_time_limit(120s)
+  (width, height) = each((375, 553), (667, 375), (844, 390))
+  tab = open_full_frame()
+  click_both(tab, socket(1), socket(2))
+  tab.resize(width, height)
+  steps = [
+    "Let the sun in", "See your map", "Back to the workshop", "Open the next crate", "Your map",
+    "Back to the workshop", "Your map", "Start a new session",
+  ]
+
+  for step in steps {
+    tab.click(step)
+    if step == "Start a new session" { tab.click("Clear them") }
+    picture = tab.bounding_box(css("#frame, .sunlit, .wheel"))
+    in_view = min(picture.y + picture.height, F64(height)) - max(picture.y, 0.0)
+    if step == "Your map" {
+      // A tab keeps the focus, so it stays in sight, with the picture below it.
+      expect 0.0 <= tab.bounding_box(step).y < picture.y
+    } else {
+      expect in_view >= min(picture.height, F64(height)) - 1.0
+    }
+  }
 }
