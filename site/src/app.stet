@@ -34,6 +34,12 @@ fn run_shortcut(event: KeyEvent) {
   }
 }
 
+// On a small screen, the button that led here may be far below where the new picture is.
+fn enter(next: Room) {
+  @room = next
+  Window.scroll_into_view("picture")
+}
+
 view Page() {
   <div class="page dark" on.keydown={run_shortcut(event)}>
     <header class="masthead">
@@ -56,8 +62,8 @@ view Page() {
     <main>
       <tabs.Panel id="rooms">
         match @room {
-          :map => <Findings on.leave={@room = :bench}/>
-          :bench if workshop.is_lit => <Verdict on.show_map={@room = :map}/>
+          :map => <Findings on.leave={enter(:bench)}/>
+          :bench if workshop.is_lit => <Verdict on.show_map={enter(:map)}/>
           :bench => <Sorting/>
         }
       </tabs.Panel>

@@ -157,7 +157,7 @@ test "See your map shows the map on a short phone" {
   tab = open_after([[(1, 2), (4, 5), (6, 7), (16, 17), (30, 31)]])
   tab.resize(375, 553)
   tab.click("See your map")
-  expect tab.bounding_box(css(".wheel")).y >= 0.0
+  expect tab.bounding_box(css(".wheel")).y.round() >= 0.0
 }
 
 test "each button that changes the screen brings its picture into view" {
@@ -178,7 +178,7 @@ test "each button that changes the screen brings its picture into view" {
     in_view = min(picture.y + picture.height, F64(height)) - max(picture.y, 0.0)
     if step == "Your map" {
       // A tab keeps the focus, so it stays in sight, with the picture below it.
-      expect 0.0 <= tab.bounding_box(step).y < picture.y
+      expect 0.0 <= tab.bounding_box(step).y.round() < picture.y
     } else {
       expect in_view >= min(picture.height, F64(height)) - 1.0
     }

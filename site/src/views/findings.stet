@@ -26,7 +26,7 @@ pub view Findings(on.leave) {
   }
 
   <div class="stage">
-    <Wheel trials={@trials}/>
+    <div id="picture"><Wheel trials={@trials}/></div>
     <section class="panel">
       <hgroup>
         <p class="eyebrow">{progress(@trials)}</p>

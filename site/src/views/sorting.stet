@@ -7,7 +7,7 @@ import ./wording
 
 pub view Sorting() {
   <div class="stage">
-    <div class="picture"><Frame/></div>
+    <div id="picture" class="picture"><Frame/></div>
     <section class="panel">
       <hgroup>
         <p class="eyebrow">"Window {workshop.number} · {wording.steps(workshop.rose.design)}"</p>
@@ -29,7 +29,7 @@ pub view Sorting() {
           <button
             class="primary"
             disabled={not workshop.rose.board.is_full()}
-            on.click={workshop.let_sun_in()}
+            on.click={let_sun_in()}
           >
             <Icon name={icons.sun}/>
             "Let the sun in"
@@ -39,6 +39,11 @@ pub view Sorting() {
     </section>
     <CarriedPane/>
   </div>
+}
+
+fn let_sun_in() {
+  workshop.let_sun_in()
+  Window.scroll_into_view("picture")
 }
 
 fn hint() -> Text {

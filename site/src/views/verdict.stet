@@ -11,7 +11,7 @@ pub view Verdict(on.show_map) {
   live mistakes = workshop.rose.mistakes()
 
   <div class="stage">
-    <div class="picture rays">
+    <div id="picture" class="picture rays">
       <SunlitRose shown={if @shows_original { workshop.rose.as_made() } else { workshop.rose }}/>
     </div>
     <section class="panel">
@@ -48,6 +48,7 @@ view NextWindow() {
   fn begin() {
     workshop.begin_next()
     Window.focus("frame")
+    Window.scroll_into_view("picture")
   }
 
   <div class="next">
