@@ -1,6 +1,5 @@
 """Shows the built site in Chromium, for what Stet's page tests can't do: read the screen's pixels,
 and turn on the browser's own ways of recoloring a page."""
-import base64
 import contextlib
 import functools
 import http.server
@@ -11,7 +10,6 @@ import subprocess
 import tempfile
 import threading
 import time
-import zlib
 
 
 class Tab:
@@ -19,10 +17,11 @@ class Tab:
 
     def __init__(self, process):
         self.process, self.unread, self.last_id, self.session = process, b"", 0, {}
+        self.is_pressing = False
         target = self.call("Target.createTarget", url="about:blank")
         self.session = self.call("Target.attachToTarget", flatten=True, **target)
         self.call("Emulation.setDeviceMetricsOverride",
-                  width=1280, height=1700, deviceScaleFactor=1, mobile=False)
+                  width=1280, height=800, deviceScaleFactor=1, mobile=False)
 
     def call(self, method, **params):
         self.last_id += 1
@@ -43,7 +42,7 @@ class Tab:
         return json.loads(message)
 
     def evaluate(self, script):
-        reply = self.call("Runtime.evaluate", expression=script, returnByValue=True)
+        reply = self.call("Runtime.evaluate", expression=script, returnByValue=True, awaitPromise=True)
         assert "exceptionDetails" not in reply, reply
         return reply["result"].get("value")
 
@@ -62,25 +61,25 @@ class Tab:
 
     def mouse(self, event, selector):
         x, y = self.centers(selector)[0]
-        self.call("Input.dispatchMouseEvent", type=event, x=x, y=y, button="left", clickCount=1)
+        button = "left" if self.is_pressing or event != "mouseMoved" else "none"
+        self.is_pressing = button == "left" and event != "mouseReleased"
+        self.call("Input.dispatchMouseEvent", type=event, x=x, y=y, button=button, clickCount=1)
 
     def click(self, selector):
         self.mouse("mousePressed", selector)
         self.mouse("mouseReleased", selector)
 
-    def pixel(self, x, y):
-        """The color on the screen at this point, as #rrggbb."""
-        clip = {"x": int(x), "y": int(y), "width": 1, "height": 1, "scale": 1}
-        png = base64.b64decode(self.call("Page.captureScreenshot", clip=clip)["data"])
-        at, packed = 8, b""
-        while at < len(png):
-            size = int.from_bytes(png[at:at + 4], "big")
-            if png[at + 4:at + 8] == b"IDAT":
-                packed += png[at + 8:at + 8 + size]
-            at += size + 12
-
-        # A row begins with its filter's number, and no filter changes a picture's first pixel.
-        return "#" + zlib.decompress(packed)[1:4].hex()
+    def pixels(self, points):
+        """The color on the screen at each point, as #rrggbb."""
+        png = self.call("Page.captureScreenshot")["data"]
+        colors = self.evaluate(f"""(async () => {{
+            const bytes = Uint8Array.from(atob("{png}"), it => it.charCodeAt(0));
+            const picture = await createImageBitmap(new Blob([bytes]));
+            const canvas = new OffscreenCanvas(picture.width, picture.height).getContext("2d");
+            canvas.drawImage(picture, 0, 0);
+            return {json.dumps(points)}.map(([x, y]) => [...canvas.getImageData(x, y, 1, 1).data]);
+        }})()""")
+        return ["#" + bytes(color[:3]).hex() for color in colors]
 
 
 class QuietHandler(http.server.SimpleHTTPRequestHandler):
