@@ -36,7 +36,10 @@
 }
 
 .slot[aria-pressed="true"] { box-shadow: 0 0 0 2px #0b0b0b, 0 0 0 5px #fff; }
-.slot svg { display: block; width: 100%; height: 100%; }
+
+/* Chromium's forced darkening takes an <svg> of up to 64px for an icon, and recolors it whatever
+   the color-scheme. So this one is large, and its slot crops it. */
+.slot svg { display: block; width: 200px; max-width: none; height: 200px; }
 
 #frame, .crate {
   user-select: none;

@@ -4,4 +4,5 @@
   height: 0.8em;
   margin-right: 0.6em;
   border-radius: 50%;
+  forced-color-adjust: none;
 }

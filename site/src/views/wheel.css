@@ -27,3 +27,9 @@ text { fill: var(--muted-foreground); text-anchor: middle; dominant-baseline: ce
   border: 2px solid #fff;
   background-image: repeating-linear-gradient(-45deg, #141414 0 4px, transparent 4px 6px);
 }
+
+/* A high-contrast theme replaces the page's background, and would blank the key. */
+@media (forced-colors: active) {
+  text, .family { fill: CanvasText; }
+  .legend i { forced-color-adjust: none; }
+}
