@@ -81,6 +81,10 @@ pub fn mark(trials: [Trial], grade: Grade, hue: Hue) -> Outcome? {
     }
   }
 
+  // Nothing hides a mix-up of hue, and no success hides a mistake, in whatever order Outcome is.
+  claim (result == :wrong_hue) == trials.has(Trial { grade, hue, outcome: :wrong_hue })
+  claim if trials.has(Trial { grade, hue, outcome: :wrong_lightness }) { result != :home }
+
   Outcome.all.last_where(outcome => trials.has(Trial { grade, hue, outcome }))
 }
 

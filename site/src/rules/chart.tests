@@ -13,6 +13,10 @@ test "a swap along a spoke is about lightness, and one round a ring is about hue
   expect hardest_families(trials) == [:jade, :teal]
 }
 
+test "a mix-up of lightness doesn't hide one of hue" {
+  expect mark(trials_in([restored(:bold, 0, swaps: [(1, 2), (13, 25)])]), :bold, 30) == :wrong_hue
+}
+
 test "a later success doesn't erase a mix-up" {
   trials = trials_in([restored(:subtle, 0, swaps: [(1, 2)]), restored(:subtle, 0)])
   expect mark(trials, :subtle, 6) == :wrong_hue
