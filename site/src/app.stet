@@ -13,6 +13,15 @@ import ./workshop
 // Starting over clears the results, so no handler may do it until the player has said yes.
 claim before workshop.start_over() { dialog.confirm returned true }
 
+// Nor may a new function get round that by writing over the saved session.
+claim never uses Storage.set except [
+  workshop.exchange,
+  workshop.undo_move,
+  workshop.let_sun_in,
+  workshop.begin_next,
+  workshop.start_over,
+]
+
 table Room | title: Str {
   bench    | "Workshop"
   map      | "Your map"
