@@ -8,17 +8,27 @@ The page is written in Stet, whose pages are experimental. It has been tried onl
 
     stet run --watch                  # serves it, and needs Node 22.15 or later
     stet prove --thorough
-    stet test --thorough --scripts    # needs Chromium
+    stet test --thorough --scripts    # needs Chromium and Python 3.10 or later
     stet release                      # writes the site to site/dist
 
 In site/src, rules/ has the rules, workshop.stet has the state, and views/ has the screens.
+
+## Questions for the owner
+
+The brief doesn't settle these, and the claims allow each of them. The first two affect what a player is told or shown, so please answer them before a release.
+
+1. **Should a mix-up be rated by how far apart its two panes are?** It's rated by its window's step. So someone who swaps panes 22° apart in a 2° window is told that the widest steps they mixed up were 2°, and keeps credit for 4°. Going by distance would be stricter, but one stray drop would then count for a lot.
+2. **Should a follow-up keep a confused pair together?** It goes by each pane's own hue. If 30° and 60° are swapped along with others, one window can end at 36° and the next begin at 48°, so the two never meet again. A mistake also counts as followed up whatever the later window's lightness. Following whole pairs would take more windows.
+3. **Should mistakes at 2° be tried again?** No finer step is displayable, so play moves to other hues. It could repeat those instead.
+4. **Should a session that's about to be lost say so?** Closing the tab discards the map without asking, and a saved session that can't be read is replaced without a word.
 
 ## The rules that it keeps
 
 **Every pane has a distinct displayable color, and none is clipped.** All glass has one chroma in Oklab, and a range of lightness in which every hue fits sRGB. That makes 3,780 shades.
 - Proved: no two panes of a window have the same shade. Around a ring only the hue changes, along a spoke only the lightness, and each in even steps.
 - Tested, for every one of the shades: it's inside sRGB, has an 8-bit color of its own, and isn't rounded far enough to change its order. A color outside sRGB is refused, which is checked on every conversion.
-- The page can't know whether a given screen really shows all 8 bits. The glow and shadow of a sunlit window are decoration, and glass that's being sorted is drawn flat.
+- Tested, for the first window: flat glass has those colors in Chromium's pixels, even with a high-contrast theme or forced darkening.
+- The page can't know whether a given screen really shows all 8 bits, or an extension recolors it. The glow and shadow of a sunlit window are decoration, and glass that's being sorted is drawn flat.
 
 **Every pane has exactly one home.**
 - Proved: with the anchors in place, just one arrangement has smooth rings, and it's the one with every pane at home. Smooth means that neighbors are equally light and one step of hue apart, in either direction.
@@ -27,6 +37,7 @@ In site/src, rules/ has the rules, workshop.stet has the state, and views/ has t
 - Proved: a window's mistakes are just the panes that sit in another's socket, each counted once. The list of mix-ups has each pair once.
 - Proved: only a full window is judged, it counts once, and no move or Undo changes it afterward. Undo never brings in an arrangement from a window of other shades.
 - Only tested: that the crate is shuffled, and that Undo goes back one move at a time.
+- Only tested: a drag sets down the pane that was pressed, in the place that's under the pointer. If the pane is put back, Escape is pressed or the window changes meanwhile, the drag moves nothing. A press that wanders only a few pixels is still a click.
 
 **Finer steps come from the player's actual errors.**
 - Proved: after a window with mistakes, unless it's of the finest grade, the session deals one of the very next grade, whose arc of hues takes in at least one misplaced pane. When a window is said to follow up on some number of misplaced panes, that number is right.
@@ -37,16 +48,16 @@ In site/src, rules/ has the rules, workshop.stet has the state, and views/ has t
 
 **Results describe this screen and session, and are never a diagnosis.**
 - Proved: the results count each pane that the player set in a finished window once, with its own hue, grade and outcome. Anchors earn no credit. Each pane is counted in just one family, the one nearest to its hue.
-- Proved: a hue's mark is the worst outcome that it had at that grade, and it has none if it wasn't tried.
+- Proved: a hue's mark is the worst outcome that it had at that grade, and it has none if it wasn't tried. A mix-up of hue is worse than one of lightness.
 - Proved: the "widest steps mixed up" are the widest at which a hue was, and the families named with them are just those in which that happened. The "finest steps in order" are the finest that were tried and are wider than those, and are only left blank if there are none.
-- Proved, on Stet's experimental model of a page: no handler calls `workshop.start_over`, which clears the results, until the player has said yes.
+- Proved, on Stet's experimental model of a page: no handler calls `workshop.start_over`, which clears the results, until the player has said yes. The saved session is otherwise written only by the workshop's functions for a move, Undo, the sun and the next crate. That those four call the right rule is only tested.
 - Only tested: the table's counts, the order in which families are named, that both screens of results say they aren't a diagnosis, and that results stay in their tab.
 
 ## Where the proofs stop
-- Apart from the one about starting over, they cover rules/, up to the `Session` that the page keeps and the figures that it reads.
+- Apart from those about starting over and saving, they cover rules/, up to the `Session` that the page keeps and the figures that it reads.
 - All that's drawn or worded, every gesture, and what workshop.stet passes to the session are only tested. The page tests sort panes by their colors, compare a run of clicks, drags, Undo and reloads with a plain list, and read back the verdict, the map, the gallery and the table.
-- Those tests read each pane's `fill`, and not its pixels, so they wouldn't notice a style that tinted the glass.
-- A saved session is checked as it's loaded, and a new one begins if a board, a design or a judged window breaks its rules. That its windows were the ones planned isn't checked again.
+- Those tests read each pane's `fill`. test/pixels.py compares that with the screen.
+- A saved session is checked as it's loaded, and a new one begins if a board, a design or a judged window breaks its rules. That its windows were the ones planned isn't checked again, so one that's edited by hand can tell of mistakes that weren't made.
 
 ## Stet's parts
 
