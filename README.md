@@ -13,15 +13,6 @@ The page is written in Stet, whose pages are experimental. It has been tried onl
 
 In site/src, rules/ has the rules, workshop.stet has the state, and views/ has the screens.
 
-## Questions for the owner
-
-The brief doesn't settle these, and the claims allow each of them. The first two affect what a player is told or shown, so please answer them before a release.
-
-1. **Should a mix-up be rated by how far apart its two panes are?** It's rated by its window's step. So someone who swaps panes 22° apart in a 2° window is told that the widest steps they mixed up were 2°, and keeps credit for 4°. Going by distance would be stricter, but one stray drop would then count for a lot.
-2. **Should a follow-up keep a confused pair together?** It goes by each pane's own hue. If 30° and 60° are swapped along with others, one window can end at 36° and the next begin at 48°, so the two never meet again. A mistake also counts as followed up whatever the later window's lightness. Following whole pairs would take more windows.
-3. **Should mistakes at 2° be tried again?** No finer step is displayable, so play moves to other hues. It could repeat those instead.
-4. **Should a session that's about to be lost say so?** Closing the tab discards the map without asking, and a saved session that can't be read is replaced without a word.
-
 ## The rules that it keeps
 
 **Every pane has a distinct displayable color, and none is clipped.** All glass has one chroma in Oklab, and a range of lightness in which every hue fits sRGB. That makes 3,780 shades.
@@ -41,7 +32,7 @@ The brief doesn't settle these, and the claims allow each of them. The first two
 
 **Finer steps come from the player's actual errors.**
 - Proved: after a window with mistakes, unless it's of the finest grade, the session deals one of the very next grade, whose arc of hues takes in at least one misplaced pane. When a window is said to follow up on some number of misplaced panes, that number is right.
-- Proved: a mistake waits until a later window, one grade finer, has taken in its hue. While any is waiting, the next window is a follow-up, and no arc of its grade would take in more of the waiting mistakes of the window that it's about. Mistakes at the finest grade don't wait.
+- Proved: a mistake waits until a later window, one grade finer, has taken in its hue. While any is waiting, the next window is a follow-up, and no arc of its grade would take in more of the waiting mistakes of the window that it's about. Mistakes at 2° aren't followed up, since no finer step is displayable.
 - Proved: planning and dealing a window never panic.
 - Only tested, against a plain model over generated sessions: that a follow-up is centered on its mistakes' hues and lightness, and that older windows get their turn oldest first.
 - The brief doesn't say what follows when no mistake is waiting. Here a flawless window leads to the next grade, which is proved, in hues that have been tried less. After the finest grade, play goes back to the easiest one that hasn't been all round the circle, or stays at the finest if they all have. Those choices of hues and of an easier grade are only tested. The page says which of these happened.
@@ -52,6 +43,10 @@ The brief doesn't settle these, and the claims allow each of them. The first two
 - Proved: the "widest steps mixed up" are the widest at which a hue was, and the families named with them are just those in which that happened. The "finest steps in order" are the finest that were tried and are wider than those, and are only left blank if there are none.
 - Proved, on Stet's experimental model of a page: no handler calls `workshop.start_over`, which clears the results, until the player has said yes. The saved session is otherwise written only by the workshop's functions for a move, Undo, the sun and the next crate. That those four call the right rule is only tested.
 - Only tested: the table's counts, the order in which families are named, that both screens of results say they aren't a diagnosis, and that results stay in their tab.
+
+**A player is told how a session gets lost.**
+- If a saved session can't be read, a new one begins, and the workshop says so. The notice covers no glass, is in view on a phone and reaches a screen reader. It's gone once the sun is let in, and its going never shifts glass that's being sorted.
+- Once a window is finished, the map says that closing the tab clears it. Closing or reloading asks nothing.
 
 ## Where the proofs stop
 - Apart from those about starting over and saving, they cover rules/, up to the `Session` that the page keeps and the figures that it reads.
