@@ -133,3 +133,17 @@ test "a window that's still on the bench isn't on the map" {
   expect tab.texts(css(".summary"))
     == ["You have put every hue in order so far, in steps as fine as 30°."]
 }
+
+fn row(tab: BrowserTab, title: Str) -> Text? {
+  tab.texts(css("tbody tr")).first_where(text => text.starts_with(title))
+}
+
+test "a mix-up in a fine window is as wide as its two hues are apart" {
+  tab = open_after([[], [], [], [], [(12, 23)]])  // These are 194° and 216°, in steps of 2°.
+  tab.click("See your map")
+  expect row(tab, "Jade") == "Jade 30° 22° 1 0 22" and row(tab, "Teal") == "Teal 30° 22° 1 0 32"
+  expect row(tab, "Green") == "Green 4° – 0 0 19"
+  expect tab.texts(css("thead th"))[1..3] == ["Finest steps in order", "Widest mix-up"]
+  expect tab.texts(css(".summary"))
+    == ["Your widest mix-up was between hues 22° apart, in jade and teal."]
+}
