@@ -145,3 +145,14 @@ pub fn hardest_families(trials: [Trial]) -> List<Family> {
   worst = trials.filter(trial => trial.grade == widest and trial.outcome == :wrong_hue)
   Family.all.filter(named => worst.any(trial => family.nearest(trial.hue) == named))
 }
+
+// However far a pane strayed, neither the summary nor its family's row makes less of it.
+pub proof fn no_miss_is_understated(finished: [Rose], judged: Rose, pane: Pane, socket: Socket) {
+  require finished.has(judged) and judged.board.place_of(pane) == :socket(socket)
+  spec hue = judged.design.shade(pane).hue
+  spec miss = glass.degrees_apart(hue, judged.design.shade(socket).hue)
+  spec row = of_family(trials_in(finished), family.nearest(hue))
+  claim (widest_mixup(trials_in(finished))?.hue_step else 0) >= miss
+  claim (widest_mixup(row)?.hue_step else 0) >= miss
+  claim if finest_in_order(row) is some(credited) { credited.hue_step > miss }
+}
