@@ -38,9 +38,10 @@ In site/src, rules/ has the rules, workshop.stet has the state, and views/ has t
 - The brief doesn't say what follows when no mistake is waiting. Here a flawless window leads to the next grade, which is proved, in hues that have been tried less. After the finest grade, play goes back to the easiest one that hasn't been all round the circle, or stays at the finest if they all have. Those choices of hues and of an easier grade are only tested. The page says which of these happened.
 
 **Results describe this screen and session, and are never a diagnosis.**
-- Proved: the results count each pane that the player set in a finished window once, with its own hue, grade and outcome. Anchors earn no credit. Each pane is counted in just one family, the one nearest to its hue.
+- Proved: the results count each pane that the player set in a finished window once, with its own hue, grade, outcome and miss. Anchors earn no credit. Each pane is counted in just one family, the one nearest to its hue.
 - Proved: a hue's mark is the worst outcome that it had at that grade, and it has none if it wasn't tried. A mix-up of hue is worse than one of lightness.
-- Proved: the "widest steps mixed up" are the widest at which a hue was, and the families named with them are just those in which that happened. The "finest steps in order" are the finest that were tried and are wider than those, and are only left blank if there are none.
+- Proved: a pane's *miss* is the distance from its hue to the one that belongs in the socket where it sat, the short way round. One that's wrong only in lightness has none. The "widest mix-up" is the largest miss, and the families named with it are just those of the panes that missed by that much.
+- Proved: the "finest steps in order" are the finest that were tried and are strictly wider than the widest mix-up, and are only left blank if there are none. So no misplaced pane missed by more than the figure for the session or for its family, or by as much as the steps that its family is credited with.
 - Proved, on Stet's experimental model of a page: no handler calls `workshop.start_over`, which clears the results, until the player has said yes. The saved session is otherwise written only by the workshop's functions for a move, Undo, the sun and the next crate. That those four call the right rule is only tested.
 - Only tested: the table's counts, the order in which families are named, that both screens of results say they aren't a diagnosis, and that results stay in their tab.
 

@@ -10,7 +10,9 @@ import ./rose { Rose }
 pub type Outcome = home | wrong_lightness | wrong_hue
 
 // What became of one loose pane. Anchors aren't trials, since the player didn't place them.
-pub data Trial { grade: Grade, hue: Hue, outcome: Outcome }
+// `miss` is how many degrees its hue is from the one that belongs in the socket where it sat.
+pub data Trial { grade: Grade, hue: Hue, outcome: Outcome, miss: Int }
+  where if outcome == :wrong_hue { miss > 0 } else { miss == 0 }
 
 pub fn trials_in(finished: [Rose]) -> List<Trial> {
   // Each pane that the player set is counted once, and nothing else is.
@@ -55,6 +57,7 @@ spec fn is_about(trial: Trial, judged: Rose, pane: Pane) -> Bool {
     and trial.hue == placed.hue
     and (trial.outcome == :home) == (placed == wanted)
     and (trial.outcome == :wrong_hue) == (placed.hue != wanted.hue)
+    and trial.miss == glass.degrees_apart(placed.hue, wanted.hue)
 }
 
 fn trial_of(judged: Rose, pane: Pane) -> Trial? {
@@ -64,7 +67,8 @@ fn trial_of(judged: Rose, pane: Pane) -> Trial? {
   if frame.is_anchor(pane) { return none }
   :socket(socket) = judged.board.place_of(pane) else return none
   hue = judged.design.shade(pane).hue
-  Trial { grade: judged.design.grade, hue, outcome: outcome_of(pane, socket) }
+  miss = glass.degrees_apart(hue, judged.design.shade(socket).hue)
+  Trial { grade: judged.design.grade, hue, outcome: outcome_of(pane, socket), miss }
 }
 
 fn outcome_of(pane: Pane, socket: Socket) -> Outcome {
@@ -74,7 +78,7 @@ fn outcome_of(pane: Pane, socket: Socket) -> Outcome {
 
 // The map's mark for one hue at one grade: the worst that has happened there, if anything has.
 pub fn mark(trials: [Trial], grade: Grade, hue: Hue) -> Outcome? {
-  claim if result is some(outcome) { trials.has(Trial { grade, hue, outcome }) }
+  claim if result is some(outcome) { has_happened(trials, grade, hue, outcome) }
   claim every trial in trials {
     if trial.grade == grade and trial.hue == hue {
       result is some(worst) and Int(worst) >= Int(trial.outcome)
@@ -82,10 +86,17 @@ pub fn mark(trials: [Trial], grade: Grade, hue: Hue) -> Outcome? {
   }
 
   // Nothing hides a mix-up of hue, and no success hides a mistake, in whatever order Outcome is.
-  claim (result == :wrong_hue) == trials.has(Trial { grade, hue, outcome: :wrong_hue })
-  claim if trials.has(Trial { grade, hue, outcome: :wrong_lightness }) { result != :home }
+  claim (result == :wrong_hue) == has_happened(trials, grade, hue, :wrong_hue)
+  claim if has_happened(trials, grade, hue, :wrong_lightness) { result != :home }
 
-  Outcome.all.last_where(outcome => trials.has(Trial { grade, hue, outcome }))
+  here = trials.filter(trial => trial.grade == grade and trial.hue == hue)
+  Outcome.all.last_where(outcome => here.any(trial => trial.outcome == outcome))
+}
+
+spec fn has_happened(trials: [Trial], grade: Grade, hue: Hue, outcome: Outcome) -> Bool {
+  any trial in trials {
+    trial.grade == grade and trial.hue == hue and trial.outcome == outcome
+  }
 }
 
 pub fn of_family(trials: [Trial], wanted: Family) -> List<Trial> {
@@ -94,47 +105,42 @@ pub fn of_family(trials: [Trial], wanted: Family) -> List<Trial> {
   trials.filter(trial => family.nearest(trial.hue) == wanted)
 }
 
-// The coarsest grade at which a hue was put out of order.
-pub fn widest_mixup(trials: [Trial]) -> Grade? {
-  claim if result is some(grade) {
-    any trial in trials { trial.grade == grade and trial.outcome == :wrong_hue }
+// The largest miss, in degrees, if any pane had the wrong hue.
+pub fn widest_mixup(trials: [Trial]) -> Int? {
+  claim if result is some(widest) {
+    any trial in trials { trial.miss == widest and trial.outcome == :wrong_hue }
   }
 
   claim every trial in trials {
-    if trial.outcome == :wrong_hue {
-      result is some(grade) and grade.hue_step >= trial.grade.hue_step
-    }
+    if trial.outcome == :wrong_hue { result is some(widest) and widest >= trial.miss }
   }
 
-  Grade.all.first_where(grade => trials.any(it => it.grade == grade and it.outcome == :wrong_hue))
+  trials.filter(trial => trial.outcome == :wrong_hue).map(trial => trial.miss).max()
 }
 
-// The finest grade at which every hue was in order. Luck with fine steps doesn't count for someone
-// who has mixed up wider ones.
+// The finest grade that was tried and whose steps are wider than every miss. Luck with fine steps
+// doesn't count for someone who has mixed up hues that are as far apart, or further.
 pub fn finest_in_order(trials: [Trial]) -> Grade? {
   claim if result is some(grade) {
-    trials.any(trial => trial.grade == grade)
-      and trials.all(trial => trial.outcome != :wrong_hue or trial.grade.hue_step < grade.hue_step)
+    trials.any(trial => trial.grade == grade) and trials.all(trial => trial.miss < grade.hue_step)
   }
 
   // Credit that was earned is never withheld.
   claim every trial in trials {
-    if trials.all(it => it.outcome != :wrong_hue or it.grade.hue_step < trial.grade.hue_step) {
+    if trials.all(it => it.miss < trial.grade.hue_step) {
       result is some(grade) and grade.hue_step <= trial.grade.hue_step
     }
   }
 
-  failed_step = widest_mixup(trials)?.hue_step else 0
-  Grade.all.last_where(
-    grade => grade.hue_step > failed_step and trials.any(it => it.grade == grade)
-  )
+  widest = widest_mixup(trials) else 0
+  Grade.all.last_where(grade => grade.hue_step > widest and trials.any(it => it.grade == grade))
 }
 
 // The families in which the widest mix-ups happened.
 pub fn hardest_families(trials: [Trial]) -> List<Family> {
   claim every named: Family {
     result.has(named) == any trial in trials {
-      named.holds(trial.hue) and trial.outcome == :wrong_hue and widest_mixup(trials) == trial.grade
+      named.holds(trial.hue) and widest_mixup(trials) == trial.miss
     }
   }
 
@@ -142,17 +148,26 @@ pub fn hardest_families(trials: [Trial]) -> List<Family> {
   claim result.is_empty() == (widest_mixup(trials) is none)
 
   widest = widest_mixup(trials) else return []
-  worst = trials.filter(trial => trial.grade == widest and trial.outcome == :wrong_hue)
+  worst = trials.filter(trial => trial.miss == widest)
   Family.all.filter(named => worst.any(trial => family.nearest(trial.hue) == named))
 }
 
 // However far a pane strayed, neither the summary nor its family's row makes less of it.
 pub proof fn no_miss_is_understated(finished: [Rose], judged: Rose, pane: Pane, socket: Socket) {
   require finished.has(judged) and judged.board.place_of(pane) == :socket(socket)
+
   spec hue = judged.design.shade(pane).hue
   spec miss = glass.degrees_apart(hue, judged.design.shade(socket).hue)
   spec row = of_family(trials_in(finished), family.nearest(hue))
-  claim (widest_mixup(trials_in(finished))?.hue_step else 0) >= miss
-  claim (widest_mixup(row)?.hue_step else 0) >= miss
+  claim (widest_mixup(trials_in(finished)) else 0) >= miss
+  claim (widest_mixup(row) else 0) >= miss
   claim if finest_in_order(row) is some(credited) { credited.hue_step > miss }
+
+  // An anchor has no trial, but it can't miss either.
+  if trial_of(judged, pane) is some(trial) {
+    prove trial.miss == miss and trials_in(finished).has(trial)
+    prove row.has(trial)
+  } else {
+    prove miss == 0
+  }
 }

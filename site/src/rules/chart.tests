@@ -26,7 +26,7 @@ test "a flawless fine window doesn't outweigh a mix-up in a coarser one" {
   trials =
     trials_in([restored(:gentle, 0), restored(:subtle, 0, swaps: [(1, 2)]), restored(:faint, 0)])
   (rose, coral) = (of_family(trials, :rose), of_family(trials, :coral))
-  expect finest_in_order(rose) == :gentle and widest_mixup(rose) == :subtle
+  expect finest_in_order(rose) == :gentle and widest_mixup(rose) == 6
   expect finest_in_order(coral) == :faint and widest_mixup(coral) is none
 }
 

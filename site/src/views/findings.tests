@@ -29,7 +29,7 @@ test "the map marks just the hues that were tried, and those that were mixed up"
   tab = open_map()
   expect tab.texts(css(".eyebrow")) == ["2 windows · 54 of 60 panes home"]
   expect tab.texts(css(".summary"))
-    == ["The widest steps of hue that you mixed up were 30°, in jade and teal."]
+    == ["Your widest mix-up was between hues 30° apart, in jade and teal."]
   expect tab.count(css(".cell:not(.untried)")) == 24
   expect hues(tab, "gentle", 12, ".cell:not(.untried)") == List.filled_by(12, at => 132 + 12 * at)
   expect hues(tab, "bold", 30, ".mixed-hue") == [180, 210]
@@ -146,4 +146,31 @@ test "a mix-up in a fine window is as wide as its two hues are apart" {
   expect tab.texts(css("thead th"))[1..3] == ["Finest steps in order", "Widest mix-up"]
   expect tab.texts(css(".summary"))
     == ["Your widest mix-up was between hues 22° apart, in jade and teal."]
+}
+
+test "a family is credited only with steps that are strictly wider than its mix-up" {
+  (other, jade) = each((14, "Jade 30° 4° 1 0 22"), (13, "Jade 4° 2° 1 0 22"))
+  tab = open_after([[], [], [], [], [(12, other)]])
+  tab.click("See your map")
+  expect row(tab, "Jade") == jade
+}
+
+test "panes that went round in a circle each have their own miss" {
+  tab = open_after([[(1, 3), (2, 3)]])
+  expect tab.texts(css(".mistakes li")) == ["A2 in A4", "A3 in A2", "A4 in A3"]
+  tab.click("See your map")
+  expect tab.texts(css(".summary")) == ["Your widest mix-up was between hues 60° apart, in coral."]
+  expect tab.texts(css("tbody tr"))[1..4]
+    == ["Coral – 60° 1 0 3", "Amber – 30° 1 0 3", "Gold – 30° 1 0 2"]
+}
+
+test "a miss is measured the short way round" {
+  (swap, summary) = each(
+    ((12, 23), "Your widest mix-up was between hues 30° apart, in rose and orchid."),
+    ((1, 7), "Your widest mix-up was between hues 180° apart, in coral and teal."),
+  )
+
+  tab = open_after([[swap]])
+  tab.click("See your map")
+  expect tab.texts(css(".summary")) == [summary]
 }

@@ -30,7 +30,7 @@ pub fn explain(reason: Reason) -> Text {
 pub fn summarize(trials: [Trial]) -> Text {
   if chart.widest_mixup(trials) is some(widest) {
     places = listed(chart.hardest_families(trials))
-    return "The widest steps of hue that you mixed up were {widest.hue_step}°, in {places}."
+    return "Your widest mix-up was between hues {widest}° apart, in {places}."
   }
 
   finest = chart.finest_in_order(trials) else return "Finish a window, and your map begins here."
