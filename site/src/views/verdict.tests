@@ -1,7 +1,7 @@
 import json
 import test_tabs { css, open_tab }
 import ../player {
-  click_both, open_after, open_saved, restore, slot, slot_color, socket, socket_color,
+  click_both, open_after, open_saved, played, restore, slot, slot_color, socket, socket_color,
 }
 import ../rules/design
 import ../rules/frame
@@ -118,5 +118,24 @@ test "mistakes that had to wait are put down to their own window" {
   expect tab.texts(css(".next p")) == [
     "Next · Gentle steps of 12°",
     "A closer look at the colors of 2 panes that you misplaced in window 1.",
+  ]
+}
+
+// These confuse 30° with 60°, 120° with 150°, 270° with 300°, and 300° with 330°.
+const four_swaps: List<(frame.Pane, frame.Pane)> = [(1, 2), (4, 5), (9, 10), (22, 23)]
+
+// The step and the first hue of each window that a session has finished.
+fn arcs(sitting: Session) -> List<(Int, Int)> {
+  sitting.finished.map(it => (it.design.grade.hue_step, Int(it.design.first_hue)))
+}
+
+test "a pair of confused hues isn't split between two follow-ups" {
+  expect arcs(played([four_swaps, [], []])) == [(30, 0), (12, 240), (12, 24)]
+
+  why = "A closer look at the colors of 4 panes that you misplaced in window 1."
+  expect open_after([four_swaps]).is_visible(why) and open_after([four_swaps, []]).is_visible(why)
+  expect open_after([four_swaps, [], []]).texts(css(".next p")) == [
+    "Next · Subtle steps of 6°",
+    "Nothing was misplaced, so the steps get finer, in hues you've seen less of.",
   ]
 }
