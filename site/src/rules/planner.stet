@@ -56,6 +56,26 @@ pub fn next(finished: [Rose]) -> Plan {
   }
 }
 
+// Follow-ups go on until each pair of confused hues has met again in one window of the next grade,
+// if there's any design, `able`, that could hold both.
+pub proof fn confused_hues_meet_again(
+  finished: [Rose],
+  index: Size,
+  mistake: Mistake,
+  able: Design,
+) {
+  require index < finished.size and finished[index].mistakes().has(mistake)
+  require finished[index].design.grade.finer() == able.grade
+
+  spec placed = finished[index].design.shade(mistake.pane).hue
+  spec wanted = finished[index].design.shade(mistake.socket).hue
+  claim if able.spans(placed) and able.spans(wanted) {
+    next(finished).reason is :follow_up(_, _) or any later in finished[index + 1..] {
+      later.design.grade == able.grade and later.design.spans(placed) and later.design.spans(wanted)
+    }
+  }
+}
+
 pub spec fn follows_up(next_design: Design, earlier: Rose) -> Bool {
   earlier.design.grade.finer() == next_design.grade
     and next_design.grade.hue_step < earlier.design.grade.hue_step

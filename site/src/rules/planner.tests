@@ -52,17 +52,22 @@ test "a flawless player is shown every hue of every grade in the end" {
   expect Grade.all.all(grade => grade.hues().all(hue => is_tried(finished, grade, hue)))
 }
 
-test "no window of the same grade spans more mistakes" (swaps: List<(Pane, Pane)>, grade: Grade) {
-  finer = grade.finer() else return
+test "a tie goes to the arc around the first misplaced pane, or else to the lowest center" {
+  // These only change rings, at 210° and at 30°.
+  expect next([restored(:bold, 0, swaps: [(7, 19), (13, 25)])]).design.center_hue() == 204
+
+  // These confuse 210° with 240°, and 30° with 60°.
+  expect next([restored(:bold, 0, swaps: [(7, 8), (13, 14)])]).design.center_hue() == 48
+}
+
+test "no window of its grade takes in more mistakes" (swaps: List<(Pane, Pane)>, grade: Grade) {
   last = restored(grade, 300, swaps: swaps)
-  hues = last.mistakes().map(mistake => mistake.shade.hue)
-  if hues.is_empty() { return }
+  mistakes = last.mistakes()
+  if grade == :hairline or mistakes.is_empty() { return }
 
-  counts = finer.hues().map(first => {
-    hues.count(hue => (hue + 360 - first) % 360 <= 11 * finer.hue_step)
-  })
-
-  expect next([last]).reason == :follow_up(0, counts.max() else 0)
+  plan = next([last])
+  counts = rivals(plan.design).map(rival => taken_in(rival, last, mistakes).size)
+  expect plan.design.grade == grade.finer() and plan.reason == :follow_up(0, counts.max() else 0)
 }
 
 // What follows judges each plan of a whole session. It has its own arithmetic, so that it shares no
@@ -78,6 +83,20 @@ test "each window of a session is the best that could follow" (windows: Windows)
     board = restored(:bold, 0, swaps: windows.get(number) else []).board
     finished.push(Rose { design: next(finished).design, board })
     expect_best_plan(finished)
+  }
+}
+
+test "a swap of any two spokes, at any grade, gets the best follow-ups" {
+  grade = each(Grade.bold, Grade.gentle, Grade.subtle, Grade.faint)
+  loose: List<Pane> = [12, 1, 2, 3, 4, 5, 6, 7, 8, 9, 10, 23]  // There's one on each spoke.
+  for at, first in loose {
+    for second in loose[..at] {
+      var finished: List<Rose> = [restored(grade, 360 - grade.hue_step, swaps: [(first, second)])]
+      for _ in 0..3 {
+        expect_best_plan(finished)
+        finished.push(Rose { design: next(finished).design, board: restored(:bold, 0).board })
+      }
+    }
   }
 }
 
@@ -97,8 +116,9 @@ fn expect_best_plan(finished: [Rose]) {
   // The latest window's mistakes come first, and then the oldest window's.
   turns = List.filled_by(finished.size, at => (at - 1).floor_mod(finished.size))
   if turns.first_where(at => not left_over(finished, at).is_empty()) is some(index) {
-    expect plan.reason is :follow_up(about, _) and about == index
-    expect_centered(plan.design, left_over(finished, index))
+    judged = finished[index]
+    expect plan.reason == :follow_up(index, taken_in(plan.design, judged, judged.mistakes()).size)
+    expect_centered(plan.design, judged, left_over(finished, index))
   } else {
     expect plan.design.grade.hue_step == step_with_no_mistakes(finished)
     expect rivals(plan.design)
@@ -106,18 +126,18 @@ fn expect_best_plan(finished: [Rose]) {
   }
 }
 
-fn expect_centered(chosen: Design, waiting: [Mistake]) {
-  expect rivals(chosen).all(rival => misfit(rival, waiting) >= misfit(chosen, waiting))
+fn expect_centered(chosen: Design, judged: Rose, waiting: [Mistake]) {
+  expect rivals(chosen).all(it => misfit(it, judged, waiting) >= misfit(chosen, judged, waiting))
 
-  reached = waiting.filter(it => is_on_arc(chosen, it.shade.hue))
+  reached = taken_in(chosen, judged, waiting)
   mean = reached.sum(it => it.shade.lightness) / reached.size
   step = chosen.grade.lightness_step
   expect chosen.lightness == min(max(mean, 59 + step), 79 - step)
 }
 
 // How many mistakes a design misses, and then how far the others are from its sixth spoke.
-fn misfit(rival: Design, waiting: [Mistake]) -> (Int, Int) {
-  reached = waiting.filter(it => is_on_arc(rival, it.shade.hue))
+fn misfit(rival: Design, judged: Rose, waiting: [Mistake]) -> (Int, Int) {
+  reached = taken_in(rival, judged, waiting)
   gaps = reached.map(it => degrees_along(rival, it.shade.hue) - 5 * rival.grade.hue_step)
   (waiting.size - reached.size, gaps.sum(gap => gap * gap))
 }
@@ -143,7 +163,28 @@ fn step_with_no_mistakes(finished: [Rose]) -> Int {
 
 fn left_over(finished: [Rose], index: Int) -> List<Mistake> {
   step = finer_step(finished[index]) else return []
-  finished[index].mistakes().filter(it => not was_shown(finished[index + 1..], step, it.shade.hue))
+  finer = finished[index + 1..].filter(later => later.design.grade.hue_step == step)
+  mistakes = finished[index].mistakes()
+  followed = finer.flat_map(later => taken_in(later.design, finished[index], mistakes))
+  mistakes.filter(it => not followed.has(it))
+}
+
+// The widest miss, in a window of each step, whose two hues have to be followed up together.
+table widest_pair(step: Int) -> Int {
+  30   => 120
+  12   => 60
+  6    => 42
+  else => 20
+}
+
+fn taken_in(arc: Design, judged: Rose, mistakes: [Mistake]) -> List<Mistake> {
+  step = judged.design.grade.hue_step
+  mistakes.filter(it => {
+    along = (it.pane % 12 - it.socket % 12).abs() * step
+    is_too_wide = min(along, 360 - along) > widest_pair(step)
+    wanted = judged.design.first_hue + it.socket % 12 * step
+    is_on_arc(arc, it.shade.hue) and (is_too_wide or is_on_arc(arc, wanted))
+  })
 }
 
 fn finer_step(judged: Rose) -> Int? {
