@@ -30,11 +30,12 @@ In site/src, rules/ has the rules, workshop.stet has the state, and views/ has t
 - Only tested: that the crate is shuffled, and that Undo goes back one move at a time.
 - Only tested: a drag sets down the pane that was pressed, in the place that's under the pointer. If the pane is put back, Escape is pressed or the window changes meanwhile, the drag moves nothing. A press that wanders only a few pixels is still a click.
 
-**Finer steps come from the player's actual errors.**
-- Proved: after a window with mistakes, unless it's of the finest grade, the session deals one of the very next grade, whose arc of hues takes in at least one misplaced pane. When a window is said to follow up on some number of misplaced panes, that number is right.
-- Proved: a mistake waits until a later window, one grade finer, has taken in its hue. While any is waiting, the next window is a follow-up, and no arc of its grade would take in more of the waiting mistakes of the window that it's about. Mistakes at 2° aren't followed up, since no finer step is displayable.
+**Finer steps come from the player's actual errors.** A window *takes in* a mistake when its arc holds both the pane's hue and its socket's, whatever its lightness. If no arc of its grade could hold both, the pane's own hue is enough.
+- Proved: after a window with mistakes, unless it's of the finest grade, the session deals one of the very next grade, which takes in at least one of them. The number of panes in a follow-up's plan is how many of the earlier window's mistakes it takes in.
+- Proved: a mistake waits until a later window, one grade finer, has taken it in. While any is waiting, the next window is a follow-up, and no arc of its grade would take in more of the waiting mistakes of the window that it's about. Mistakes at 2° aren't followed up, since no finer step is displayable.
+- Proved: before follow-ups stop, each pair of confused hues has been on the arc of one later window of the next grade, if any could hold both.
 - Proved: planning and dealing a window never panic.
-- Only tested, against a plain model over generated sessions: that a follow-up is centered on its mistakes' hues and lightness, and that older windows get their turn oldest first.
+- Only tested, against a plain model over generated sessions: that a follow-up is centered on the own hues and lightness of the waiting panes that it takes in, and that older windows get their turn oldest first.
 - The brief doesn't say what follows when no mistake is waiting. Here a flawless window leads to the next grade, which is proved, in hues that have been tried less. After the finest grade, play goes back to the easiest one that hasn't been all round the circle, or stays at the finest if they all have. Those choices of hues and of an easier grade are only tested. The page says which of these happened.
 
 **Results describe this screen and session, and are never a diagnosis.**

@@ -76,6 +76,18 @@ pub fn Design.spans(self, hue: Hue) -> Bool {
   (hue - @first_hue).floor_mod(360) <= (frame.spokes - 1) * @grade.hue_step
 }
 
+// Whether any arc of this grade holds both hues.
+pub fn Grade.can_span(self, a: Hue, b: Hue) -> Bool {
+  claim result == any arc: Design { arc.grade == self and arc.spans(a) and arc.spans(b) }
+
+  Design.starting_at(self, a).spans(b) or Design.starting_at(self, b).spans(a)
+}
+
+// Of the designs that span this hue, the one that reaches furthest past it.
+fn Design.starting_at(grade: Grade, hue: Hue) -> Design {
+  Design { grade, first_hue: hue - hue % grade.hue_step, lightness: middle_lightness }
+}
+
 pub proof fn no_two_panes_are_alike(design: Design, a: Pane, b: Pane) {
   claim if a != b { design.shade(a) != design.shade(b) }
 }

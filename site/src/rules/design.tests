@@ -22,3 +22,14 @@ test "a window around the palest glass keeps its steps, and moves darker to fit"
   design = Design.around(:subtle, 90).near_lightness(79)
   expect [0, 12, 24].map(pane => design.shade(pane).lightness) == [79, 74, 69]
 }
+
+test "the next grade can hold two hues just when they're near enough" {
+  (grade, widest) =
+    each((Grade.bold, 120), (Grade.gentle, 60), (Grade.subtle, 42), (Grade.faint, 20))
+  finer = grade.finer() else panic("only the finest grade has none")
+  for a in grade.hues() {
+    for b in grade.hues() {
+      expect finer.can_span(a, b) == (glass.degrees_apart(a, b) <= widest)
+    }
+  }
+}

@@ -3,7 +3,7 @@ import ./design { Design, Grade }
 import ./glass { Hue }
 import ./rose { Mistake, Rose }
 
-// `follow_up` is about the finished window at this index, and spans `covered` of its mistakes.
+// `follow_up` is about the finished window at this index, and takes in `covered` of its mistakes.
 pub type Reason = opening | follow_up(index: Int, covered: Int) | after_flawless | after_finest
 
 pub data Plan { design: Design, reason: Reason }
@@ -18,7 +18,7 @@ pub fn next(finished: [Rose]) -> Plan {
   claim if result.reason is :follow_up(index, covered) {
     0 <= index < finished.size
       and follows_up(result.design, finished[index])
-      and covered == finished[index].mistakes().count(it => result.design.spans(it.shade.hue))
+      and covered == finished[index].mistakes().count(it => takes_in(result.design, it))
   }
 
   // No mistake is forgotten: other hues are only tried when none is waiting for a closer look.
@@ -80,30 +80,33 @@ pub spec fn follows_up(next_design: Design, earlier: Rose) -> Bool {
   earlier.design.grade.finer() == next_design.grade
     and next_design.grade.hue_step < earlier.design.grade.hue_step
     and next_design.grade.lightness_step < earlier.design.grade.lightness_step
-    and any mistake in earlier.mistakes() { next_design.spans(mistake.shade.hue) }
+    and any mistake in earlier.mistakes() { takes_in(next_design, mistake) }
 }
 
-// A mistake waits until a later window, one grade finer, has spanned its hue.
+// A mistake waits until a later window, one grade finer, has taken it in.
 spec fn is_waiting(finished: [Rose], index: Int, mistake: Mistake) -> Bool {
   finer = finished[index].design.grade.finer() else return false
   every later in finished[index + 1..] {
-    later.design.grade != finer or not later.design.spans(mistake.shade.hue)
+    later.design.grade != finer or not takes_in(later.design, mistake)
   }
 }
 
-// It spans a mistake that's waiting, and no design of its grade would span more of them.
+// It takes in a mistake that's waiting, and no design of its grade would take in more of them.
 spec fn is_best_follow_up(chosen: Design, finished: [Rose], index: Int) -> Bool {
-  spans_the_most(chosen, finished[index].mistakes().filter(it => is_waiting(finished, index, it)))
+  takes_in_the_most(
+    chosen,
+    finished[index].mistakes().filter(it => is_waiting(finished, index, it)),
+  )
 }
 
-spec fn spans_the_most(chosen: Design, mistakes: [Mistake]) -> Bool {
-  spanned = mistakes.count(it => chosen.spans(it.shade.hue))
-  spanned > 0 and every other: Design {
-    other.grade != chosen.grade or mistakes.count(it => other.spans(it.shade.hue)) <= spanned
+spec fn takes_in_the_most(chosen: Design, mistakes: [Mistake]) -> Bool {
+  taken = mistakes.count(it => takes_in(chosen, it))
+  taken > 0 and every other: Design {
+    other.grade != chosen.grade or mistakes.count(it => takes_in(other, it)) <= taken
   }
 }
 
-// A finer window across those of one window's mistakes that no finer one has spanned since.
+// A finer window across those of one window's mistakes that no finer one has taken in since.
 fn follow_up(finished: [Rose], index: Size) -> Plan? {
   require index < finished.size
   claim (result is none)
@@ -113,31 +116,47 @@ fn follow_up(finished: [Rose], index: Size) -> Plan? {
 
   grade = try finished[index].design.grade.finer()
   mistakes = finished[index].mistakes()
-  waiting =
-    mistakes.filter(mistake => not is_tried(finished[index + 1..], grade, mistake.shade.hue))
+  waiting = mistakes.filter(mistake => not is_followed_up(finished[index + 1..], grade, mistake))
   if waiting.is_empty() { return none }
 
   chosen = across(grade, waiting)
-  Plan { design: chosen, reason: :follow_up(index, count_spanned(chosen, mistakes)) }
+  Plan { design: chosen, reason: :follow_up(index, count_taken_in(chosen, mistakes)) }
 }
 
-fn count_spanned(candidate: Design, mistakes: [Mistake]) -> Int {
-  mistakes.count(mistake => candidate.spans(mistake.shade.hue))
+// An arc has to hold both of the hues that were confused. If no arc of its grade could, the pane's
+// own hue is enough.
+fn takes_in(arc: Design, mistake: Mistake) -> Bool {
+  spec could_meet = any other: Design { other.grade == arc.grade and holds_both(other, mistake) }
+  claim result == if could_meet { holds_both(arc, mistake) } else { arc.spans(mistake.shade.hue) }
+
+  (own, wanted) = (mistake.shade.hue, mistake.wanted.hue)
+  arc.spans(own) and (arc.spans(wanted) or not arc.grade.can_span(own, wanted))
 }
 
-// The design that spans the most mistakes, with those nearest to its middle, at their lightness.
+spec fn holds_both(arc: Design, mistake: Mistake) -> Bool {
+  arc.spans(mistake.shade.hue) and arc.spans(mistake.wanted.hue)
+}
+
+fn is_followed_up(later: [Rose], grade: Grade, mistake: Mistake) -> Bool {
+  later.any(it => it.design.grade == grade and takes_in(it.design, mistake))
+}
+
+fn count_taken_in(candidate: Design, mistakes: [Mistake]) -> Int {
+  mistakes.count(mistake => takes_in(candidate, mistake))
+}
+
+// The design that takes in the most mistakes, with those nearest to its middle, at their lightness.
 fn across(grade: Grade, mistakes: [Mistake]) -> Design {
   require not mistakes.is_empty()
   claim result.grade == grade
-  claim any mistake in mistakes { result.spans(mistake.shade.hue) }
-  claim spans_the_most(result, mistakes)
+  claim any mistake in mistakes { takes_in(result, mistake) }
+  claim takes_in_the_most(result, mistakes)
 
   var best = Design.around(grade, mistakes[0].shade.hue)
   hues = grade.hues()
   for at, hue in hues {
-    invariant count_spanned(best, mistakes) > 0
     invariant every tried in hues[..at] {
-      count_spanned(Design.around(grade, tried), mistakes) <= count_spanned(best, mistakes)
+      count_taken_in(Design.around(grade, tried), mistakes) <= count_taken_in(best, mistakes)
     }
 
     candidate = Design.around(grade, hue)
@@ -147,27 +166,31 @@ fn across(grade: Grade, mistakes: [Mistake]) -> Design {
   // Any design has the same arc as the candidate that's around its center.
   prove every other: Design {
     if other.grade == grade {
-      count_spanned(other, mistakes) <= count_spanned(best, mistakes)
+      count_taken_in(other, mistakes) <= count_taken_in(best, mistakes)
     }
   } by {
     prove hues[other.center_hue() / grade.hue_step] == other.center_hue()
     prove Design.around(grade, other.center_hue()).first_hue == other.first_hue
-    prove count_spanned(Design.around(grade, other.center_hue()), mistakes)
-      == count_spanned(other, mistakes)
+    prove count_taken_in(Design.around(grade, other.center_hue()), mistakes)
+      == count_taken_in(other, mistakes)
   }
 
-  spanned = mistakes.filter(mistake => best.spans(mistake.shade.hue))
-  best.near_lightness(spanned.sum(mistake => mistake.shade.lightness) / spanned.size)
+  // Every mistake is taken in by some design, so the best one takes in at least one.
+  prove any able: Design { able.grade == grade and takes_in(able, mistakes[0]) }
+  prove count_taken_in(best, mistakes) > 0
+
+  taken = mistakes.filter(mistake => takes_in(best, mistake))
+  best.near_lightness(taken.sum(mistake => mistake.shade.lightness) / taken.size)
 }
 
 fn fit(candidate: Design, mistakes: [Mistake]) -> (Int, Int) {
-  hues = mistakes.map(mistake => mistake.shade.hue).filter(hue => candidate.spans(hue))
+  hues = mistakes.filter(mistake => takes_in(candidate, mistake)).map(mistake => mistake.shade.hue)
   spread = hues.sum(hue => {
     gap = glass.degrees_apart(hue, candidate.center_hue())
     gap * gap
   })
 
-  (count_spanned(candidate, mistakes), -spread)
+  (count_taken_in(candidate, mistakes), -spread)
 }
 
 // With no mistakes to follow, this picks the most hues that are new at a grade, and then those that

@@ -15,6 +15,21 @@ test "mistakes on both sides of 0° are neighbors" {
   expect plan.design == Design { grade: :subtle, first_hue: 330, lightness: 69 }
 }
 
+test "the two ends of the first window meet in the next" {
+  plan = next([restored(:bold, 0, swaps: [(12, 23)])])  // These are 0° and 330°.
+  expect plan.design == Design { grade: :gentle, first_hue: 288, lightness: 69 }
+  expect plan.reason == :follow_up(0, 2)
+}
+
+test "a pale mistake is followed up by a dark window that holds its hues" {
+  dark = Rose {
+    ..restored(:faint, 0),
+    design: Design { grade: :faint, first_hue: 0, lightness: 63 },
+  }
+
+  expect next([restored(:subtle, 0, swaps: [(1, 2)]), dark]).reason == :after_flawless
+}
+
 test "the larger cluster of mistakes comes first, and the other isn't forgotten" {
   var finished: List<Rose> = [restored(:bold, 0, swaps: [(1, 2), (7, 8), (31, 32)])]
   first = next(finished)

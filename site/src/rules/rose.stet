@@ -25,14 +25,16 @@ pub fn Rose.color_at(self, place: Place) -> Color? {
   @design.shade(try @board.pane_at(place)).color()
 }
 
-// A pane of this shade that was set in another pane's socket.
-pub data Mistake { key pane: Pane, socket: Socket, shade: Shade } where pane != socket
+// A pane of this shade that was set in another pane's socket, where the `wanted` shade belongs.
+pub data Mistake { key pane: Pane, socket: Socket, shade: Shade, wanted: Shade }
+  where pane != socket
 
 pub fn Rose.mistakes(self) -> List<Mistake> {
   // No pane is blamed that's at home, and none is let off that isn't.
   claim every mistake in result {
     @board.place_of(mistake.pane) == :socket(mistake.socket)
       and mistake.shade == @design.shade(mistake.pane)
+      and mistake.wanted == @design.shade(mistake.socket)
   }
 
   claim every pane: Pane {
@@ -51,7 +53,8 @@ pub fn Rose.mistakes(self) -> List<Mistake> {
   var found = List<Mistake>()
   for pane in 0..frame.size {
     if @board.place_of(pane) is :socket(socket) and socket != pane {
-      found.push(Mistake { pane, socket, shade: @design.shade(pane) })
+      (shade, wanted) = (@design.shade(pane), @design.shade(socket))
+      found.push(Mistake { pane, socket, shade, wanted })
     }
   }
 

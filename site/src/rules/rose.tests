@@ -3,9 +3,10 @@ import ./fixtures { restored }
 expect restored(:bold, 0).mistakes().is_empty()
 
 test "both panes of a swapped pair are mistakes" {
+  (pale, dark) = (Shade { hue: 144, lightness: 76 }, Shade { hue: 156, lightness: 62 })
   expect restored(:gentle, 120, swaps: [(2, 27)]).mistakes() == [
-    Mistake { pane: 2, socket: 27, shade: Shade { hue: 144, lightness: 76 } },
-    Mistake { pane: 27, socket: 2, shade: Shade { hue: 156, lightness: 62 } },
+    Mistake { pane: 2, socket: 27, shade: pale, wanted: dark },
+    Mistake { pane: 27, socket: 2, shade: dark, wanted: pale },
   ]
 }
 

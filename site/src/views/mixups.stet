@@ -11,12 +11,11 @@ pub view Mixups(judged: Rose) {
 // The two colors touch, which makes a small difference easier to see than it was across the stone.
 view Pair(judged: Rose, mistake: Mistake) {
   live link = if judged.is_swap(mistake) { "↔" } else { "in" }
-  live wanted = judged.design.shade(mistake.socket)
 
   <li>
     <svg viewBox="0 0 2 1" preserveAspectRatio="none" aria-hidden="true">
       <rect class="placed" width="2" height="1" fill={mistake.shade.color()}/>
-      <rect class="wanted" x="1" width="1" height="1" fill={@wanted.color()}/>
+      <rect class="wanted" x="1" width="1" height="1" fill={mistake.wanted.color()}/>
     </svg>
     "{frame.label(mistake.pane)} {@link} {frame.label(mistake.socket)}"
   </li>

@@ -139,3 +139,12 @@ test "a pair of confused hues isn't split between two follow-ups" {
     "Nothing was misplaced, so the steps get finer, in hues you've seen less of.",
   ]
 }
+
+test "hues that are too far apart to share a window get one each" {
+  opposites: List<(frame.Pane, frame.Pane)> = [(1, 7)]  // These are 30° and 210°.
+  expect arcs(played([opposites, [], []])) == [(30, 0), (12, 324), (12, 144)]
+
+  why = "A closer look at the colors of 1 pane that you misplaced in window 1."
+  expect open_after([opposites]).is_visible(why) and open_after([opposites, []]).is_visible(why)
+  expect open_after([opposites, [], []]).is_visible("Next · Subtle steps of 6°")
+}
