@@ -55,6 +55,7 @@ In site/src, rules/ has the rules, workshop.stet has the state, and views/ has t
 - All that's drawn or worded, every gesture, and what workshop.stet passes to the session are only tested. The page tests sort panes by their colors, compare a run of clicks, drags, Undo and reloads with a plain list, and read back the verdict, the map, the gallery and the table.
 - Those tests read each pane's `fill`. test/pixels.py compares that with the screen.
 - A saved session is checked as it's loaded, and a new one begins if a board, a design or a judged window breaks its rules. That its windows were the ones planned isn't checked again, so one that's edited by hand can tell of mistakes that weren't made.
+- A session that an earlier version saved keeps the window on its bench, along with the sentence about why it was dealt. Its map and its next windows follow today's rules. That's only tested.
 
 ## Stet's parts
 

@@ -4,6 +4,7 @@ import ./player {
   click_both, open_after, open_full_frame, open_saved, played, slot, slot_color, socket,
   socket_color,
 }
+import ./rules/glass { Shade }
 
 with test_tabs
 
@@ -84,6 +85,49 @@ test "a saved session that breaks a rule isn't loaded" {
   expect saved.contains(good)
   tab = open_saved(saved.replace(good, bad))
   expect tab.count(css(".slot rect")) == 30
+}
+
+// A full window as JSON, with these pairs of panes swapped.
+fn saved_window(grade: Str, first_hue: Int, lightness: Int, swaps: [(Int, Int)] = []) -> Text {
+  var places = List.filled_by(36, at => `{"socket":` + "{at}}")
+  for (a, b) in swaps { places.swap(a, b) }
+
+  `{"design":{"grade":"GRADE","first_hue":HUE,"lightness":LIGHTNESS},"board":{"places":[PLACES]}}`
+    .replace("GRADE", grade)
+    .replace("HUE", "{first_hue}")
+    .replace("LIGHTNESS", "{lightness}")
+    .replace("PLACES", places.join(","))
+}
+
+// What the page saved when it followed each pane's own hue. Neither follow-up has both 30° and 60°.
+fn split_session(is_lit: Bool) -> Text {
+  first = saved_window("bold", 0, 69, swaps: [(1, 2), (4, 5), (9, 10), (22, 23)])
+  windows = [first, saved_window("gentle", 264, 72), saved_window("gentle", 48, 72)]
+  `{"finished":[FINISHED],"current":CURRENT,"reason":{"follow_up":[0,3]},"is_lit":LIT}`
+    .replace("FINISHED", windows[..if is_lit { 3 } else { 2 }].join(","))
+    .replace("CURRENT", windows[2])
+    .replace("LIT", "{is_lit}")
+}
+
+test "a session from an earlier version opens, and its split pair is followed up" {
+  tab = open_saved(split_session(true))
+  expect tab.texts(css(".eyebrow")) == ["Window 3 in the sun", "Next · Gentle steps of 12°"]
+  tab.click("Open the next crate")
+  expect tab.is_visible("A closer look at the colors of 2 panes that you misplaced in window 1.")
+  expect socket_color(tab, 0) == "{Shade { hue: 348, lightness: 79 }.color()}ff"
+  expect socket_color(tab, 11) == "{Shade { hue: 120, lightness: 79 }.color()}ff"
+}
+
+test "an earlier version's window stays on the bench as it was dealt" {
+  tab = open_saved(split_session(false))
+  expect tab.texts(css(".eyebrow")) == ["Window 3 · Gentle steps of 12°"]
+  expect tab.is_visible("A closer look at the colors of 3 panes that you misplaced in window 1.")
+  expect socket_color(tab, 1) == "{Shade { hue: 60, lightness: 79 }.color()}ff"
+  tab.click("Your map")
+  expect tab.texts(css(".summary")) == [
+    "Your widest mix-up was between hues 30° apart, in coral, amber, olive, green, blue, violet "
+      + "and orchid.",
+  ]
 }
 
 test "Undo takes back one move at a time, and Escape puts a pane down" {
