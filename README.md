@@ -47,7 +47,8 @@ In site/src, rules/ has the rules, workshop.stet has the state, and views/ has t
 - Only tested: the table's counts, the order in which families are named, that both screens of results say they aren't a diagnosis, and that results stay in their tab.
 
 **A player is told how a session gets lost.**
-- If a saved session can't be read, a new one begins, and the workshop says so. The notice covers no glass, is in view on a phone and reaches a screen reader. It's gone once the sun is let in, and its going never shifts glass that's being sorted.
+- Only tested: if a saved session can't be read, a new one begins, and the workshop says so. The notice covers no glass, and is in view on a phone. It stays until the sun is let in, so its going never shifts glass that's being sorted. A reload also ends it, once a move has saved the new session.
+- The notice is an ARIA alert, and hasn't been tried with a real screen reader.
 - Once a window is finished, the map says that closing the tab clears it. Closing or reloading asks nothing.
 
 ## Where the proofs stop
@@ -62,4 +63,4 @@ In site/src, rules/ has the rules, workshop.stet has the state, and views/ has t
 It uses the look, icons, tabs, dialog, shortcuts, extra/data_table, extra/undo and extra/sortable's `dragging`. These were left:
 - `Sortable` itself shifts the rows of a list, where panes trade places between a crate and an SVG.
 - widgets/list_keys moves along one axis, and the frame and the crate each have two.
-- Tooltips and toasts would cover glass that's being compared, so hints go on a line under the crate.
+- Tooltips and toasts would cover glass that's being compared, so hints go on a line under the crate, and the notice of a lost session goes above the frame.

@@ -85,6 +85,7 @@ test "a saved session that breaks a rule isn't loaded" {
   expect saved.contains(good)
   tab = open_saved(saved.replace(good, bad))
   expect tab.count(css(".slot rect")) == 30
+  expect tab.is_visible("Your last session couldn't be read, so this is a new one.")
 }
 
 // A full window as JSON, with these pairs of panes swapped.

@@ -9,9 +9,13 @@ var first_session = Session(new_seed())
 
 // Results are about one screen and one sitting, so they outlast a reload but not the tab.
 live saved =
-  storage.slot("session", @first_session, area: :session, on.outside_change: forget_moves())
+  storage.slot("session", @first_session, area: :session, on.outside_change: adopt_saved())
 
 live sitting = @saved.value
+
+// Whether this session took the place of one that couldn't be read. The first move saves over that
+// one, but this lasts until the sun comes in, so that the notice's going can't shift any glass.
+pub var lost_last_session = @saved.is_unreadable
 
 var history = History<Rose>.new()
 
@@ -65,6 +69,7 @@ pub fn undo_move() {
 
 pub fn let_sun_in() {
   forget_moves()
+  @lost_last_session = false
   @saved.change(it => it.let_sun_in())
 }
 
@@ -77,6 +82,11 @@ pub fn begin_next() {
 pub fn start_over() {
   forget_moves()
   @saved.set(Session(new_seed()))
+}
+
+fn adopt_saved() {
+  forget_moves()
+  @lost_last_session = @saved.is_unreadable
 }
 
 fn forget_moves() {

@@ -1,3 +1,14 @@
+.lost {
+  width: fit-content;
+  margin: 0 auto 6px;
+  padding: 3px 12px;
+  border: 1px solid var(--muted-foreground);
+  border-radius: var(--radius);
+  font-size: 0.9rem;
+  text-align: center;
+  text-wrap: balance;
+}
+
 .tools { display: grid; gap: 10px; }
 .hint { margin: 0; font-size: 0.9rem; text-align: center; white-space: nowrap; }
 .actions { display: grid; grid-template-columns: auto 1fr; gap: 8px; }

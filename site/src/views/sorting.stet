@@ -5,7 +5,18 @@ import ./bench { Crate, Frame }
 import ./carrying { CarriedPane }
 import ./wording
 
+// A reload brings back the page's old scroll, which can be far below the notice.
+task reveal_notice {
+  run while workshop.lost_last_session
+
+  _ = await Window.next_frame()
+  Window.scroll("html", 0, 0)
+}
+
 pub view Sorting() {
+  if workshop.lost_last_session {
+    <p role="alert" class="lost">"Your last session couldn't be read, so this is a new one."</p>
+  }
   <div class="stage">
     <div id="picture" class="picture"><Frame/></div>
     <section class="panel">
