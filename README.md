@@ -46,10 +46,10 @@ In site/src, rules/ has the rules, workshop.stet has the state, and views/ has t
 - Proved, on Stet's experimental model of a page: no handler calls `workshop.start_over`, which clears the results, until the player has said yes. The saved session is otherwise written only by the workshop's functions for a move, Undo, the sun and the next crate. That those four call the right rule is only tested.
 - Only tested: the table's counts, the order in which families are named, that both screens of results say they aren't a diagnosis, and that results stay in their tab.
 
-**A player is told how a session gets lost.**
+**A player is told how a session gets lost.** Closing or reloading asks nothing.
 - Only tested: if a saved session can't be read, a new one begins, and the workshop says so. The notice covers no glass, and is in view on a phone. It stays until the sun is let in, so its going never shifts glass that's being sorted. A reload also ends it, once a move has saved the new session.
 - The notice is an ARIA alert, and hasn't been tried with a real screen reader.
-- Once a window is finished, the map says that closing the tab clears it. Closing or reloading asks nothing.
+- Only tested: once a window is finished, the map says that closing the tab clears it.
 
 ## Where the proofs stop
 - Apart from those about starting over and saving, they cover rules/, up to the `Session` that the page keeps and the figures that it reads.

@@ -42,6 +42,7 @@ pub view Findings(on.leave) {
         "This describes this screen and this session, and is not a diagnosis. "
         "Brightness, night filters, the light in the room and tired eyes can all change it."
       </p>
+      if not @trials.is_empty() { <p>"Closing this tab clears your map."</p> }
       <button class="primary" on.click={on.leave()}>"Back to the workshop"</button>
       if not @trials.is_empty() {
         <button class="ghost" on.click={start_over()}>"Start a new session"</button>

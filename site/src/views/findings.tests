@@ -1,5 +1,5 @@
 import test_tabs { BrowserTab, css, open_tab }
-import ../player { click_both, open_after, slot, socket }
+import ../player { click_both, open_after, open_full_frame, slot, socket }
 
 with test_tabs
 
@@ -104,6 +104,21 @@ test "both screens of results say that they aren't a diagnosis" {
   expect tab.has_text(css("main"), caution)
   tab.click("Your map")
   expect tab.has_text(css("main"), caution)
+}
+
+test "the map says that closing the tab clears it, while there's something to clear" {
+  warning = "Closing this tab clears your map."
+  tab = open_full_frame()
+  tab.click("Your map")
+  expect not tab.is_visible(warning)
+
+  click_both(tab, "Workshop", "Let the sun in")
+  tab.click("Your map")
+  expect tab.is_visible(warning)
+
+  click_both(tab, "Start a new session", "Clear them")
+  tab.click("Your map")
+  expect tab.is_visible("No windows yet") and not tab.is_visible(warning)
 }
 
 test "starting a new session asks first, and then clears everything" {

@@ -27,6 +27,7 @@ test "a lost session is announced until the sun comes in, and no glass shifts me
   expect not tab.is_visible(notice)
 
   tab.click("Your map")
+  expect tab.is_visible("Closing this tab clears your map.")
   click_both(tab, "Start a new session", "Clear them")
   expect tab.is_visible("Window 1 · Bold steps of 30°") and not tab.is_visible(notice)
 }
