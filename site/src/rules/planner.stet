@@ -45,6 +45,11 @@ pub fn next(finished: [Rose]) -> Plan {
   latest = finished.last() else return Plan { design: design.opening, reason: :opening }
   if follow_up(finished, finished.size - 1) is some(plan) { return plan }
 
+  // Nothing has followed the latest window, so any mistake of its own would still be waiting.
+  prove if latest.design.grade != :hairline and latest.mistakes().first() is some(mistake) {
+    is_waiting(finished, finished.size - 1, mistake)
+  }
+
   // One window may not reach all of another's mistakes, so the rest have waited until now.
   for index in 0..finished.size - 1 {
     if follow_up(finished, index) is some(plan) { return plan }
@@ -113,6 +118,10 @@ fn follow_up(finished: [Rose], index: Size) -> Plan? {
     == every mistake in finished[index].mistakes() { not is_waiting(finished, index, mistake) }
 
   claim if result is some(plan) { is_best_follow_up(plan.design, finished, index) }
+  claim if result is some(plan) {
+    follows_up(plan.design, finished[index])
+      and plan.reason == :follow_up(index, count_taken_in(plan.design, finished[index].mistakes()))
+  }
 
   grade = try finished[index].design.grade.finer()
   mistakes = finished[index].mistakes()
@@ -177,10 +186,15 @@ fn across(grade: Grade, mistakes: [Mistake]) -> Design {
 
   // Every mistake is taken in by some design, so the best one takes in at least one.
   prove any able: Design { able.grade == grade and takes_in(able, mistakes[0]) }
-  prove count_taken_in(best, mistakes) > 0
+  best.near_lightness(mean_lightness(best, mistakes))
+}
 
-  taken = mistakes.filter(mistake => takes_in(best, mistake))
-  best.near_lightness(taken.sum(mistake => mistake.shade.lightness) / taken.size)
+// How light, on average, the misplaced panes that a design takes in are.
+fn mean_lightness(chosen: Design, mistakes: [Mistake]) -> Int {
+  proved require count_taken_in(chosen, mistakes) > 0
+
+  taken = mistakes.filter(mistake => takes_in(chosen, mistake))
+  taken.sum(mistake => mistake.shade.lightness) / taken.size
 }
 
 fn fit(candidate: Design, mistakes: [Mistake]) -> (Int, Int) {
