@@ -31,7 +31,7 @@ In site/src, rules/ has the rules, workshop.stet has the state, and views/ has t
 - Only tested: a drag sets down the pane that was pressed, in the place that's under the pointer. If the pane is put back, Escape is pressed or the window changes meanwhile, the drag moves nothing. A press that wanders only a few pixels is still a click.
 
 **Finer steps come from the player's actual errors.** A window *takes in* a mistake when its arc holds both the pane's hue and its socket's, whatever its lightness. If no arc of its grade could hold both, the pane's own hue is enough.
-- Proved: after a window with mistakes, unless it's of the finest grade, the session deals one of the very next grade, which takes in at least one of them. The number of panes in a follow-up's plan is how many of the earlier window's mistakes it takes in.
+- Proved: after a window with mistakes, unless it's of the finest grade, the session deals one of the very next grade, which takes in at least one of them. When a follow-up is planned as a closer look at some number of panes, that's how many of the earlier window's mistakes it takes in, including any that had already been followed up.
 - Proved: a mistake waits until a later window, one grade finer, has taken it in. While any is waiting, the next window is a follow-up, and no arc of its grade would take in more of the waiting mistakes of the window that it's about. Mistakes at 2° aren't followed up, since no finer step is displayable.
 - Proved: before follow-ups stop, each pair of confused hues has been on the arc of one later window of the next grade, if any could hold both.
 - Proved: planning and dealing a window never panic.
@@ -42,7 +42,8 @@ In site/src, rules/ has the rules, workshop.stet has the state, and views/ has t
 - Proved: the results count each pane that the player set in a finished window once, with its own hue, grade, outcome and miss. Anchors earn no credit. Each pane is counted in just one family, the one nearest to its hue.
 - Proved: a hue's mark is the worst outcome that it had at that grade, and it has none if it wasn't tried. A mix-up of hue is worse than one of lightness.
 - Proved: a pane's *miss* is the distance from its hue to the one that belongs in the socket where it sat, the short way round. One that's wrong only in lightness has none. The "widest mix-up" is the largest miss, and the families named with it are just those of the panes that missed by that much.
-- Proved: the "finest steps in order" are the finest that were tried and are strictly wider than the widest mix-up, and are only left blank if there are none. So no misplaced pane missed by more than the figure for the session or for its family, or by as much as the steps that its family is credited with.
+- Proved: the "finest steps in order" are the finest that were tried and are strictly wider than the widest mix-up, and are only left blank if there are none.
+- Proved: neither the session's widest mix-up nor a family's is narrower than a miss in it, and no family is credited with steps as fine as one of its misses.
 - Proved, on Stet's experimental model of a page: no handler calls `workshop.start_over`, which clears the results, until the player has said yes. The saved session is otherwise written only by the workshop's functions for a move, Undo, the sun and the next crate. That those four call the right rule is only tested.
 - Only tested: the table's counts, the order in which families are named, that both screens of results say they aren't a diagnosis, and that results stay in their tab.
 
