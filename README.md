@@ -38,6 +38,21 @@ In site/src, rules/ has the rules, workshop.stet has the state, and views/ has t
 - Only tested, against a plain model over generated sessions: that a follow-up is centered on the own hues and lightness of the waiting panes that it takes in, and that older windows get their turn oldest first.
 - The brief doesn't say what follows when no mistake is waiting. Here a flawless window leads to the next grade, which is proved, in hues that have been tried less. After the finest grade, play goes back to the easiest one that hasn't been all round the circle, or stays at the finest if they all have. Those choices of hues and of an easier grade are only tested. The page says which of these happened.
 
+**The map tells slips from real confusions.** A *mix-up* is a pair of different hues, a misplaced pane's and its socket's, in either order. It's *open* until a later finished window tells it apart, and then *cleared* until it's made again. A window *tells a pair apart* when its arc holds both hues, its steps are no wider than their distance, and every pane less than a step from either is in its own spoke.
+- Only a later window that tells a mix-up apart clears it, and the map never understates an open one.
+- The map lists the mix-ups: open ones first, and then the widest, the most recently made and the lowest first hue.
+- The widest mix-up, in the summary and the table, goes by panes whose mix-up is open. The finest steps in order are strictly wider, and some window of those steps had loose panes of the family, all in their own spokes.
+- On the wheel, a cleared mix-up has its own mark, which outranks only "All in order". Counts and the gallery show every mistake, and the summary counts those of lightness.
+
+**An open mix-up can be tried again.** Its window has the widest steps that don't exceed the pair's distance, and the pair's first hue, rounded down to a step, at the fifth spoke. It's as light as the pair's misplaced panes were when it was last made.
+- Finishing it flawlessly always clears the mix-up.
+- It never discards a pane that the player has set, or changes a finished window. It replaces a window on the bench that has only its anchors.
+- Once finished, it counts like any window.
+
+**The screens are easy to read.**
+- With over six misplaced panes, the sunlit window draws only the arrows of the swatch pair that's pointed at, tapped or focused, and says so.
+- At 375×667, a first visit shows how the glass is ordered, with the frame and the crate, without scrolling.
+
 **Results describe this screen and session, and are never a diagnosis.**
 - Proved: the results count each pane that the player set in a finished window once, with its own hue, grade, outcome and miss. Anchors earn no credit. Each pane is counted in just one family, the one nearest to its hue.
 - Proved: a hue's mark is the worst outcome that it had at that grade, and it has none if it wasn't tried. A mix-up of hue is worse than one of lightness.
