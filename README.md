@@ -25,7 +25,7 @@ In site/src, rules/ has the rules, workshop.stet has the state, and views/ has t
 - Proved: with the anchors in place, just one arrangement has smooth rings, and it's the one with every pane at home. Smooth means that neighbors are equally light and one step of hue apart, in either direction.
 - Proved: each pane is in one place, no two share a place, and the anchors never move. A new window has all its other panes in the crate.
 - Proved: a move in the session puts its pane where it was sent, trades places with any pane there, and changes nothing else. It does nothing if it involves an anchor.
-- Proved: a window's mistakes are just the panes that sit in another's socket, each counted once. The list of mix-ups has each pair once.
+- Proved: a window's mistakes are just the panes that sit in another's socket, each counted once. Its swatches show each pair of panes once.
 - Proved: only a full window is judged, it counts once, and no move or Undo changes it afterward. Undo never brings in an arrangement from a window of other shades.
 - Only tested: that the crate is shuffled, and that Undo goes back one move at a time.
 - Only tested: a drag sets down the pane that was pressed, in the place that's under the pointer. If the pane is put back, Escape is pressed or the window changes meanwhile, the drag moves nothing. A press that wanders only a few pixels is still a click.

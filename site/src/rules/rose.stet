@@ -72,7 +72,7 @@ pub fn Rose.is_swap(self, mistake: Mistake) -> Bool {
 }
 
 // The mistakes, with just one for each pair of panes that took each other's places.
-pub fn Rose.mixups(self) -> List<Mistake> {
+pub fn Rose.swatch_pairs(self) -> List<Mistake> {
   claim every shown in result { @mistakes().has(shown) }
   claim every mistake in @mistakes() {
     any shown in result { is_same_pair(shown, mistake) }

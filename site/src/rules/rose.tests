@@ -14,8 +14,9 @@ test "a pane that's still in the crate is no mistake" {
   expect Rose { design: design.opening, board: Board.deal(0) }.mistakes().is_empty()
 }
 
-test "a swap is one mix-up, and three panes that went round in a circle are three" {
+test "a swap is one swatch pair, and three panes that went round in a circle are three" {
   judged = restored(:bold, 0, swaps: [(1, 2), (1, 26), (33, 34)])
   expect judged.mistakes().map(it => it.pane) == [1, 2, 26, 33, 34]
-  expect judged.mixups().map(it => (it.pane, it.socket)) == [(1, 26), (2, 1), (26, 2), (33, 34)]
+  expect judged.swatch_pairs().map(it => (it.pane, it.socket))
+    == [(1, 26), (2, 1), (26, 2), (33, 34)]
 }

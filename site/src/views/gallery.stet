@@ -1,7 +1,7 @@
 // The windows that have been finished, each as the player set it.
 import ../rules/frame
 import ../rules/rose { Rose }
-import ./mixups { Mixups }
+import ./swatches { SwatchPairs }
 import ./tracery
 import ./wording
 
@@ -16,7 +16,7 @@ pub view Gallery(finished: List<Rose>) {
           if judged.mistakes().is_empty() {
             <p>"Every pane home"</p>
           } else {
-            <Mixups judged={judged}/>
+            <SwatchPairs judged={judged}/>
           }
         </div>
       </li>

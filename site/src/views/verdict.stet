@@ -2,7 +2,7 @@
 import ../rules/board
 import ../rules/planner
 import ../workshop
-import ./mixups { Mixups }
+import ./swatches { SwatchPairs }
 import ./sunlight { SunlitRose }
 import ./wording
 
@@ -24,7 +24,7 @@ pub view Verdict(on.show_map) {
           "The {@mistakes.size} in shadow are misplaced. These are the shades that you took for "
           "each other."
         </p>
-        <Mixups judged={workshop.rose}/>
+        <SwatchPairs judged={workshop.rose}/>
         <label>
           <input type="checkbox" role="switch" checked={edit @shows_original}/>
           "Show it as it was made"

@@ -2,14 +2,14 @@
 import ../rules/frame
 import ../rules/rose { Mistake, Rose }
 
-pub view Mixups(judged: Rose) {
+pub view SwatchPairs(judged: Rose) {
   <ul class="mistakes" aria-label="Misplaced panes">
-    for mistake in judged.mixups() { <Pair judged={judged} mistake={mistake}/> }
+    for mistake in judged.swatch_pairs() { <SwatchPair judged={judged} mistake={mistake}/> }
   </ul>
 }
 
 // The two colors touch, which makes a small difference easier to see than it was across the stone.
-view Pair(judged: Rose, mistake: Mistake) {
+view SwatchPair(judged: Rose, mistake: Mistake) {
   live link = if judged.is_swap(mistake) { "↔" } else { "in" }
 
   <li>
