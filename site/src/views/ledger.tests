@@ -1,15 +1,8 @@
 // Compares the table and the summary with a plain model, which has its own arithmetic.
-import ../rules/design { Grade }
-import ../rules/fixtures { restored }
-import ../rules/frame { Pane }
+import ../rules/fixtures { Windows }
+import ../rules/frame
 import ../rules/rose { Rose }
 import ./wording
-
-// The arc begins `turn` steps round from 0°, so that the windows overlap and some wrap round.
-data Played { grade: Grade, turn: Int, swaps: List<(Pane, Pane)> }
-  where -12 <= turn <= 12 and swaps.size <= 3
-
-type Windows = List<Played> where it.size <= 6
 
 data Setting { family: Int, step: Int, miss: Int, is_home: Bool }
 
@@ -25,10 +18,7 @@ fn settings_of(judged: Rose) -> List<Setting> {
 }
 
 test "the table and the summary go by how far each pane missed" (windows: Windows) {
-  finished = windows.map(it => {
-    restored(it.grade, (it.turn * it.grade.hue_step).floor_mod(360), swaps: it.swaps)
-  })
-
+  finished = windows.map(it => it.window())
   (trials, settings) = (chart.trials_in(finished), finished.flat_map(settings_of))
   for hues in Family.all {
     own = settings.filter(it => it.family == Int(hues))

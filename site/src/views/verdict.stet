@@ -1,5 +1,6 @@
 // The screen that shows a finished window in the sun.
 import ../rules/board
+import ../rules/mixup
 import ../rules/planner
 import ../workshop
 import ./swatches { SwatchPairs }
@@ -9,6 +10,7 @@ import ./wording
 pub view Verdict(on.show_map) {
   var shows_original = false
   live mistakes = workshop.rose.mistakes()
+  live cleared = mixup.just_cleared(workshop.finished)
 
   <div class="stage">
     <div id="picture" class="picture rays">
@@ -19,6 +21,9 @@ pub view Verdict(on.show_map) {
         <p class="eyebrow">"Window {workshop.number} in the sun"</p>
         <h2 tabindex="-1" autofocus>{headline(@mistakes.size)}</h2>
       </hgroup>
+      if @cleared > 0 {
+        <p class="cleared">"This window cleared {@cleared.with_noun("mix-up")}."</p>
+      }
       if not @mistakes.is_empty() {
         <p class="muted">
           "The {@mistakes.size} in shadow are misplaced. These are the shades that you took for "

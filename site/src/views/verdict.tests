@@ -148,3 +148,12 @@ test "hues that are too far apart to share a window get one each" {
   expect open_after([opposites]).is_visible(why) and open_after([opposites, []]).is_visible(why)
   expect open_after([opposites, [], []]).is_visible("Next · Subtle steps of 6°")
 }
+
+test "the sun says how many mix-ups a window cleared, if it cleared any" {
+  slip: List<(frame.Pane, frame.Pane)> = [(5, 6)]
+  expect open_after([slip, []]).texts(css(".cleared")) == ["This window cleared 1 mix-up."]
+  expect open_after([slip, [(7, 8)]]).texts(css(".cleared")) == ["This window cleared 1 mix-up."]
+  expect open_after([four_swaps, []]).texts(css(".cleared")) == ["This window cleared 2 mix-ups."]
+  expect open_after([slip, [(3, 4)]]).count(css(".cleared")) == 0
+  expect open_after([slip, [], []]).count(css(".cleared")) == 0
+}
