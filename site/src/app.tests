@@ -124,11 +124,11 @@ test "an earlier version's window stays on the bench as it was dealt" {
   expect tab.texts(css(".eyebrow")) == ["Window 3 · Gentle steps of 12°"]
   expect tab.is_visible("A closer look at the colors of 3 panes that you misplaced in window 1.")
   expect socket_color(tab, 1) == "{Shade { hue: 60, lightness: 79 }.color()}ff"
+
+  // Its second window ran from 264° to 36°, which cleared the other two mix-ups.
   tab.click("Your map")
-  expect tab.texts(css(".summary")) == [
-    "Your widest mix-up was between hues 30° apart, in coral, amber, olive, green, blue, violet "
-      + "and orchid.",
-  ]
+  expect tab.texts(css(".summary"))
+    == ["Your widest open mix-up is between hues 30° apart, in coral, amber, olive and green."]
 }
 
 test "Undo takes back one move at a time, and Escape puts a pane down" {

@@ -4,76 +4,92 @@ import ./design { Grade }
 import ./family { Family }
 import ./frame { Pane, Socket }
 import ./glass { Hue }
+import ./mixup { Pair }
 import ./rose { Rose }
 
-// A pane that's in the wrong spoke and the wrong ring counts as `wrong_hue`.
-pub type Outcome = home | wrong_lightness | wrong_hue
+// From best to worst. A pane in the wrong spoke is part of a mix-up, whichever ring it's in.
+pub type Outcome = home | cleared_mixup | wrong_lightness | open_mixup
 
-// What became of one loose pane. Anchors aren't trials, since the player didn't place them.
-// `miss` is how many degrees its hue is from the one that belongs in the socket where it sat.
-pub data Trial { grade: Grade, hue: Hue, outcome: Outcome, miss: Int }
-  where if outcome == :wrong_hue { miss > 0 } else { miss == 0 }
+// What became of one loose pane of the finished window at index `window`. Anchors aren't trials,
+// since the player didn't place them. `miss` is how many degrees its hue is from the one that
+// belongs in the socket where it sat.
+pub data Trial { window: Size, grade: Grade, hue: Hue, outcome: Outcome, miss: Int }
+  where if outcome is :cleared_mixup | :open_mixup { miss > 0 } else { miss == 0 }
 
 pub fn trials_in(finished: [Rose]) -> List<Trial> {
   // Each pane that the player set is counted once, and nothing else is.
   claim every trial: Trial {
-    result.count(it => it == trial) == finished.sum(judged => times_seen(trial, judged))
+    result.count(it => it == trial) == times_seen(trial, finished)
   }
 
   // So the map neither makes up a mix-up nor hides one.
   claim every trial: Trial {
-    result.has(trial) == any judged in finished {
-      any pane: Pane { is_about(trial, judged, pane) }
-    }
+    result.has(trial) == any pane: Pane { is_about(trial, finished, pane) }
   }
 
+  open = mixup.open_in(finished)
   var trials = List<Trial>()
-  for judged in finished { trials.append(trials_of(judged)) }
+  for window in 0..finished.size { trials.append(trials_of(finished, window, open)) }
 
   trials
 }
 
-fn trials_of(judged: Rose) -> List<Trial> {
-  claim every trial: Trial { result.count(it => it == trial) == times_seen(trial, judged) }
+fn trials_of(finished: [Rose], window: Size, open: Set<Pair>) -> List<Trial> {
+  proved require window < finished.size and are_open(open, finished)
+  claim every trial: Trial {
+    result.count(it => it == trial)
+      == if trial.window == window { times_seen(trial, finished) } else { 0 }
+  }
 
   var trials = List<Trial>()
   for pane in 0..frame.size {
-    if trial_of(judged, pane) is some(trial) { trials.push(trial) }
+    if trial_of(finished, window, pane, open) is some(trial) { trials.push(trial) }
   }
 
   trials
 }
 
-spec fn times_seen(trial: Trial, judged: Rose) -> Int {
-  range_list(0, frame.size).count(pane => is_about(trial, judged, pane))
+spec fn are_open(pairs: Set<Pair>, finished: [Rose]) -> Bool {
+  every pair: Pair { pairs.has(pair) == mixup.is_still_open(finished, pair) }
 }
 
-// The code goes by position. This goes by the shades that were exchanged.
-spec fn is_about(trial: Trial, judged: Rose, pane: Pane) -> Bool {
+spec fn times_seen(trial: Trial, finished: [Rose]) -> Int {
+  range_list(0, frame.size).count(pane => is_about(trial, finished, pane))
+}
+
+// The code tells a pane that's home by its position. This goes by the shades that were exchanged.
+spec fn is_about(trial: Trial, finished: [Rose], pane: Pane) -> Bool {
+  judged = finished.get(trial.window) else return false
   :socket(at) = judged.board.place_of(pane) else return false
   (placed, wanted) = (judged.design.shade(pane), judged.design.shade(at))
+  is_open =
+    Pair.between(placed.hue, wanted.hue) is some(pair) and mixup.is_still_open(finished, pair)
   not frame.is_anchor(pane)
     and trial.grade == judged.design.grade
     and trial.hue == placed.hue
     and (trial.outcome == :home) == (placed == wanted)
-    and (trial.outcome == :wrong_hue) == (placed.hue != wanted.hue)
+    and (trial.outcome == :open_mixup) == is_open
+    and (trial.outcome == :cleared_mixup) == (placed.hue != wanted.hue and not is_open)
     and trial.miss == glass.degrees_apart(placed.hue, wanted.hue)
 }
 
-fn trial_of(judged: Rose, pane: Pane) -> Trial? {
-  claim if judged.board.is_full() { (result is none) == frame.is_anchor(pane) }
-  claim every trial: Trial { (result == trial) == is_about(trial, judged, pane) }
+fn trial_of(finished: [Rose], window: Size, pane: Pane, open: Set<Pair>) -> Trial? {
+  proved require window < finished.size and are_open(open, finished)
+  claim if finished[window].board.is_full() { (result is none) == frame.is_anchor(pane) }
+  claim every trial: Trial {
+    (result == trial) == (trial.window == window and is_about(trial, finished, pane))
+  }
 
   if frame.is_anchor(pane) { return none }
+  judged = finished[window]
   :socket(socket) = judged.board.place_of(pane) else return none
-  hue = judged.design.shade(pane).hue
-  miss = glass.degrees_apart(hue, judged.design.shade(socket).hue)
-  Trial { grade: judged.design.grade, hue, outcome: outcome_of(pane, socket), miss }
-}
+  (hue, wanted) = (judged.design.shade(pane).hue, judged.design.shade(socket).hue)
+  outcome: Outcome = match Pair.between(hue, wanted) {
+    some(pair) => if open.has(pair) { :open_mixup } else { :cleared_mixup }
+    none => if pane == socket { :home } else { :wrong_lightness }
+  }
 
-fn outcome_of(pane: Pane, socket: Socket) -> Outcome {
-  if frame.spoke(pane) != frame.spoke(socket) { return :wrong_hue }
-  if pane == socket { :home } else { :wrong_lightness }
+  Trial { window, grade: judged.design.grade, hue, outcome, miss: glass.degrees_apart(hue, wanted) }
 }
 
 // The map's mark for one hue at one grade: the worst that has happened there, if anything has.
@@ -85,9 +101,13 @@ pub fn mark(trials: [Trial], grade: Grade, hue: Hue) -> Outcome? {
     }
   }
 
-  // Nothing hides a mix-up of hue, and no success hides a mistake, in whatever order Outcome is.
-  claim (result == :wrong_hue) == has_happened(trials, grade, hue, :wrong_hue)
-  claim if has_happened(trials, grade, hue, :wrong_lightness) { result != :home }
+  // In whatever order Outcome is, nothing hides an open mix-up, no success hides a mistake, and a
+  // cleared mix-up hides nothing else.
+  claim (result == :open_mixup) == has_happened(trials, grade, hue, :open_mixup)
+  claim if has_happened(trials, grade, hue, :cleared_mixup) { result != :home }
+  claim if has_happened(trials, grade, hue, :wrong_lightness) {
+    result != :home and result != :cleared_mixup
+  }
 
   here = trials.filter(trial => trial.grade == grade and trial.hue == hue)
   Outcome.all.last_where(outcome => here.any(trial => trial.outcome == outcome))
@@ -105,69 +125,92 @@ pub fn of_family(trials: [Trial], wanted: Family) -> List<Trial> {
   trials.filter(trial => family.nearest(trial.hue) == wanted)
 }
 
-// The largest miss, in degrees, if any pane had the wrong hue.
-pub fn widest_mixup(trials: [Trial]) -> Int? {
+// The largest miss, in degrees, of the panes whose mix-up is open.
+pub fn widest_open_mixup(trials: [Trial]) -> Int? {
   claim if result is some(widest) {
-    any trial in trials { trial.miss == widest and trial.outcome == :wrong_hue }
+    any trial in trials { trial.miss == widest and trial.outcome == :open_mixup }
   }
 
   claim every trial in trials {
-    if trial.outcome == :wrong_hue { result is some(widest) and widest >= trial.miss }
+    if trial.outcome == :open_mixup { result is some(widest) and widest >= trial.miss }
   }
 
-  trials.filter(trial => trial.outcome == :wrong_hue).map(trial => trial.miss).max()
+  trials.filter(trial => trial.outcome == :open_mixup).map(trial => trial.miss).max()
 }
 
-// The finest grade that was tried and whose steps are wider than every miss. Luck with fine steps
-// doesn't count for someone who has mixed up hues that are as far apart, or further.
+// The finest grade whose steps are wider than every open mix-up, and at which some window had all
+// of these hues in order. Luck with fine steps doesn't count for someone who still mixes up hues
+// that are as far apart, and clearing a mix-up earns nothing for the window that made it.
 pub fn finest_in_order(trials: [Trial]) -> Grade? {
   claim if result is some(grade) {
-    trials.any(trial => trial.grade == grade) and trials.all(trial => trial.miss < grade.hue_step)
+    any trial in trials { trial.grade == grade and earns_credit(trial, trials) }
   }
 
   // Credit that was earned is never withheld.
   claim every trial in trials {
-    if trials.all(it => it.miss < trial.grade.hue_step) {
+    if earns_credit(trial, trials) {
       result is some(grade) and grade.hue_step <= trial.grade.hue_step
     }
   }
 
-  widest = widest_mixup(trials) else 0
-  Grade.all.last_where(grade => grade.hue_step > widest and trials.any(it => it.grade == grade))
+  widest = widest_open_mixup(trials) else 0
+  spoiled = Set.of(trials.filter(trial => trial.miss > 0).map(trial => trial.window))
+  Grade.all.last_where(grade => {
+    grade.hue_step > widest and trials.any(it => it.grade == grade and not spoiled.has(it.window))
+  })
 }
 
-// The families in which the widest mix-ups happened.
+spec fn earns_credit(trial: Trial, trials: [Trial]) -> Bool {
+  every other in trials {
+    (other.window != trial.window or other.miss == 0)
+      and (other.outcome != :open_mixup or other.miss < trial.grade.hue_step)
+  }
+}
+
+// The families in which the widest open mix-ups happened.
 pub fn hardest_families(trials: [Trial]) -> List<Family> {
   claim every named: Family {
     result.has(named) == any trial in trials {
-      named.holds(trial.hue) and widest_mixup(trials) == trial.miss
+      named.holds(trial.hue)
+        and trial.outcome == :open_mixup
+        and widest_open_mixup(trials) == trial.miss
     }
   }
 
   // The map's sentence about mix-ups always has a family to name.
-  claim result.is_empty() == (widest_mixup(trials) is none)
+  claim result.is_empty() == (widest_open_mixup(trials) is none)
 
-  widest = widest_mixup(trials) else return []
-  worst = trials.filter(trial => trial.miss == widest)
+  widest = widest_open_mixup(trials) else return []
+  worst = trials.filter(trial => trial.outcome == :open_mixup and trial.miss == widest)
   Family.all.filter(named => worst.any(trial => family.nearest(trial.hue) == named))
 }
 
-// However far a pane strayed, neither the summary nor its family's row makes less of it.
-pub proof fn no_miss_is_understated(finished: [Rose], judged: Rose, pane: Pane, socket: Socket) {
-  require finished.has(judged) and judged.board.place_of(pane) == :socket(socket)
+// However far a pane strayed, neither the summary nor its family's row makes less of it, and the
+// wheel marks it, until a later window has told the two hues apart.
+pub proof fn no_open_miss_is_understated(
+  finished: [Rose],
+  window: Size,
+  pane: Pane,
+  socket: Socket,
+  pair: Pair,
+) {
+  require window < finished.size and finished[window].board.place_of(pane) == :socket(socket)
+  require pair.joins(
+    finished[window].design.shade(pane).hue,
+    finished[window].design.shade(socket).hue,
+  )
+  require mixup.is_still_open(finished, pair)
 
-  spec hue = judged.design.shade(pane).hue
-  spec miss = glass.degrees_apart(hue, judged.design.shade(socket).hue)
-  spec row = of_family(trials_in(finished), family.nearest(hue))
-  claim (widest_mixup(trials_in(finished)) else 0) >= miss
-  claim (widest_mixup(row) else 0) >= miss
+  spec (arc, trials) = (finished[window].design, trials_in(finished))
+  spec hue = arc.shade(pane).hue
+  spec miss = glass.degrees_apart(hue, arc.shade(socket).hue)
+  spec row = of_family(trials, family.nearest(hue))
+  claim (widest_open_mixup(trials) else 0) >= miss
+  claim (widest_open_mixup(row) else 0) >= miss
   claim if finest_in_order(row) is some(credited) { credited.hue_step > miss }
+  claim mark(trials, arc.grade, hue) == :open_mixup
 
-  // An anchor has no trial, but it can't miss either.
-  if trial_of(judged, pane) is some(trial) {
-    prove trial.miss == miss and trials_in(finished).has(trial)
-    prove row.has(trial)
-  } else {
-    prove miss == 0
-  }
+  trial = Trial { window, grade: arc.grade, hue, outcome: :open_mixup, miss }
+  prove is_about(trial, finished, pane) and trials.has(trial)
+  prove row.has(trial)
 }

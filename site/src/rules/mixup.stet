@@ -149,6 +149,12 @@ fn is_in_own_spoke(judged: Rose, pane: Pane) -> Bool {
   judged.board.place_of(pane) is :socket(socket) and frame.spoke(socket) == frame.spoke(pane)
 }
 
+pub fn open_in(finished: [Rose]) -> Set<Pair> {
+  claim every pair: Pair { result.has(pair) == is_still_open(finished, pair) }
+
+  Set.of(all_in(finished).filter(row => row.is_open()).map(row => row.pair))
+}
+
 // How many mix-ups the last of these windows cleared.
 pub fn just_cleared(finished: [Rose]) -> Int {
   all_in(finished).count(row => row.cleared_in is some(index) and index == finished.size - 1)

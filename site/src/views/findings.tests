@@ -11,7 +11,7 @@ fn hues(tab: BrowserTab, band: Str, step: Int, kind: Str) -> List<Int> {
 }
 
 // The first window has a swap of 180° and 210°. So the second runs from 132° to 264° in steps of
-// 12°, and there 144° changes rings while 228° and 240° are swapped.
+// 12°, and there 144° changes rings while 228° and 240° are swapped. That clears the first swap.
 fn open_map() -> BrowserTab {
   tab = open_after([[(30, 31)], [(1, 13), (8, 9)]])
   tab.click("See your map")
@@ -29,10 +29,11 @@ test "the map marks just the hues that were tried, and those that were mixed up"
   tab = open_map()
   expect tab.texts(css(".eyebrow")) == ["2 windows · 54 of 60 panes home"]
   expect tab.texts(css(".summary"))
-    == ["Your widest mix-up was between hues 30° apart, in jade and teal."]
+    == ["Your widest open mix-up is between hues 12° apart, in sky."]
   expect tab.count(css(".cell:not(.untried)")) == 24
   expect hues(tab, "gentle", 12, ".cell:not(.untried)") == List.filled_by(12, at => 132 + 12 * at)
-  expect hues(tab, "bold", 30, ".mixed-hue") == [180, 210]
+  expect hues(tab, "bold", 30, ".cleared-hue") == [180, 210]
+  expect tab.count(css(".cleared-hue")) == 2 and tab.count(css(".mixed-hue")) == 2
   expect hues(tab, "gentle", 12, ".mixed-hue") == [228, 240]
   expect hues(tab, "gentle", 12, ".mixed-lightness") == [144]
 }
@@ -48,7 +49,9 @@ fn numbers(tab: BrowserTab, selector: Str, attribute: Str) -> List<F64> {
 }
 
 test "a mix-up is drawn in its own color, by its family's name and in its step's band" {
-  tab = open_map()
+  tab = open_after([[(30, 31)]])
+  tab.click("See your map")
+  expect hues(tab, "bold", 30, ".mixed-hue") == [180, 210]
   (cell, jade) = (css("#band-bold .cell[data-hue='180']"), css(".family", text: "Jade"))
   expect tab.attribute(cell, "fill") == "#59c0adff"
 
@@ -69,8 +72,8 @@ test "the table has the figures for each family of hues" {
     "Gold 30° – 0 0 2",
     "Olive 12° – 0 0 4",
     "Green 12° – 0 2 9",
-    "Jade – 30° 1 0 11",
-    "Teal – 30° 1 0 9",
+    "Jade 12° – 1 0 11",
+    "Teal 12° – 1 0 9",
     "Sky 30° 12° 2 0 10",
     "Blue 12° – 0 0 4",
     "Violet 30° – 0 0 3",
@@ -158,9 +161,9 @@ test "a mix-up in a fine window is as wide as its two hues are apart" {
   tab.click("See your map")
   expect row(tab, "Jade") == "Jade 30° 22° 1 0 22" and row(tab, "Teal") == "Teal 30° 22° 1 0 32"
   expect row(tab, "Green") == "Green 4° – 0 0 19"
-  expect tab.texts(css("thead th"))[1..3] == ["Finest steps in order", "Widest mix-up"]
+  expect tab.texts(css("thead th"))[1..3] == ["Finest steps in order", "Widest open mix-up"]
   expect tab.texts(css(".summary"))
-    == ["Your widest mix-up was between hues 22° apart, in jade and teal."]
+    == ["Your widest open mix-up is between hues 22° apart, in jade and teal."]
 }
 
 test "a family is credited only with steps that are strictly wider than its mix-up" {
@@ -174,18 +177,42 @@ test "panes that went round in a circle each have their own miss" {
   tab = open_after([[(1, 3), (2, 3)]])
   expect tab.texts(css(".mistakes li")) == ["A2 in A4", "A3 in A2", "A4 in A3"]
   tab.click("See your map")
-  expect tab.texts(css(".summary")) == ["Your widest mix-up was between hues 60° apart, in coral."]
+  expect tab.texts(css(".summary"))
+    == ["Your widest open mix-up is between hues 60° apart, in coral."]
   expect tab.texts(css("tbody tr"))[1..4]
     == ["Coral – 60° 1 0 3", "Amber – 30° 1 0 3", "Gold – 30° 1 0 2"]
 }
 
 test "a miss is measured the short way round" {
   (swap, summary) = each(
-    ((12, 23), "Your widest mix-up was between hues 30° apart, in rose and orchid."),
-    ((1, 7), "Your widest mix-up was between hues 180° apart, in coral and teal."),
+    ((12, 23), "Your widest open mix-up is between hues 30° apart, in rose and orchid."),
+    ((1, 7), "Your widest open mix-up is between hues 180° apart, in coral and teal."),
   )
 
   tab = open_after([[swap]])
+  tab.click("See your map")
+  expect tab.texts(css(".summary")) == [summary]
+}
+
+test "a slip that the next window tells apart is cleared, and still counted" {
+  tab = open_after([[(5, 6)], []])
+  tab.click("See your map")
+  expect tab.texts(css(".summary")) == ["You have cleared every mix-up so far."]
+  expect hues(tab, "gentle", 12, ".cell:not(.untried)") == List.filled_by(12, at => 108 + 12 * at)
+  expect row(tab, "Green") == "Green 12° – 1 0 8" and row(tab, "Jade") == "Jade 12° – 1 0 12"
+  expect hues(tab, "bold", 30, ".cleared-hue") == [150, 180] and tab.count(css(".mixed-hue")) == 0
+  expect tab.is_visible("Mixed up, then cleared")
+  expect tab.texts(css(".eyebrow")) == ["2 windows · 58 of 60 panes home"]
+  expect tab.texts(css(".gallery .mistakes li")) == ["A6 ↔ A7"]
+}
+
+test "the summary goes by the mix-ups that are open" {
+  (swap, summary) = each(
+    ((3, 4), "Your widest open mix-up is between hues 30° apart, in green and jade."),
+    ((7, 8), "Your widest open mix-up is between hues 12° apart, in jade and teal."),
+  )
+
+  tab = open_after([[(5, 6)], [swap]])
   tab.click("See your map")
   expect tab.texts(css(".summary")) == [summary]
 }

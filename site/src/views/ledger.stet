@@ -21,8 +21,8 @@ fn entry_for(hues: Family, all_trials: [Trial]) -> Entry {
   Entry {
     hues,
     finest: chart.finest_in_order(trials)?.hue_step,
-    widest: chart.widest_mixup(trials),
-    wrong_hue: trials.count(trial => trial.outcome == :wrong_hue),
+    widest: chart.widest_open_mixup(trials),
+    wrong_hue: trials.count(trial => trial.miss > 0),
     wrong_lightness: trials.count(trial => trial.outcome == :wrong_lightness),
     panes: trials.size,
   }
@@ -32,7 +32,7 @@ pub view Ledger(trials: List<Trial>) {
   live columns = [
     data_table.column("hues", "Hues"),
     data_table.column("finest", "Finest steps in order", numeric: true),
-    data_table.column("widest", "Widest mix-up", numeric: true),
+    data_table.column("widest", "Widest open mix-up", numeric: true),
     data_table.column("wrong_hue", "Wrong hue", numeric: true),
     data_table.column("wrong_lightness", "Wrong lightness only", numeric: true),
     data_table.column("panes", "Panes set", numeric: true),

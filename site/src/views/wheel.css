@@ -9,6 +9,8 @@ text { fill: var(--muted-foreground); text-anchor: middle; dominant-baseline: ce
 .untried { opacity: 0.13; }
 .mixed-hue { fill: url(#hatching); stroke: #fff; stroke-width: 3; stroke-linejoin: round; }
 .mixed-lightness { fill: #141414; }
+.outline { fill: none; stroke: #fff; stroke-width: 3; stroke-linejoin: round; }
+.tick { fill: none; stroke: #141414; stroke-width: 3; stroke-linecap: round; stroke-linejoin: round; }
 
 .legend {
   display: grid;
@@ -22,6 +24,8 @@ text { fill: var(--muted-foreground); text-anchor: middle; dominant-baseline: ce
 .legend li { display: flex; align-items: center; gap: 8px; margin: 0; }
 .legend i { flex: none; width: 22px; height: 22px; border-radius: 3px; background-color: #5abfad; }
 .dotted { background-image: radial-gradient(#141414 4px, transparent 5px); }
+.ticked { border: 2px solid #fff; }
+.ticked svg { display: block; width: 100%; height: 100%; }
 
 .hatched {
   border: 2px solid #fff;

@@ -14,6 +14,8 @@ const squeeze = 338.0 / 360.0
 // The hue that's at the bottom, which puts the gap between orchid and rose.
 const bottom_hue = 165.0
 
+const tick = "M -6 0 L -2 5 L 6 -5"
+
 fn angle_of(hue: F64) -> F64 {
   180.0 + ((hue - bottom_hue + 180.0).floor_mod(360.0) - 180.0) * squeeze
 }
@@ -83,7 +85,8 @@ view Band(trials: List<Trial>, grade: Grade) {
 view Mark(grade: Grade, hue: Hue, outcome: Outcome) {
   match outcome {
     :home => {}
-    :wrong_hue => <path class="mixed-hue" data-hue={hue} d={cell_outline(grade, hue)}/>
+    :open_mixup => <path class="mixed-hue" data-hue={hue} d={cell_outline(grade, hue)}/>
+    :cleared_mixup => <ClearedMark grade={grade} hue={hue}/>
     :wrong_lightness => {
       at = polar(band_middle(grade), angle_of(F64(hue)))
       <circle
@@ -97,11 +100,26 @@ view Mark(grade: Grade, hue: Hue, outcome: Outcome) {
   }
 }
 
+// The outline still shows in a cell that's too narrow for its tick to be made out.
+view ClearedMark(grade: Grade, hue: Hue) {
+  live at = polar(band_middle(grade), angle_of(F64(hue)))
+  live scale = F64(min(3 * grade.hue_step, 18)) / 8.0
+
+  <g class="cleared-hue" data-hue={hue}>
+    <path class="outline" d={cell_outline(grade, hue)}/>
+    <path class="tick" d={tick} transform="translate({@at.pair()}) scale({@scale})"/>
+  </g>
+}
+
 pub view Legend() {
   <ul class="legend" aria-label="Key to the map">
     <li><i></i>"All in order"</li>
     <li><i class="hatched"></i>"Hue mixed up"</li>
     <li><i class="dotted"></i>"Only lightness mixed up"</li>
+    <li>
+      <i class="ticked"><svg viewBox="-9 -9 18 18" aria-hidden="true"><path class="tick" d={tick}/></svg></i>
+      "Mixed up, then cleared"
+    </li>
     <li><i class="untried"></i>"Not tried yet"</li>
   </ul>
 }

@@ -28,9 +28,13 @@ pub fn explain(reason: Reason) -> Text {
 }
 
 pub fn summarize(trials: [Trial]) -> Text {
-  if chart.widest_mixup(trials) is some(widest) {
+  if chart.widest_open_mixup(trials) is some(widest) {
     places = listed(chart.hardest_families(trials))
-    return "Your widest mix-up was between hues {widest}° apart, in {places}."
+    return "Your widest open mix-up is between hues {widest}° apart, in {places}."
+  }
+
+  if trials.any(trial => trial.outcome == :cleared_mixup) {
+    return "You have cleared every mix-up so far."
   }
 
   finest = chart.finest_in_order(trials) else return "Finish a window, and your map begins here."
