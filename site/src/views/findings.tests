@@ -3,6 +3,8 @@ import ../player { click_both, open_after, open_full_frame, slot, socket }
 
 with test_tabs
 
+const two_in_wrong_ring = "2 panes had the right hue in the wrong ring."
+
 // The hues in a band of the map that have a shape of this kind.
 fn hues(tab: BrowserTab, band: Str, step: Int, kind: Str) -> List<Int> {
   List
@@ -29,7 +31,7 @@ test "the map marks just the hues that were tried, and those that were mixed up"
   tab = open_map()
   expect tab.texts(css(".eyebrow")) == ["2 windows · 54 of 60 panes home"]
   expect tab.texts(css(".summary"))
-    == ["Your widest open mix-up is between hues 12° apart, in sky."]
+    == ["Your widest open mix-up is between hues 12° apart, in sky. " + two_in_wrong_ring]
   expect tab.count(css(".cell:not(.untried)")) == 24
   expect hues(tab, "gentle", 12, ".cell:not(.untried)") == List.filled_by(12, at => 132 + 12 * at)
   expect hues(tab, "bold", 30, ".cleared-hue") == [180, 210]
@@ -149,7 +151,7 @@ test "a window that's still on the bench isn't on the map" {
   tab.click("Your map")
   expect tab.texts(css(".eyebrow")) == ["1 window · 28 of 30 panes home"]
   expect tab.texts(css(".summary"))
-    == ["You have put every hue in order so far, in steps as fine as 30°."]
+    == ["You have put every hue in order so far, in steps as fine as 30°. " + two_in_wrong_ring]
 }
 
 fn row(tab: BrowserTab, title: Str) -> Text? {
@@ -210,9 +212,21 @@ test "the summary goes by the mix-ups that are open" {
   (swap, summary) = each(
     ((3, 4), "Your widest open mix-up is between hues 30° apart, in green and jade."),
     ((7, 8), "Your widest open mix-up is between hues 12° apart, in jade and teal."),
+    ((4, 16), "You have cleared every mix-up so far. " + two_in_wrong_ring),
   )
 
   tab = open_after([[(5, 6)], [swap]])
   tab.click("See your map")
   expect tab.texts(css(".summary")) == [summary]
+}
+
+test "the summary counts the panes of every window that were only in the wrong ring" {
+  tab = open_after([[(1, 13)], [(2, 26)]])
+  tab.click("See your map")
+  expect tab.texts(css(".summary"))[0].ends_with("°. 4 panes had the right hue in the wrong ring.")
+
+  // A2 is in B2. B2 is in A3, which is the wrong spoke as well as the wrong ring.
+  circle = open_after([[(1, 13), (13, 2)]])
+  circle.click("See your map")
+  expect circle.texts(css(".summary"))[0].ends_with(". 1 pane had the right hue in the wrong ring.")
 }

@@ -28,6 +28,12 @@ pub fn explain(reason: Reason) -> Text {
 }
 
 pub fn summarize(trials: [Trial]) -> Text {
+  (hues, strays) = (summarize_hues(trials), trials.count(trial => trial.outcome == :wrong_lightness))
+  if strays == 0 { return hues }
+  "{hues} {strays.with_noun("pane")} had the right hue in the wrong ring."
+}
+
+fn summarize_hues(trials: [Trial]) -> Text {
   if chart.widest_open_mixup(trials) is some(widest) {
     places = listed(chart.hardest_families(trials))
     return "Your widest open mix-up is between hues {widest}° apart, in {places}."
