@@ -64,6 +64,9 @@ def faults_in_results(tab):
     if abs(channels(ink)[1] - channels(paper)[1]) < 128:
         yield f"the map's names are {ink} on {paper}"
 
+    tab.each(".mixups", "it.scrollIntoView()")
+    yield from recolored(tab, ".mixups i")
+
     tab.each("table", "it.scrollIntoView()")
     yield from recolored(tab, ".swatch")
 

@@ -6,6 +6,9 @@ import ./rules/design { Design }
 import ./rules/frame { Pane }
 import ./rules/session { Session }
 
+// A2 ↔ A8, A3 ↔ A4, A5 ↔ A7, A10 ↔ A11, B1 ↔ B12 and C5 ↔ C6.
+pub const six_swaps: List<(Pane, Pane)> = [(1, 7), (2, 3), (4, 6), (9, 10), (12, 23), (28, 29)]
+
 pub fn socket(at: Int) -> Text { css("#socket-{at}") }
 
 pub fn slot(at: Int) -> Text { css("#slot-{at}") }

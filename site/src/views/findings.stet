@@ -4,6 +4,7 @@ import ../rules/chart { Trial }
 import ../workshop
 import ./gallery { Gallery }
 import ./ledger { Ledger }
+import ./mixups { Mixups }
 import ./wheel { Legend, Wheel }
 import ./wording
 
@@ -49,6 +50,7 @@ pub view Findings(on.leave) {
       }
     </section>
   </div>
+  <Mixups/>
   if not @trials.is_empty() {
     <section class="appendix">
       <h3>"Your windows"</h3>

@@ -3,6 +3,8 @@ import ../rules/chart { Trial }
 import ../rules/design { Design }
 import ../rules/family
 import ../rules/frame
+import ../rules/glass { Hue }
+import ../rules/mixup { Mixup }
 import ../rules/planner { Reason }
 
 pub fn title(named: Design) -> Text {
@@ -26,6 +28,18 @@ pub fn explain(reason: Reason) -> Text {
     :after_finest => "Steps don't come any finer, so it's time for hues you've seen less of."
   }
 }
+
+pub fn describe(row: Mixup) -> Text {
+  hues = "{family.nearest(row.pair.first).title} {row.pair.first}° and {named_hue(row.pair.second)}"
+  window = match row.cleared_in {
+    some(index) => "cleared in window {index + 1}"
+    none => "window {row.made_in + 1}"
+  }
+
+  "{hues} · {row.pair.distance()}° apart · {window}"
+}
+
+fn named_hue(hue: Hue) -> Text { "{family.nearest(hue).name} {hue}°" }
 
 pub fn summarize(trials: [Trial]) -> Text {
   (hues, strays) = (summarize_hues(trials), trials.count(trial => trial.outcome == :wrong_lightness))
