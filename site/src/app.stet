@@ -19,6 +19,7 @@ claim never uses Storage.set except [
   workshop.undo_move,
   workshop.let_sun_in,
   workshop.begin_next,
+  workshop.try_again,
   workshop.start_over,
 ]
 

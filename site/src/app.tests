@@ -131,6 +131,23 @@ test "an earlier version's window stays on the bench as it was dealt" {
     == ["Your widest open mix-up is between hues 30° apart, in coral, amber, olive and green."]
 }
 
+test "a session from before mix-ups could be cleared has its slip cleared" {
+  (first, second) = (saved_window("bold", 0, 69, swaps: [(5, 6)]), saved_window("gentle", 108, 72))
+  tab = open_saved(
+    `{"finished":[FIRST,SECOND],"current":SECOND,"reason":{"follow_up":[0,2]},"is_lit":true}`
+      .replace("FIRST", first)
+      .replace("SECOND", second)
+  )
+
+  expect tab.is_visible("This window cleared 1 mix-up.")
+  tab.click("Your map")
+  expect tab.texts(css(".summary")) == ["You have cleared every mix-up so far."]
+  expect tab.texts(css(".mixups li"))
+    == ["Green 150° and jade 180° · 30° apart · cleared in window 2"]
+  expect tab.texts(css("tbody tr"))[5..7] == ["Green 12° – 1 0 8", "Jade 12° – 1 0 12"]
+  expect tab.count(css("#band-bold .cleared-hue")) == 2
+}
+
 test "Undo takes back one move at a time, and Escape puts a pane down" {
   tab = open_tab("/")
   (first, second) = (slot_color(tab, 0), slot_color(tab, 1))

@@ -43,12 +43,29 @@ pub fn played(windows: [List<(Pane, Pane)>]) -> Session {
   var sitting = Session(0)
   for seed, swaps in windows {
     sitting.begin_next(seed)
-    for pane in frame.sockets { sitting.move(pane, :socket(pane)) }
-    for (a, b) in swaps { sitting.move(a, sitting.current.board.place_of(b)) }
-    sitting.let_sun_in()
+    finish(edit sitting, swaps)
   }
 
   sitting
+}
+
+fn finish(edit sitting: Session, swaps: [(Pane, Pane)]) {
+  for pane in frame.sockets { sitting.move(pane, :socket(pane)) }
+  for (a, b) in swaps { sitting.move(a, sitting.current.board.place_of(b)) }
+  sitting.let_sun_in()
+}
+
+pub fn saved_in(tab: BrowserTab) -> Session {
+  saved = tab.stored(:session, "session") else panic("nothing is saved")
+  json.try_decode<Session>(saved) else panic("the saved session can't be read")
+}
+
+// Finishes the window that the page has dealt, which is far quicker than `restore`'s sixty clicks.
+pub fn finish_saved(tab: BrowserTab, swaps: [(Pane, Pane)] = []) {
+  var sitting = saved_in(tab)
+  finish(edit sitting, swaps)
+  tab.store(:session, "session", json.encode(sitting))
+  tab.reload()
 }
 
 pub fn open_saved(saved: Str) -> BrowserTab {

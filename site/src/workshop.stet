@@ -2,6 +2,7 @@
 import storage
 import extra/undo { History }
 import ./rules/board { Place }
+import ./rules/mixup { Pair }
 import ./rules/rose { Rose }
 import ./rules/session { Session }
 
@@ -29,6 +30,7 @@ pub live rose = @sitting.current
 pub live reason = @sitting.reason
 pub live finished = @sitting.finished
 pub live is_lit = @sitting.is_lit
+pub live has_work_on_bench = @sitting.has_work_on_bench()
 pub live can_undo = @history.can_undo()
 pub live number = @sitting.number()
 
@@ -77,6 +79,12 @@ pub fn begin_next() {
   forget_moves()
   seed = new_seed()
   @saved.change(it => it.begin_next(seed))
+}
+
+pub fn try_again(pair: Pair) {
+  forget_moves()
+  seed = new_seed()
+  @saved.change(it => it.try_again(pair, seed))
 }
 
 pub fn start_over() {

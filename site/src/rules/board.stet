@@ -104,6 +104,12 @@ pub fn Board.move_between(self, first: Place, second: Place) -> (Pane, Place)? {
 
 pub fn Board.loose_count(self) -> Int { @places.count(place => place is :slot(_)) }
 
+pub fn Board.has_only_anchors(self) -> Bool {
+  claim result == @is_freshly_dealt()
+
+  frame.sockets.all(pane => frame.is_anchor(pane) or @place_of(pane) is :slot(_))
+}
+
 pub fn Board.is_full(self) -> Bool {
   claim result == every pane: Pane { @place_of(pane) is :socket(_) }
 

@@ -1,10 +1,17 @@
 // Chooses the next window from the ones that the player has finished.
 import ./design { Design, Grade }
 import ./glass { Hue }
+import ./mixup { Pair }
 import ./rose { Mistake, Rose }
 
 // `follow_up` is about the finished window at this index, and takes in `covered` of its mistakes.
-pub type Reason = opening | follow_up(index: Int, covered: Int) | after_flawless | after_finest
+// `another_try` is the one that the player asks for.
+pub type Reason =
+  | opening
+  | follow_up(index: Int, covered: Int)
+  | after_flawless
+  | after_finest
+  | another_try(Pair)
 
 pub data Plan { design: Design, reason: Reason }
 
@@ -59,6 +66,42 @@ pub fn next(finished: [Rose]) -> Plan {
     some(finer) => Plan { design: survey(finished, finer), reason: :after_flawless }
     none => Plan { design: survey(finished, easiest_unfinished(finished)), reason: :after_finest }
   }
+}
+
+// A window for telling one pair of hues apart, if their mix-up is open.
+pub fn another_try(finished: [Rose], pair: Pair) -> Plan? {
+  claim (result is not none) == mixup.is_still_open(finished, pair)
+  claim if result is some(plan) {
+    plan.reason == :another_try(pair) and is_made_for(plan.design, pair)
+  }
+
+  claim never panics
+
+  row = try mixup.all_in(finished).first_where(it => it.pair == pair and it.is_open())
+  mistakes = finished[row.made_in].mistakes().filter(it => mixup.confused_by(it) == pair)
+  arc = arc_for(pair)
+  Plan { design: arc.near_lightness(mean_lightness(arc, mistakes)), reason: :another_try(pair) }
+}
+
+// It has the widest steps that don't exceed the pair's distance, the first hue at its fifth spoke
+// or just after it, and the second on its arc too.
+pub spec fn is_made_for(arc: Design, pair: Pair) -> Bool {
+  step = arc.grade.hue_step
+  step <= pair.distance()
+    and (every other: Grade { other.hue_step <= step or other.hue_step > pair.distance() })
+    and arc.shade(4).hue == pair.first / step * step
+    and arc.spans(pair.first)
+    and arc.spans(pair.second)
+}
+
+fn arc_for(pair: Pair) -> Design {
+  claim is_made_for(result, pair)
+
+  widest = Grade.all.first_where(it => it.hue_step <= pair.distance())
+  grade = widest else panic("no two hues are closer than the finest step")
+
+  // A design is built around its sixth spoke.
+  Design.around(grade, (pair.first + grade.hue_step) % 360)
 }
 
 // Follow-ups go on until each pair of confused hues has met again in one window of the next grade,

@@ -2,6 +2,7 @@
 import json { Json }
 import ./board { Board, Place }
 import ./frame { Pane }
+import ./mixup { Pair }
 import ./planner { Plan, Reason }
 import ./rose { Rose }
 import ./design
@@ -23,7 +24,7 @@ pub fn Session.new(seed: Int) -> Session {
   claim result.finished.is_empty() and result.current.design == design.opening
   claim result.has_just_begun_window()
 
-  Session.after([], seed)
+  Session.dealing(planner.next([]), [], seed)
 }
 
 // The window on the bench is the one that was planned, and nothing has been done to it yet.
@@ -33,10 +34,9 @@ pub spec fn Session.has_just_begun_window(self) -> Bool {
     and not @is_lit
 }
 
-fn Session.after(take finished: List<Rose>, seed: Int) -> Session {
+fn Session.dealing(plan: Plan, take finished: List<Rose>, seed: Int) -> Session {
   proved require every judged in finished { judged.board.is_full() }
 
-  plan = planner.next(finished)
   current = Rose { design: plan.design, board: Board.deal(seed) }
   Session { finished, current, reason: plan.reason, is_lit: false }
 }
@@ -100,5 +100,50 @@ pub fn Session.begin_next(edit self, seed: Int) {
     judged.mistakes().is_empty() or planner.follows_up(@current.design, judged)
   }
 
-  if @is_lit { self = Session.after(@finished, seed) }
+  if @is_lit {
+    self = Session.dealing(planner.next(@finished), @finished, seed)
+  }
+}
+
+// Whether the player has set a pane in a window that the sun hasn't judged.
+pub fn Session.has_work_on_bench(self) -> Bool {
+  claim result
+    == (not @is_lit and any pane: Pane {
+      not frame.is_anchor(pane) and @current.board.place_of(pane) is :socket(_)
+    })
+
+  not @is_lit and not @current.board.has_only_anchors()
+}
+
+pub fn Session.try_again(edit self, pair: Pair, seed: Int) {
+  // No pane that the player has set is thrown away, and no finished window changes.
+  claim if old @has_work_on_bench() { identical(self, old self) }
+  claim @finished == old @finished
+
+  claim if not mixup.is_still_open(@finished, pair) { identical(self, old self) }
+  claim if mixup.is_still_open(@finished, pair) and not old @has_work_on_bench() {
+    planner.another_try(@finished, pair) == Plan { design: @current.design, reason: @reason }
+      and @current.board.is_freshly_dealt()
+      and not @is_lit
+  }
+
+  if @has_work_on_bench() { return }
+  plan = planner.another_try(@finished, pair) else return
+  self = Session.dealing(plan, @finished, seed)
+}
+
+// However the panes got home, a flawless try clears the mix-up that it was dealt for.
+pub proof fn a_flawless_try_clears(before: Session, pair: Pair, seed: Int, flawless: Board) {
+  require mixup.is_still_open(before.finished, pair) and not before.has_work_on_bench()
+  require every pane: Pane { flawless.is_home(pane) }
+
+  spec after = after_try(before, pair, seed, flawless)
+  claim after.is_lit and not mixup.is_still_open(after.finished, pair)
+}
+
+fn after_try(take sitting: Session, pair: Pair, seed: Int, board: Board) -> Session {
+  sitting.try_again(pair, seed)
+  sitting.rearrange(Rose { ..sitting.current, board })
+  sitting.let_sun_in()
+  sitting
 }

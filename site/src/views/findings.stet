@@ -50,7 +50,7 @@ pub view Findings(on.leave) {
       }
     </section>
   </div>
-  <Mixups/>
+  <Mixups on.leave={on.leave()}/>
   if not @trials.is_empty() {
     <section class="appendix">
       <h3>"Your windows"</h3>

@@ -1,5 +1,9 @@
-import test_tabs { BrowserTab, css }
-import ../player { open_after, six_swaps }
+import json
+import test_tabs { BrowserTab, css, in_row }
+import ../player {
+  click_both, finish_saved, open_after, restore, saved_in, six_swaps, slot, socket,
+}
+import ../rules/design { Design }
 import ../rules/frame { Pane }
 
 with test_tabs
@@ -52,4 +56,134 @@ test "five rows show, widest first, until the rest are asked for" {
   expect rows(tab) == five + ["Orchid 330° and rose 0° · 30° apart · window 1"]
   expect tab.count(css(".more")) == 0 and tab.is_focused(css(".mixups li:last-child"))
   expect map_after([six_swaps[..5]]).count(css(".more")) == 0
+}
+
+const another_try = "Another try at green 150° and jade 180°."
+const finish_first = "Finish the window on your bench first."
+
+fn figures(tab: BrowserTab, title: Str) -> Text? {
+  tab.texts(css("tbody tr")).first_where(text => text.starts_with(title))
+}
+
+test "a flawless try clears its mix-up, whose follow-up still comes" {
+  set_time_limit(120s)
+  tab = map_after([slip])
+  tab.click("Try again")
+  expect tab.is_visible("Window 2 · Bold steps of 30°") and tab.is_visible(another_try)
+  expect tab.is_focused(css("#frame"))
+
+  restore(tab, Design { grade: :bold, first_hue: 30, lightness: 69 })
+  tab.click("Let the sun in")
+  expect tab.is_visible("This window cleared 1 mix-up.")
+  expect tab.is_visible("A closer look at the colors of 2 panes that you misplaced in window 1.")
+  tab.click("See your map")
+  expect rows(tab) == ["{green_and_jade} · cleared in window 2"] and not tab.is_visible("Try again")
+  expect figures(tab, "Green") == "Green 30° – 1 0 6"
+}
+
+test "a try that repeats the mix-up counts like any window" {
+  tab = map_after([slip])
+  tab.click("Try again")
+  finish_saved(tab, swaps: [(28, 29)])
+  expect tab.is_visible("A closer look at the colors of 2 panes that you misplaced in window 2.")
+  tab.click("See your map")
+  expect rows(tab) == ["{green_and_jade} · window 2"]
+  expect figures(tab, "Green") == "Green – 30° 2 0 6"
+}
+
+test "each row's button deals a window for its own pair" {
+  (text, first_hue) = each(
+    ("Orchid 330° and rose 0° · 30° apart · window 1", 210),
+    ("Coral 30° and teal 210° · 180° apart · window 1", 270),
+  )
+
+  tab = map_after([six_swaps])
+  click_both(tab, "Show all 6", in_row(text, "Try again"))
+  expect saved_in(tab).current.design.first_hue == first_hue
+  finish_saved(tab)
+
+  // The arc from 210° round to 180° holds every hue of the first window, as the other does.
+  expect tab.is_visible("This window cleared 6 mix-ups.")
+}
+
+test "a wide mix-up in a fine window is tried in wide steps, and earns no credit for fine ones" {
+  tab = map_after([[], [], [], [], [(12, 23)]])
+  tab.click("Try again")
+  expect tab.is_visible("Another try at jade 194° and teal 216°.")
+  expect saved_in(tab).current.design == Design { grade: :gentle, first_hue: 144, lightness: 69 }
+  finish_saved(tab)
+  tab.click("See your map")
+  expect figures(tab, "Jade") == "Jade 4° – 1 0 30" and figures(tab, "Teal") == "Teal 12° – 1 0 38"
+}
+
+test "the narrowest mix-up is tried in the finest steps, at its own lightness" {
+  tab = map_after([[], [], [], [], [(1, 2)]])
+  tab.click("Try again")
+  expect saved_in(tab).current.design == Design { grade: :hairline, first_hue: 188, lightness: 72 }
+  finish_saved(tab)
+  tab.click("See your map")
+  expect figures(tab, "Teal") == "Teal 2° – 2 0 53"
+}
+
+test "a try can clear one mix-up and reopen another" {
+  tab = map_after([[(5, 6), (9, 10)], []])
+  expect rows(tab)[1] == "{green_and_jade} · cleared in window 2"
+  tab.click("Try again")
+  expect saved_in(tab).current.design.first_hue == 150
+  finish_saved(tab, swaps: [(12, 13)])
+  expect tab.is_visible("This window cleared 1 mix-up.")
+  tab.click("See your map")
+  expect rows(tab) == [
+    "{green_and_jade} · window 3",
+    "Blue 270° and violet 300° · 30° apart · cleared in window 3",
+  ]
+}
+
+test "a try waits for a pane that's set, and takes the place of a window that has none" {
+  tab = open_after([slip])
+  tab.click("Open the next crate")
+  click_both(tab, slot(0), socket(1))
+  tab.click("Your map")
+  expect tab.is_disabled("Try again") and tab.is_visible(finish_first)
+
+  tab.click("Workshop")
+  click_both(tab, socket(1), slot(0))
+  click_both(tab, slot(3), "Your map")
+  expect not tab.is_visible(finish_first)
+  tab.click("Try again")
+  expect tab.is_disabled("Undo") and tab.count(css("[aria-pressed=true]")) == 0
+
+  if each(false, true) { tab.reload() }
+  expect tab.is_visible("Window 2 · Bold steps of 30°") and tab.is_visible(another_try)
+  expect saved_in(tab).current.design.first_hue == 30 and tab.count(css(".slot rect")) == 30
+  tab.click("Your map")
+  expect tab.is_visible("1 window · 28 of 30 panes home")
+}
+
+test "a list that has nothing to try doesn't ask for the bench to be finished" {
+  tab = open_after([slip, []])
+  tab.click("Open the next crate")
+  click_both(tab, slot(0), socket(1))
+  tab.click("Your map")
+  expect rows(tab).size == 1 and not tab.is_visible(finish_first)
+}
+
+// Two copies of the page in one tab's history share its storage, and Back can wake the older one.
+test "a try doesn't discard a pane that another copy of the page has set" {
+  tab = map_after([slip])
+  var later = saved_in(tab)
+  later.begin_next(1)
+  later.move(1, :socket(2))
+  tab.store(:session, "session", json.encode(later), is_heard: false)
+  tab.click("Try again")
+  expect saved_in(tab) == later and tab.count(css(".slot rect")) == 29
+}
+
+test "a try brings its window into view on a phone" {
+  tab = map_after([slip])
+  tab.resize(375, 667)
+  tab.double_click("Try again")
+  picture = tab.bounding_box(css("#frame"))
+  expect picture.y >= -1.0 and picture.y + picture.height <= 667.0
+  expect tab.count(css("[aria-pressed=true]")) == 0
 }

@@ -26,6 +26,7 @@ pub fn explain(reason: Reason) -> Text {
     }
     :after_flawless => "Nothing was misplaced, so the steps get finer, in hues you've seen less of."
     :after_finest => "Steps don't come any finer, so it's time for hues you've seen less of."
+    :another_try(pair) => "Another try at {named_hue(pair.first)} and {named_hue(pair.second)}."
   }
 }
 
