@@ -32,6 +32,9 @@
   animation: dawn 0.7s 1.4s backwards;
 }
 
+/* An arrow that's asked for doesn't wait for the dawn. */
+.tangled .arrow { animation: none; }
+
 @keyframes dawn { from { opacity: 0; } }
 
 @media (prefers-reduced-motion: reduce) {

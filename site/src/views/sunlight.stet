@@ -5,11 +5,24 @@ import ../rules/rose { Mistake, Rose }
 import ./stonework { Stonework }
 import ./tracery
 
-pub view SunlitRose(shown: Rose) {
+// Any more arrows than this would tangle.
+const most_arrows = 6
+
+pub fn is_tangled(judged: Rose) -> Bool { judged.mistakes().size > most_arrows }
+
+// A swap has two arrows, and any other swatch pair has one.
+fn arrows(shown: Rose, traced: Mistake?) -> List<Mistake> {
+  if not is_tangled(shown) { return shown.mistakes() }
+  pair = traced else return []
+  shown.mistakes().filter(it => it == pair or (it.pane, it.socket) == (pair.socket, pair.pane))
+}
+
+pub view SunlitRose(shown: Rose, traced: Mistake?) {
   live misplaced = shown.mistakes().size.with_noun("misplaced pane", "misplaced panes")
 
   <svg
     class="sunlit"
+    class.tangled={is_tangled(shown)}
     viewBox={tracery.view_box}
     role="img"
     aria-label="The sunlit window, with {@misplaced}"
@@ -34,7 +47,7 @@ pub view SunlitRose(shown: Rose) {
     <Stonework grade={shown.design.grade}/>
     <Bloom shown={shown}/>
     for socket in frame.sockets { <LitPane shown={shown} socket={socket}/> }
-    for mistake in shown.mistakes() { <Arrow mistake={mistake}/> }
+    for mistake in arrows(shown, traced) { <Arrow mistake={mistake}/> }
     for socket in frame.sockets { <Label shown={shown} socket={socket}/> }
   </svg>
 }

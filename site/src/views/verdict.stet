@@ -3,18 +3,22 @@ import ../rules/board
 import ../rules/mixup
 import ../rules/planner
 import ../workshop
-import ./swatches { SwatchPairs }
+import ./swatches { Attention, SwatchButtons, SwatchPairs }
 import ./sunlight { SunlitRose }
 import ./wording
 
 pub view Verdict(on.show_map) {
   var shows_original = false
+  var attention = Attention {}
   live mistakes = workshop.rose.mistakes()
   live cleared = mixup.just_cleared(workshop.finished)
 
   <div class="stage">
     <div id="picture" class="picture rays">
-      <SunlitRose shown={if @shows_original { workshop.rose.as_made() } else { workshop.rose }}/>
+      <SunlitRose
+        shown={if @shows_original { workshop.rose.as_made() } else { workshop.rose }}
+        traced={@attention.pair()}
+      />
     </div>
     <section class="panel">
       <hgroup>
@@ -29,7 +33,12 @@ pub view Verdict(on.show_map) {
           "The {@mistakes.size} in shadow are misplaced. These are the shades that you took for "
           "each other."
         </p>
-        <SwatchPairs judged={workshop.rose}/>
+        if sunlight.is_tangled(workshop.rose) {
+          <p>"Point at, tap or focus a pair to see just its arrows."</p>
+          <SwatchButtons judged={workshop.rose} attention={edit @attention}/>
+        } else {
+          <SwatchPairs judged={workshop.rose}/>
+        }
         <label>
           <input type="checkbox" role="switch" checked={edit @shows_original}/>
           "Show it as it was made"

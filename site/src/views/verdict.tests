@@ -1,7 +1,8 @@
 import json
-import test_tabs { css, open_tab }
+import test_tabs { BrowserTab, css, open_blank_tab, open_tab }
 import ../player {
-  click_both, open_after, open_saved, played, restore, slot, slot_color, socket, socket_color,
+  click_both, open_after, open_saved, played, restore, six_swaps, slot, slot_color, socket,
+  socket_color,
 }
 import ../rules/design
 import ../rules/frame
@@ -156,4 +157,66 @@ test "the sun says how many mix-ups a window cleared, if it cleared any" {
   expect open_after([four_swaps, []]).texts(css(".cleared")) == ["This window cleared 2 mix-ups."]
   expect open_after([slip, [(3, 4)]]).count(css(".cleared")) == 0
   expect open_after([slip, [], []]).count(css(".cleared")) == 0
+}
+
+const how_to_trace = "Point at, tap or focus a pair to see just its arrows."
+
+// The labels of the panes that have an arrow.
+fn arrows(tab: BrowserTab) -> List<Text> {
+  frame.sockets.filter(pane => tab.count(css("#arrow-{pane}")) == 1).map(frame.label)
+}
+
+test "six misplaced panes have all their arrows, and seven have only those that are asked for" {
+  six = open_after([six_swaps[..3]])
+  expect arrows(six).size == 6 and not six.is_visible(how_to_trace)
+
+  seven = open_after([[(1, 2), (2, 26), (17, 18), (30, 31)]])
+  expect arrows(seven).is_empty() and seven.is_visible(how_to_trace)
+  seven.hover("A2 in A3")
+  expect arrows(seven) == ["A2"]
+}
+
+test "the arrows follow the pointer or the focus, whichever moved last" {
+  tab = open_after([six_swaps])
+  expect arrows(tab).is_empty() and tab.count(css(".shadow")) == 12
+  tab.hover("A2 ↔ A8")
+  expect arrows(tab) == ["A2", "A8"]
+  tab.hover(css("h2"))
+  expect arrows(tab).is_empty()
+
+  tab.hover("C5 ↔ C6")
+  tab.focus("A3 ↔ A4")
+  expect arrows(tab) == ["A3", "A4"]
+  tab.hover("B1 ↔ B12")
+  expect arrows(tab) == ["B1", "B12"]
+  tab.hover(css("h2"))
+  expect arrows(tab) == ["A3", "A4"]
+  tab.focus("See your map")
+  expect arrows(tab).is_empty()
+}
+
+test "a tapped pair keeps its arrows after the finger has lifted" {
+  tab = open_blank_tab()
+  tab.add_touch_screen()
+  tab.resize(375, 667)
+  tab.store(:session, "session", json.encode(played([six_swaps])))
+  tab.visit("/")
+  tab.tap("A5 ↔ A7")
+  expect arrows(tab) == ["A5", "A7"]
+  tab.tap("C5 ↔ C6")
+  expect arrows(tab) == ["C5", "C6"]
+}
+
+test "a phone has room for the window above any of thirty swatch pairs" {
+  var sitting = Session(0)
+  for pane in frame.sockets { sitting.move(pane, :socket(pane)) }
+  for pane in frame.sockets { sitting.move(pane, :socket(1)) }
+
+  sitting.let_sun_in()
+  tab = open_saved(json.encode(sitting))
+  tab.resize(375, 667)
+  expect tab.count(css(".mistakes button")) == 30
+  tab.click(css(".mistakes li:last-child button"))
+  expect arrows(tab) == ["C11"] and tab.bounding_box(css(".sunlit")).y >= 0.0
+  expect not tab.overflows_horizontally(css(".panel"))
 }
