@@ -14,7 +14,13 @@
 .actions { display: grid; grid-template-columns: auto 1fr; gap: 8px; }
 .actions button { min-height: 44px; }
 
-/* On a phone the crate comes straight after the frame, so that both fit on the screen. */
+/* On a phone the crate comes straight after the frame, so that both fit on the screen. There's room
+   below for the guide or the buttons, and the guide has it while neither button can be pressed. */
 @media (max-width: 820px) {
-  .tools { order: -1; }
+  .panel { gap: 10px; }
+  .tools { display: contents; }
+  .tray, .hint, .actions { order: -2; }
+  .panel .hint { margin-block: -4px; }
+  .guide { order: -1; font-size: 0.85rem; line-height: 1.2; text-align: center; overflow-anchor: none; }
+  .actions:not(:has(:enabled)) { order: -1; }
 }

@@ -25,12 +25,12 @@ pub view Sorting() {
         <h2>{wording.title(workshop.rose.design)}</h2>
       </hgroup>
       <p>{wording.explain(workshop.reason)}</p>
-      <p class="muted">
+      <p class="muted guide">
         "Hue changes smoothly clockwise from the top, and the glass darkens from center to rim. "
         "The six riveted panes are already right."
       </p>
       <div class="tools">
-        <Crate/>
+        <div class="tray"><Crate/></div>
         <p role="status" class="hint">{hint()}</p>
         <div class="actions">
           <button disabled={not workshop.can_undo} on.click={workshop.undo_move()}>

@@ -75,3 +75,19 @@ test "the notice goes if the page takes up a session that another copy of it has
   click_both(tab, slot(0), socket(1))
   expect tab.is_visible("Window 2 · Gentle steps of 12°") and not tab.is_visible(notice)
 }
+
+test "a first visit on a small phone shows how the glass is ordered, with the frame and the crate" {
+  tab = open_tab("/")
+  tab.resize(375, 667)
+  expect tab.texts(css(".guide"))[0].starts_with("Hue changes smoothly clockwise from the top")
+  for part in ["h1", "#frame", ".crate", ".hint", ".guide"] {
+    box = tab.bounding_box(css(part))
+    expect box.y >= 0.0 and box.y + box.height <= 667.0
+  }
+
+  // The buttons take the guide's place once there's a use for them, and no glass shifts.
+  glass = tab.bounding_boxes(css("#frame, .crate"))
+  click_both(tab, slot(0), socket(1))
+  buttons = tab.bounding_box(css(".actions"))
+  expect buttons.y + buttons.height <= 667.0 and tab.bounding_boxes(css("#frame, .crate")) == glass
+}
