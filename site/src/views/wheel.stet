@@ -103,7 +103,7 @@ view Mark(grade: Grade, hue: Hue, outcome: Outcome) {
 // The outline still shows in a cell that's too narrow for its tick to be made out.
 view ClearedMark(grade: Grade, hue: Hue) {
   live at = polar(band_middle(grade), angle_of(F64(hue)))
-  live scale = F64(min(3 * grade.hue_step, 18)) / 8.0
+  live scale = F64(min(2 * grade.hue_step + 2, 16)) / 8.0
 
   <g class="cleared-hue" data-hue={hue}>
     <path class="outline" d={cell_outline(grade, hue)}/>
