@@ -29,7 +29,14 @@ pub fn trials_in(finished: [Rose]) -> List<Trial> {
 
   open = mixup.open_in(finished)
   var trials = List<Trial>()
-  for window in 0..finished.size { trials.append(trials_of(finished, window, open)) }
+  for window in 0..finished.size {
+    invariant every trial: Trial {
+      trials.count(it => it == trial)
+        == if trial.window < window { times_seen(trial, finished) } else { 0 }
+    }
+
+    trials.append(trials_of(finished, window, open))
+  }
 
   trials
 }

@@ -59,6 +59,23 @@ pub spec fn tells_apart(judged: Rose, pair: Pair) -> Bool {
     }
 }
 
+// Nothing is cleared by a window that repeats it, or by anchors that the player never had to set.
+pub proof fn clearing_takes_evidence(judged: Rose, pair: Pair, hue: Hue) {
+  require tells_apart(judged, pair) and (hue == pair.first or hue == pair.second)
+  claim not makes(judged, pair)
+  claim any pane: Pane {
+    not frame.is_anchor(pane)
+      and glass.degrees_apart(judged.design.shade(pane).hue, hue) < pair.distance()
+      and is_in_own_spoke(judged, pane)
+  }
+
+  // Every spoke has a loose pane, and this one is on the last spoke that the hue has reached.
+  spoke = (hue - judged.design.first_hue).floor_mod(360) / judged.design.grade.hue_step
+  loose = if frame.is_anchor(spoke) { spoke + frame.spokes } else { spoke }
+  prove glass.degrees_apart(judged.design.shade(loose).hue, hue) < judged.design.grade.hue_step
+  prove not frame.is_anchor(loose) and is_in_own_spoke(judged, loose)
+}
+
 // Some window made this mix-up, and none after it has told the two hues apart.
 pub spec fn is_still_open(finished: [Rose], pair: Pair) -> Bool {
   any made in 0..finished.size {
@@ -111,16 +128,45 @@ spec fn comes_before(a: Mixup, b: Mixup) -> Bool {
 }
 
 fn last_made(finished: [Rose]) -> Map<Pair, Size> {
+  claim every pair: Pair { is_latest(result.get(pair), finished, pair, finished.size) }
+
   var made_in = Map<Pair, Size>()
   for index, judged in finished {
-    for pair in judged.mistakes().filter_map(confused_by) { made_in[pair] = index }
+    invariant every pair: Pair { is_latest(made_in.get(pair), finished, pair, index) }
+
+    spec before = made_in
+    pairs = made_by(judged)
+    for at, pair in pairs {
+      invariant every other: Pair {
+        made_in.get(other) == if pairs[..at].has(other) { some(index) } else { before.get(other) }
+      }
+
+      made_in[pair] = index
+    }
   }
 
   made_in
 }
 
+// Whether `found` is the last of the first `count` windows to make a mix-up, or none if none did.
+spec fn is_latest(found: Size?, finished: [Rose], pair: Pair, count: Int) -> Bool {
+  (if found is some(index) { index < count and makes(finished[index], pair) } else { true })
+    and every at in 0..count {
+      if makes(finished[at], pair) { found is some(index) and at <= index }
+    }
+}
+
+fn made_by(judged: Rose) -> List<Pair> {
+  claim every pair: Pair { result.has(pair) == makes(judged, pair) }
+
+  judged.mistakes().filter_map(confused_by)
+}
+
 // What has become of a pair since the window that last confused it.
 fn since(finished: [Rose], pair: Pair, made_in: Size) -> Mixup {
+  proved require made_in < finished.size
+  claim result.pair == pair and result.made_in == made_in and is_first_to_clear(finished, result)
+
   for later in made_in + 1..finished.size {
     if clears(finished[later], pair) { return Mixup { pair, made_in, cleared_in: later } }
   }
@@ -146,6 +192,10 @@ fn clears(judged: Rose, pair: Pair) -> Bool {
 }
 
 fn is_in_own_spoke(judged: Rose, pane: Pane) -> Bool {
+  claim result
+    == (judged.board.place_of(pane) is :socket(socket)
+      and judged.design.shade(socket).hue == judged.design.shade(pane).hue)
+
   judged.board.place_of(pane) is :socket(socket) and frame.spoke(socket) == frame.spoke(pane)
 }
 

@@ -80,6 +80,11 @@ pub fn another_try(finished: [Rose], pair: Pair) -> Plan? {
   row = try mixup.all_in(finished).first_where(it => it.pair == pair and it.is_open())
   mistakes = finished[row.made_in].mistakes().filter(it => mixup.confused_by(it) == pair)
   arc = arc_for(pair)
+
+  // That window made the mix-up, and the arc holds both of its hues.
+  prove mixup.makes(finished[row.made_in], pair)
+  prove not mistakes.is_empty()
+  prove holds_both(arc, mistakes[0]) and takes_in(arc, mistakes[0])
   Plan { design: arc.near_lightness(mean_lightness(arc, mistakes)), reason: :another_try(pair) }
 }
 

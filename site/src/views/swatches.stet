@@ -17,7 +17,8 @@ pub fn Attention.pair(self) -> Mistake? {
   if @pointed_at is none { @held } else { @pointed_at }
 }
 
-// The same list, for picking out one pair. Safari gives a tapped button no focus, so a click counts too.
+// The same list, for picking out one pair. Safari gives a tapped button no focus, so a click counts
+// too.
 pub view SwatchButtons(judged: Rose, edit attention: Attention) {
   <ul class="mistakes traceable" aria-label="Misplaced panes">
     for mistake in judged.swatch_pairs() {

@@ -117,7 +117,9 @@ pub view Legend() {
     <li><i class="hatched"></i>"Hue mixed up"</li>
     <li><i class="dotted"></i>"Only lightness mixed up"</li>
     <li>
-      <i class="ticked"><svg viewBox="-9 -9 18 18" aria-hidden="true"><path class="tick" d={tick}/></svg></i>
+      <i class="ticked">
+        <svg viewBox="-9 -9 18 18" aria-hidden="true"><path class="tick" d={tick}/></svg>
+      </i>
       "Mixed up, then cleared"
     </li>
     <li><i class="untried"></i>"Not tried yet"</li>

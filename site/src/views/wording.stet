@@ -43,7 +43,8 @@ pub fn describe(row: Mixup) -> Text {
 fn named_hue(hue: Hue) -> Text { "{family.nearest(hue).name} {hue}°" }
 
 pub fn summarize(trials: [Trial]) -> Text {
-  (hues, strays) = (summarize_hues(trials), trials.count(trial => trial.outcome == :wrong_lightness))
+  (hues, strays) =
+    (summarize_hues(trials), trials.count(trial => trial.outcome == :wrong_lightness))
   if strays == 0 { return hues }
   "{hues} {strays.with_noun("pane")} had the right hue in the wrong ring."
 }
