@@ -2,7 +2,7 @@
 
 Restore a rose window by ordering nearly identical colors, and get a map of the shades you confuse.
 
-Hue runs clockwise from the keystone, and the glass darkens from center to rim. Six riveted panes are already right. Drag the other thirty out of the crate, or choose a pane and then a place, by clicking or with the arrow keys and Enter. Then let the sun in, which leaves the misplaced panes in shadow. The next window spreads their colors out in finer steps: 30° of hue at first, and then 12°, 6°, 4° and 2°. **Your map** adds up all the windows so far. A session outlasts a reload, and ends with its tab.
+Hue runs clockwise from the keystone, and the glass darkens from center to rim. Six riveted panes are already right. Drag the other thirty out of the crate, or choose a pane and then a place, by clicking or with the arrow keys and Enter. Then let the sun in, which leaves the misplaced panes in shadow. The next window spreads their colors out in finer steps: 30° of hue at first, and then 12°, 6°, 4° and 2°. **Your map** adds up all the windows so far, and lists the hues that you mixed up, which you can try again. A session outlasts a reload, and ends with its tab.
 
 The page is written in Stet, whose pages are experimental. It has been tried only in Chromium.
 
@@ -30,37 +30,38 @@ In site/src, rules/ has the rules, workshop.stet has the state, and views/ has t
 - Only tested: that the crate is shuffled, and that Undo goes back one move at a time.
 - Only tested: a drag sets down the pane that was pressed, in the place that's under the pointer. If the pane is put back, Escape is pressed or the window changes meanwhile, the drag moves nothing. A press that wanders only a few pixels is still a click.
 
-**Finer steps come from the player's actual errors.** A window *takes in* a mistake when its arc holds both the pane's hue and its socket's, whatever its lightness. If no arc of its grade could hold both, the pane's own hue is enough.
-- Proved: after a window with mistakes, unless it's of the finest grade, the session deals one of the very next grade, which takes in at least one of them. When a follow-up is planned as a closer look at some number of panes, that's how many of the earlier window's mistakes it takes in, including any that had already been followed up.
-- Proved: a mistake waits until a later window, one grade finer, has taken it in. While any is waiting, the next window is a follow-up, and no arc of its grade would take in more of the waiting mistakes of the window that it's about. Mistakes at 2° aren't followed up, since no finer step is displayable.
+**Finer steps come from the player's actual errors.** A window *takes in* a mistake when its arc holds both the pane's hue and its socket's, whatever its lightness. If no arc of its grade could hold both, the pane's own hue is enough. These rules are about "Open the next crate". A window from "Try again" counts like any other once it's finished.
+- Proved: after a window with mistakes, unless it's of the finest grade, the next crate has one of the very next grade, which takes in at least one of them. When a follow-up is planned as a closer look at some number of panes, that's how many of the earlier window's mistakes it takes in, including any that had already been followed up.
+- Proved: a mistake waits until a later window, one grade finer, has taken it in. While any is waiting, even if its mix-up has been cleared, the next crate is a follow-up, and no arc of its grade would take in more of the waiting mistakes of the window that it's about. Mistakes at 2° aren't followed up, since no finer step is displayable.
 - Proved: before follow-ups stop, each pair of confused hues has been on the arc of one later window of the next grade, if any could hold both.
 - Proved: planning and dealing a window never panic.
 - Only tested, against a plain model over generated sessions: that a follow-up is centered on the own hues and lightness of the waiting panes that it takes in, and that older windows get their turn oldest first.
 - The brief doesn't say what follows when no mistake is waiting. Here a flawless window leads to the next grade, which is proved, in hues that have been tried less. After the finest grade, play goes back to the easiest one that hasn't been all round the circle, or stays at the finest if they all have. Those choices of hues and of an easier grade are only tested. The page says which of these happened.
 
 **The map tells slips from real confusions.** A *mix-up* is a pair of different hues, a misplaced pane's and its socket's, in either order. It's *open* until a later finished window tells it apart, and then *cleared* until it's made again. A window *tells a pair apart* when its arc holds both hues, its steps are no wider than their distance, and every pane less than a step from either is in its own spoke.
-- Only a later window that tells a mix-up apart clears it, and the map never understates an open one.
-- The map lists the mix-ups: open ones first, and then the widest, the most recently made and the lowest first hue.
-- The widest mix-up, in the summary and the table, goes by panes whose mix-up is open. The finest steps in order are strictly wider, and some window of those steps had loose panes of the family, all in their own spokes.
-- On the wheel, a cleared mix-up has its own mark, which outranks only "All in order". Counts and the gallery show every mistake, and the summary counts those of lightness.
+- Proved: only a later window that tells a mix-up apart clears it, and the first such window does. That window didn't repeat the mix-up, and the player set a pane near each of its hues.
+- Proved: the list has each mix-up once, with the last window that made it and any that has cleared it since. Open ones come first, and then the widest, the most recently made and the lowest first hue.
+- Proved: the map never understates an open mix-up. For each of its misplaced panes, neither the session's widest open mix-up nor that of the pane's family is narrower, the family isn't credited with steps as fine, and the pane's hue is marked as mixed up.
+- A mix-up that's made again is open for all of its panes, including those of earlier windows, so their marks go back too.
+- Only tested: the number that the sunlit screen says were cleared, the rows' words and swatches, and "Show all". The list is back to five rows each time the map is opened.
 
-**An open mix-up can be tried again.** Its window has the widest steps that don't exceed the pair's distance, and the pair's first hue, rounded down to a step, at the fifth spoke. It's as light as the pair's misplaced panes were when it was last made.
-- Finishing it flawlessly always clears the mix-up.
-- It never discards a pane that the player has set, or changes a finished window. It replaces a window on the bench that has only its anchors.
-- Once finished, it counts like any window.
+**An open mix-up can be tried again.**
+- Proved: its window has the widest steps that don't exceed the pair's distance, with both hues on its arc. The fifth spoke is the first hue, rounded down to a step.
+- Proved: finishing it flawlessly always clears the mix-up.
+- Proved: it never discards a pane that the player has set, or changes a finished window. It's refused only if a pane is set in an unjudged window or the mix-up isn't open, and otherwise it deals a full crate.
+- Only tested: its lightness, which is that of the pair's misplaced panes in the row's window, its sentence and its number, that it leaves nothing to undo, and that the buttons are disabled when it would be refused. The list only asks for the bench to be finished if it has an open row.
 
-**The screens are easy to read.**
-- With over six misplaced panes, the sunlit window draws only the arrows of the swatch pair that's pointed at, tapped or focused, and says so.
-- At 375×667, a first visit shows how the glass is ordered, with the frame and the crate, without scrolling.
+**The screens are easy to read.** All of this is only tested.
+- With over six misplaced panes, the sunlit window draws only the arrows of the swatch pair that's pointed at, tapped or focused, and says so. On a phone those swatches scroll sideways, so that the window can stay in view.
+- At 375×667, a first visit shows how the glass is ordered, with the frame and the crate, without scrolling. Undo and "Let the sun in" take that sentence's place once either can be pressed, and no glass shifts.
 
 **Results describe this screen and session, and are never a diagnosis.**
 - Proved: the results count each pane that the player set in a finished window once, with its own hue, grade, outcome and miss. Anchors earn no credit. Each pane is counted in just one family, the one nearest to its hue.
-- Proved: a hue's mark is the worst outcome that it had at that grade, and it has none if it wasn't tried. A mix-up of hue is worse than one of lightness.
-- Proved: a pane's *miss* is the distance from its hue to the one that belongs in the socket where it sat, the short way round. One that's wrong only in lightness has none. The "widest mix-up" is the largest miss, and the families named with it are just those of the panes that missed by that much.
-- Proved: the "finest steps in order" are the finest that were tried and are strictly wider than the widest mix-up, and are only left blank if there are none.
-- Proved: neither the session's widest mix-up nor a family's is narrower than a miss in it, and no family is credited with steps as fine as one of its misses.
-- Proved, on Stet's experimental model of a page: no handler calls `workshop.start_over`, which clears the results, until the player has said yes. The saved session is otherwise written only by the workshop's functions for a move, Undo, the sun and the next crate. That those four call the right rule is only tested.
-- Only tested: the table's counts, the order in which families are named, that both screens of results say they aren't a diagnosis, and that results stay in their tab.
+- Proved: a hue's mark is the worst outcome that it had at that grade, and it has none if it wasn't tried. From worst to best, those are an open mix-up, the wrong lightness, a cleared mix-up and all in order.
+- Proved: a pane's *miss* is the distance from its hue to the one that belongs in the socket where it sat, the short way round. One that's wrong only in lightness has none. The "widest open mix-up" is the largest miss of the panes whose mix-up is open, and the families named with it are just those of such panes that missed by that much.
+- Proved: the "finest steps in order" are strictly wider than the family's widest open mix-up, and some window of those steps had loose panes of the family, all in their own spokes. They're the finest such steps, and are only left blank if there are none.
+- Proved, on Stet's experimental model of a page: no handler calls `workshop.start_over`, which clears the results, until the player has said yes. The saved session is otherwise written only by the workshop's functions for a move, Undo, the sun, the next crate and another try. That those five call the right rule is only tested.
+- Only tested: the table's counts and the gallery, which keep cleared mistakes, the summary's count of panes in the wrong ring, the order in which families are named, that both screens of results say they aren't a diagnosis, and that results stay in their tab.
 
 **A player is told how a session gets lost.** Closing or reloading asks nothing.
 - Only tested: if a saved session can't be read, a new one begins, and the workshop says so. The notice covers no glass, and is in view on a phone. It stays until the sun is let in, so its going never shifts glass that's being sorted. A reload also ends it, once a move has saved the new session.
@@ -69,14 +70,14 @@ In site/src, rules/ has the rules, workshop.stet has the state, and views/ has t
 
 ## Where the proofs stop
 - Apart from those about starting over and saving, they cover rules/, up to the `Session` that the page keeps and the figures that it reads.
-- All that's drawn or worded, every gesture, and what workshop.stet passes to the session are only tested. The page tests sort panes by their colors, compare a run of clicks, drags, Undo and reloads with a plain list, and read back the verdict, the map, the gallery and the table.
+- All that's drawn or worded, every gesture, and what workshop.stet passes to the session are only tested. The page tests sort panes by their colors, compare a run of clicks, drags, Undo and reloads with a plain list, and read back the verdict, the map, its list, the gallery and the table.
 - Those tests read each pane's `fill`. test/pixels.py compares that with the screen.
 - A saved session is checked as it's loaded, and a new one begins if a board, a design or a judged window breaks its rules. That its windows were the ones planned isn't checked again, so one that's edited by hand can tell of mistakes that weren't made.
-- A session that an earlier version saved keeps the window on its bench, along with the sentence about why it was dealt. Its map and its next windows follow today's rules. That's only tested.
+- A session that an earlier version saved keeps the window on its bench, along with the sentence about why it was dealt. Its map and its next windows follow today's rules. That's only tested. An earlier version can't read a session whose current window came from "Try again".
 
 ## Stet's parts
 
 It uses the look, icons, tabs, dialog, shortcuts, extra/data_table, extra/undo and extra/sortable's `dragging`. These were left:
 - `Sortable` itself shifts the rows of a list, where panes trade places between a crate and an SVG.
-- widgets/list_keys moves along one axis, and the frame and the crate each have two.
+- widgets/list_keys moves along one axis, and the frame, the crate and the grid of swatch pairs each have two.
 - Tooltips and toasts would cover glass that's being compared, so hints go on a line under the crate, and the notice of a lost session goes above the frame.

@@ -108,7 +108,7 @@ pub fn all_in(finished: [Rose]) -> List<Mixup> {
   rows
 }
 
-pub spec fn is_last_made(finished: [Rose], pair: Pair, index: Int) -> Bool {
+spec fn is_last_made(finished: [Rose], pair: Pair, index: Int) -> Bool {
   0 <= index < finished.size
     and makes(finished[index], pair)
     and every later in index + 1..finished.size { not makes(finished[later], pair) }

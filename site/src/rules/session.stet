@@ -141,6 +141,7 @@ pub proof fn a_flawless_try_clears(before: Session, pair: Pair, seed: Int, flawl
   claim after.is_lit and not mixup.is_still_open(after.finished, pair)
 }
 
+// Only that proof uses this, which takes a session through a try as the page would.
 fn after_try(take sitting: Session, pair: Pair, seed: Int, board: Board) -> Session {
   sitting.try_again(pair, seed)
   sitting.rearrange(Rose { ..sitting.current, board })
