@@ -30,6 +30,12 @@ In site/src, rules/ has the rules, workshop.stet has the state, and views/ has t
 - Only tested: that the crate is shuffled, and that Undo goes back one move at a time.
 - Only tested: a drag sets down the pane that was pressed, in the place that's under the pointer. If the pane is put back, Escape is pressed or the window changes meanwhile, the drag moves nothing. A press that wanders only a few pixels is still a click.
 
+**A pane can slide along its ring.** With "Slide panes along" on, a pane that's moved from its socket onto another pane of the same ring takes that socket. The pane that was there, and the panes and gaps between the two by spoke number, each shift one place toward the socket that it left.
+- A slide steps over an anchor. The ticket has every pane between the two shift, but B4 and B9 are riveted, and anchors never move. So moving B2 onto B6 leaves B3, B5, B4, B6 and B2 in sockets B2 to B6.
+- A slide keeps the panes that it pushes along in their order, and touches no other ring or the crate. One Undo takes it all back.
+- Every other move is an ordinary one, and so is every move with the switch off.
+- The switch is off when the page loads, and stays as it's set from window to window. Flipping it isn't a move.
+
 **Finer steps come from the player's actual errors.** A window *takes in* a mistake when its arc holds both the pane's hue and its socket's, whatever its lightness. If no arc of its grade could hold both, the pane's own hue is enough. These rules are about "Open the next crate". A window from "Try again" counts like any other once it's finished.
 - Proved: after a window with mistakes, unless it's of the finest grade, the next crate has one of the very next grade, which takes in at least one of them. When a follow-up is planned as a closer look at some number of panes, that's how many of the earlier window's mistakes it takes in, including any that had already been followed up.
 - Proved: a mistake waits until a later window, one grade finer, has taken it in. While any is waiting, even if its mix-up has been cleared, the next crate is a follow-up, and no arc of its grade would take in more of the waiting mistakes of the window that it's about. Mistakes at 2° aren't followed up, since no finer step is displayable.
