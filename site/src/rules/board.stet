@@ -92,6 +92,63 @@ pub spec fn Board.is_after_move(self, earlier: Board, pane: Pane, to: Place) -> 
   }
 }
 
+// Whether this takes a pane from its socket onto another pane of that ring, and neither is an
+// anchor.
+pub spec fn Board.is_slide(self, pane: Pane, to: Place) -> Bool {
+  @place_of(pane) is :socket(from)
+    and to is :socket(onto)
+    and from != onto
+    and frame.ring(from) == frame.ring(onto)
+    and not frame.is_anchor(from)
+    and not frame.is_anchor(onto)
+    and any other: Pane { @place_of(other) == to }
+}
+
+// Pushes a pane in at another's socket in its ring. Any other move is an ordinary one.
+pub fn Board.slide_or_move(edit self, pane: Pane, to: Place) {
+  claim if (old self).is_slide(pane, to) {
+    @is_after_slide(old self, pane, to)
+  } else {
+    @is_after_move(old self, pane, to)
+  }
+
+  if @place_of(pane) is :socket(from)
+      and to is :socket(onto)
+      and frame.ring(from) == frame.ring(onto)
+      and @pane_at(to) is not none
+      and not to.is_fixed() {
+    // The pane trades places with each socket on its way. An anchor doesn't give way, so it's
+    // passed.
+    var at = from
+    while at != onto {
+      at += if from < onto { 1 } else { -1 }
+      @move(pane, :socket(at))
+    }
+  } else {
+    @move(pane, to)
+  }
+}
+
+pub spec fn Board.is_after_slide(self, earlier: Board, pane: Pane, to: Place) -> Bool {
+  (:socket(from), :socket(onto)) = (earlier.place_of(pane), to) else return false
+  @place_of(pane) == to and every other: Pane {
+    if earlier.place_of(other) is :socket(was)
+        and (from < was <= onto or onto <= was < from)
+        and not frame.is_anchor(was) {
+      @place_of(other) is :socket(now) and is_one_place_toward(from, was, now)
+    } else {
+      other == pane or @place_of(other) == earlier.place_of(other)
+    }
+  }
+}
+
+// An anchor's socket doesn't count as a place.
+spec fn is_one_place_toward(goal: Socket, was: Socket, now: Socket) -> Bool {
+  (goal <= now < was or was < now <= goal) and every passed: Socket {
+    if now < passed < was or was < passed < now { frame.is_anchor(passed) }
+  }
+}
+
 // The move that exchanges what two places hold, unless both are empty.
 pub fn Board.move_between(self, first: Place, second: Place) -> (Pane, Place)? {
   claim (result is none) == (@pane_at(first) is none and @pane_at(second) is none)

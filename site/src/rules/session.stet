@@ -46,14 +46,20 @@ pub fn Session.number(self) -> Int {
   if @is_lit { @finished.size } else { @finished.size + 1 }
 }
 
-pub fn Session.move(edit self, pane: Pane, to: Place) {
+// `may_slide` is the player's switch, "Slide panes along".
+pub fn Session.move(edit self, pane: Pane, to: Place, may_slide: Bool = false) {
   // A result can't be mended after the sun has shown it.
   claim @finished == old @finished
   claim if old @is_lit { identical(self, old self) }
-  claim if not @is_lit { @current.board.is_after_move(old @current.board, pane, to) }
   claim @differs_only_in_board(old self)
 
-  if not @is_lit { @current.board.move(pane, to) }
+  spec earlier = old @current.board
+  spec slides = may_slide and earlier.is_slide(pane, to)
+  claim if not @is_lit and not slides { @current.board.is_after_move(earlier, pane, to) }
+  claim if not @is_lit and slides { @current.board.is_after_slide(earlier, pane, to) }
+
+  if @is_lit { return }
+  if may_slide { @current.board.slide_or_move(pane, to) } else { @current.board.move(pane, to) }
 }
 
 // Goes back to an earlier arrangement of the current window, for Undo.

@@ -37,3 +37,16 @@ test "an arrangement of other glass is refused" {
   session.rearrange(restored(:gentle, 0))
   expect session == Session(7)
 }
+
+test "a pane slides only when it may, and never in a window that the sun has shown" {
+  var session = Session(7)
+  session.rearrange(session.current.as_made())
+  may_slide = each(false, true)
+  session.move(2, :socket(6), may_slide: may_slide)
+  expect session.current.mistakes().size == if may_slide { 5 } else { 2 }
+
+  session.let_sun_in()
+  judged = copy session
+  session.move(2, :socket(2), may_slide: may_slide)
+  expect session == judged
+}
