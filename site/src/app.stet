@@ -15,7 +15,7 @@ claim before workshop.start_over() { dialog.confirm returned true }
 
 // Nor may a new function get round that by writing over the saved session.
 claim never uses Storage.set except [
-  workshop.exchange,
+  workshop.make_move,
   workshop.undo_move,
   workshop.let_sun_in,
   workshop.begin_next,

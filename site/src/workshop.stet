@@ -26,6 +26,9 @@ pub var chosen: Place? = none
 // Whether the last thing that the player tried was to move or cover an anchor.
 pub var met_anchor = false
 
+// The switch, "Slide panes along". It isn't saved, and Undo doesn't flip it.
+pub var may_slide = false
+
 pub live rose = @sitting.current
 pub live reason = @sitting.reason
 pub live finished = @sitting.finished
@@ -36,14 +39,16 @@ pub live number = @sitting.number()
 
 fn new_seed() -> Int { Random.below(1_000_000_000) }
 
-// A click on one place chooses it, and a click on a second exchanges what the two hold.
+pub fn set_may_slide(is_on: Bool) { @may_slide = is_on }
+
+// A click on one place chooses it, and a click on a second makes the move between the two.
 pub fn touch(place: Place) {
   if place.is_fixed() {
     @met_anchor = true
   } else if @chosen == place {
     let_go()
   } else if @chosen is some(first) and not is_change_of_mind(first, place) {
-    exchange(first, place)
+    make_move(first, place)
   } else {
     (@chosen, @met_anchor) = (place, false)
   }
@@ -55,12 +60,14 @@ fn is_change_of_mind(first: Place, second: Place) -> Bool {
   panes == 0 or (panes == 2 and first is :slot(_) and second is :slot(_))
 }
 
-pub fn exchange(first: Place, second: Place) {
+// If both places hold a pane, the first's is the one that's moved.
+pub fn make_move(first: Place, second: Place) {
   (@chosen, @met_anchor) = (none, second.is_fixed())
   (pane, to) = @rose.board.move_between(first, second) else return
   if to.is_fixed() { return }
   @history.record(@rose)
-  @saved.change(it => it.move(pane, to))
+  is_switched_on = @may_slide
+  @saved.change(it => it.move(pane, to, may_slide: is_switched_on))
 }
 
 pub fn undo_move() {

@@ -149,12 +149,15 @@ spec fn is_one_place_toward(goal: Socket, was: Socket, now: Socket) -> Bool {
   }
 }
 
-// The move that exchanges what two places hold, unless both are empty.
+// The move from one of two places to the other, unless both are empty.
 pub fn Board.move_between(self, first: Place, second: Place) -> (Pane, Place)? {
   claim (result is none) == (@pane_at(first) is none and @pane_at(second) is none)
   claim if result is some((pane, to)) {
     (@place_of(pane), to) == (first, second) or (@place_of(pane), to) == (second, first)
   }
+
+  // A slide depends on which of two panes is the one that's moved.
+  claim if @pane_at(first) is some(pane) { result == (pane, second) }
 
   if @pane_at(first) is some(pane) { (pane, second) } else { (try @pane_at(second), first) }
 }

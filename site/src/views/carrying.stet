@@ -60,7 +60,7 @@ fn prevent_click() { @drag.capture_in(document.body) }
 
 fn drop() {
   if @origin is some(from) and place_at(@drag.pointer) is some(to) and from != to {
-    workshop.exchange(from, to)
+    workshop.make_move(from, to)
   }
 
   forget()

@@ -13,9 +13,11 @@
 .hint { margin: 0; font-size: 0.9rem; text-align: center; white-space: nowrap; }
 .actions { display: grid; grid-template-columns: auto 1fr; gap: 8px; }
 .actions button { min-height: 44px; }
+.sliding { justify-self: center; }
 
 /* On a phone the crate comes straight after the frame, so that both fit on the screen. There's room
-   below for the guide or the buttons, and the guide has it while neither button can be pressed. */
+   below for the guide or the buttons, and the guide has it while neither button can be pressed. The
+   switch stays last, so that it pushes nothing off the first screen. */
 @media (max-width: 820px) {
   .panel { gap: 10px; }
   .tools { display: contents; }
@@ -23,4 +25,5 @@
   .panel .hint { margin-block: -4px; }
   .guide { order: -1; font-size: 0.85rem; line-height: 1.2; text-align: center; overflow-anchor: none; }
   .actions:not(:has(:enabled)) { order: -1; }
+  .sliding { align-self: center; padding-block: 10px; }
 }

@@ -46,6 +46,15 @@ pub view Sorting() {
             "Let the sun in"
           </button>
         </div>
+        <label class="sliding">
+          <input
+            type="checkbox"
+            role="switch"
+            checked={workshop.may_slide}
+            on.change={workshop.set_may_slide(checked)}
+          />
+          "Slide panes along"
+        </label>
       </div>
     </section>
     <CarriedPane/>

@@ -1,0 +1,169 @@
+// The switch, "Slide panes along", and the moves that it changes.
+import colors
+import test_tabs { BrowserTab, css, open_tab }
+import ./player { click_both, open_full_frame, slot, slot_color, socket, socket_color }
+import ./rules/design
+import ./rules/frame
+
+with test_tabs
+
+const switch = "Slide panes along"
+
+fn open_sliding() -> BrowserTab {
+  tab = open_full_frame()
+  tab.click(switch)
+  tab
+}
+
+fn number_of(label: Str) -> Int {
+  frame.sockets.find_where(it => frame.label(it) == label) else panic("there's no socket {label}")
+}
+
+fn at(label: Str) -> Text { socket(number_of(label)) }
+
+// A pane of the first window is known by its color, and a gap is a dash.
+fn name_of(color: Text?) -> Text {
+  seen = colors.parse(color else return "-")
+  pane = frame.sockets.first_where(it => seen == design.opening.shade(it).color())
+  frame.label(pane else panic("that color isn't of the first window"))
+}
+
+fn held(tab: BrowserTab, first: Str, last: Str) -> Text {
+  sockets = frame.sockets[number_of(first)..=number_of(last)]
+  sockets.map(it => name_of(socket_color(tab, it))).join(" ")
+}
+
+// The sockets that don't hold their own panes.
+fn disturbed(tab: BrowserTab) -> Text {
+  frame.sockets
+    .filter(it => name_of(socket_color(tab, it)) != frame.label(it))
+    .map(frame.label)
+    .join(" ")
+}
+
+fn verdict(tab: BrowserTab) -> Text {
+  tab.click("Let the sun in")
+  tab.texts(css("h2"))[0]
+}
+
+test "a pane slides clockwise, and the others make room" {
+  tab = open_sliding()
+  click_both(tab, at("A3"), at("A7"))
+  expect held(tab, "A3", "A7") == "A4 A5 A6 A7 A3"
+  expect verdict(tab) == "25 of 30 found their way home"
+}
+
+test "with the switch off, or off again, the same move is a swap" {
+  tab = open_full_frame()
+  for _ in 0..each(0, 2) { tab.click(switch) }
+  click_both(tab, at("A3"), at("A7"))
+  expect held(tab, "A3", "A7") == "A7 A4 A5 A6 A3"
+  expect verdict(tab) == "28 of 30 found their way home"
+}
+
+test "a pane slides anticlockwise and back, and one Undo takes back each slide" {
+  tab = open_sliding()
+  click_both(tab, at("C10"), at("C8"))
+  expect held(tab, "C8", "C10") == "C10 C8 C9"
+  click_both(tab, at("C8"), at("C10"))
+  expect disturbed(tab) == ""
+  tab.click("Undo")
+  expect held(tab, "C8", "C10") == "C10 C8 C9"
+  tab.click("Undo")
+  expect disturbed(tab) == "" and tab.is_disabled("Undo")
+}
+
+test "a slide never takes the short way across the keystone" {
+  tab = open_sliding()
+  click_both(tab, at("A2"), at("A11"))
+  expect held(tab, "A1", "A12") == "A1 A3 A4 A5 A6 A7 A8 A9 A10 A11 A2 A12"
+  expect verdict(tab) == "20 of 30 found their way home"
+}
+
+test "a drag, two clicks and the keyboard all slide the pane that was chosen first" {
+  tab = open_sliding()
+  match each("drag", "clicks", "keys") {
+    "drag" => tab.drag(at("B5"), at("B8"))
+    "clicks" => click_both(tab, at("B5"), at("B8"))
+    else => {
+      tab.focus(at("B5"))
+      for key in ["enter", "right", "right", "right", "enter"] { tab.press(key) }
+    }
+  }
+
+  expect held(tab, "B5", "B8") == "B6 B7 B8 B5"
+  click_both(tab, at("C5"), at("C6"))
+  expect held(tab, "C5", "C6") == "C6 C5" and disturbed(tab) == "B5 B6 B7 B8 C5 C6"
+}
+
+test "a gap shifts as a pane would, and the crate is left alone" {
+  tab = open_sliding()
+  click_both(tab, at("A5"), slot(7))
+  click_both(tab, at("A3"), at("A7"))
+  expect held(tab, "A3", "A7") == "A4 - A6 A7 A3"
+  expect name_of(slot_color(tab, 7)) == "A5" and tab.count(css(".slot rect")) == 1
+}
+
+test "a move into a gap, from the crate or to another ring doesn't slide" {
+  tab = open_sliding()
+  click_both(tab, at("A5"), slot(7))
+  (first, second) = each(("A8", "A5"), ("A5", "A8"))
+  click_both(tab, at(first), at(second))
+  expect held(tab, "A5", "A8") == "A8 A6 A7 -"
+
+  click_both(tab, slot(7), at("A3"))
+  expect held(tab, "A3", "A3") == "A5" and name_of(slot_color(tab, 7)) == "A3"
+  click_both(tab, at("A10"), at("C7"))
+  expect held(tab, "A10", "A10") == "C7" and held(tab, "C7", "C7") == "A10"
+  expect disturbed(tab) == "A3 A5 A8 A10 C7"
+}
+
+test "a slide steps over an anchor, and can't end on one" {
+  tab = open_sliding()
+  tab.drag(at("B2"), at("B9"))
+  expect disturbed(tab) == "" and tab.is_disabled("Undo") and tab.has_text(css(".hint"), "riveted")
+  tab.drag(at("B2"), at("B6"))
+  expect held(tab, "B2", "B6") == "B3 B5 B4 B6 B2" and disturbed(tab) == "B2 B3 B5 B6"
+}
+
+test "flipping the switch moves no glass, isn't a move, and leaves the chosen pane chosen" {
+  tab = open_full_frame()
+  glass = tab.bounding_boxes(css("#frame, .crate"))
+  tab.click(at("A3"))
+  tab.press_in(switch, "space")
+  expect disturbed(tab) == "" and tab.is_disabled("Undo")
+  expect tab.bounding_boxes(css("#frame, .crate")) == glass
+
+  tab.click(at("A7"))
+  expect held(tab, "A3", "A7") == "A4 A5 A6 A7 A3"
+
+  // The shortcut works with the focus on the switch, and takes back the slide and not the flip.
+  tab.click(switch)
+  tab.press("ctrl+z")
+  expect disturbed(tab) == "" and not tab.is_checked(switch)
+}
+
+test "the switch stays as it's set from window to window, and a reload turns it off" {
+  expect not open_tab("/").is_checked(switch)
+  tab = open_sliding()
+  for step in ["Let the sun in", "Open the next crate", "Your map", "Workshop"] { tab.click(step) }
+  expect tab.is_checked(switch)
+  tab.reload()
+  expect tab.is_visible("Window 2 · Gentle steps of 12°") and not tab.is_checked(switch)
+}
+
+test "a reload keeps a slide" {
+  tab = open_sliding()
+  click_both(tab, at("A3"), at("A7"))
+  tab.reload()
+  expect held(tab, "A3", "A7") == "A4 A5 A6 A7 A3" and disturbed(tab) == "A3 A4 A5 A6 A7"
+}
+
+test "on a phone the switch comes last, so it pushes nothing off the first screen" {
+  tab = open_tab("/")
+  tab.resize(375, 667)
+  top = tab.bounding_box(css(".sliding")).y
+  for box in tab.bounding_boxes(css("#frame, .crate, .actions, .panel h2, .panel p")) {
+    expect box.y + box.height <= top
+  }
+}
