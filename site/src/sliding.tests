@@ -159,6 +159,25 @@ test "a reload keeps a slide" {
   expect held(tab, "A3", "A7") == "A4 A5 A6 A7 A3" and disturbed(tab) == "A3 A4 A5 A6 A7"
 }
 
+test "only a full frame's line under the crate follows the switch" {
+  tab = open_sliding()
+  expect tab.texts(css(".hint")) == ["All set. Slide any that looks out of step."]
+  tab.click(switch)
+  expect tab.texts(css(".hint")) == ["All set. Swap any two that look out of step."]
+  tab.click(switch)
+  click_both(tab, at("A5"), slot(0))
+  expect tab.texts(css(".hint")) == ["1 to set. Drag, or pick a pane and a place."]
+}
+
+test "help explains the switch" {
+  tab = open_tab("/")
+  tab.click("Help")
+  expect tab.has_text(
+    css("dialog"),
+    "With “{switch}” on, a pane that you put on another of its ring",
+  )
+}
+
 test "on a phone the switch comes last, so it pushes nothing off the first screen" {
   tab = open_tab("/")
   tab.resize(375, 667)

@@ -25,7 +25,8 @@ pub view Help(on.close) {
         </li>
         <li>
           "Put one pane on another to swap them. You can also drag panes about in the crate, to "
-          "compare them."
+          "compare them. With “Slide panes along” on, a pane that you put on another of its ring "
+          "pushes in there, and the others shift along to make room, passing any riveted one."
         </li>
         <li>
           "Let the sun in. The next window spreads out the colors that you mixed up, in finer "

@@ -74,6 +74,7 @@ fn hint() -> Text {
   }
 
   match workshop.rose.board.loose_count() {
+    0 if workshop.may_slide => "All set. Slide any that looks out of step."
     0 => "All set. Swap any two that look out of step."
     else => "{workshop.rose.board.loose_count()} to set. Drag, or pick a pane and a place."
   }
