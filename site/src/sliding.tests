@@ -186,3 +186,9 @@ test "on a phone the switch comes last, so it pushes nothing off the first scree
     expect box.y + box.height <= top
   }
 }
+
+test "on a short laptop the switch is in view, along with the whole frame" {
+  tab = open_tab("/")
+  tab.resize(1280, 640)
+  for box in tab.bounding_boxes(css("#frame, .sliding")) { expect box.y + box.height <= 640.0 }
+}

@@ -15,6 +15,17 @@
 .actions button { min-height: 44px; }
 .sliding { justify-self: center; }
 
+/* The switch is near the glass, so it's gray like the rest of the surround. */
+@media (forced-colors: none) {
+  .sliding input:checked { background-color: var(--foreground); }
+}
+
+/* On a short screen the switch's room comes out of the gaps, so that the frame isn't pushed down. */
+@media (min-width: 821px) and (max-height: 760px) {
+  .panel:has(.tools) { gap: 8px; }
+  .tools { gap: 5px; }
+}
+
 /* On a phone the crate comes straight after the frame, so that both fit on the screen. There's room
    below for the guide or the buttons, and the guide has it while neither button can be pressed. The
    switch stays last, so that it pushes nothing off the first screen. */
