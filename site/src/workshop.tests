@@ -1,11 +1,14 @@
 import random
 import test_tabs { BrowserTab, open_tab }
-import ./player { click_both, slot, slot_color, socket, socket_color }
+import ./player { click_both, open_full_frame, slot, slot_color, socket, socket_color }
 
 with test_tabs
 
 // The model numbers the 36 sockets, and then the 30 slots. Using few makes the moves overlap.
-const places_in_use = [1, 14, 34, 36, 37, 65]
+const scattered = [1, 14, 34, 36, 37, 65]
+
+// B2 to B7, without the anchor at B4, and one slot.
+const along_a_ring = [13, 14, 16, 17, 18, 36]
 
 fn target(at: Int) -> Text {
   if at < 36 { socket(at) } else { slot(at - 36) }
@@ -17,17 +20,35 @@ fn color_in(tab: BrowserTab, at: Int) -> Text? {
 
 fn all_colors(tab: BrowserTab) -> List<Text?> { List.filled_by(66, at => color_in(tab, at)) }
 
-test "clicks, drags, Undo and reloads agree with a plain list of colors" {
+// Takes a color out of that stretch of the ring, and inserts it at its new place.
+fn slide(edit model: List<Text?>, from: Int, to: Int) {
+  sockets = along_a_ring[..5]
+  var row = sockets.map(at => model[at])
+  moved = row.remove(sockets.count(at => at < from))
+  row.insert(sockets.count(at => at < to), moved)
+  for index, at in sockets { model[at] = row[index] }
+}
+
+test "clicks, drags, Undo, the switch and reloads agree with a plain list of colors" {
   set_time_limit(120s)
-  tab = open_tab("/")
+  uses_switch = each(false, true)
+  tab = if uses_switch { open_full_frame() } else { open_tab("/") }
+  places_in_use = if uses_switch { along_a_ring } else { scattered }
+  var is_on = false, slides = 0
   var rng = random.new(1), model = all_colors(tab), past = List<List<Text?>>()
   for _ in 0..80 {
+    if uses_switch and rng.below(4) == 0 {
+      tab.click("Slide panes along")
+      is_on = not is_on
+    }
+
     (a, b) = (places_in_use[rng.below(6)], places_in_use[rng.below(6)])
     panes = [a, b].count(at => model[at] is not none)
     match rng.below(16) {
       0 => {
         tab.reload()
         past.clear()
+        is_on = false
       }
       1..=4 => {
         tab.press_in("Help", "ctrl+z")
@@ -42,7 +63,12 @@ test "clicks, drags, Undo and reloads agree with a plain list of colors" {
           tab.press("escape")
         } else {
           past.push(model)
-          model.swap(a, b)
+          if is_on and panes == 2 and max(a, b) < 36 {
+            slide(edit model, a, b)
+            slides += 1
+          } else {
+            model.swap(a, b)
+          }
         }
       }
     }
@@ -52,4 +78,5 @@ test "clicks, drags, Undo and reloads agree with a plain list of colors" {
   }
 
   expect all_colors(tab) == model
+  if uses_switch { expect slides >= 8 }
 }
