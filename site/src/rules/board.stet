@@ -92,8 +92,7 @@ pub spec fn Board.is_after_move(self, earlier: Board, pane: Pane, to: Place) -> 
   }
 }
 
-// Whether this takes a pane from its socket onto another pane of that ring, and neither is an
-// anchor.
+// Whether this takes a pane onto another of the same ring, and neither is an anchor.
 pub spec fn Board.is_slide(self, pane: Pane, to: Place) -> Bool {
   @place_of(pane) is :socket(from)
     and to is :socket(onto)
@@ -112,16 +111,24 @@ pub fn Board.slide_or_move(edit self, pane: Pane, to: Place) {
     @is_after_move(old self, pane, to)
   }
 
+  claim never panics
+
   if @place_of(pane) is :socket(from)
       and to is :socket(onto)
       and frame.ring(from) == frame.ring(onto)
       and @pane_at(to) is not none
-      and not to.is_fixed() {
-    // The pane trades places with each socket on its way. An anchor doesn't give way, so it's
-    // passed.
+      and not frame.is_anchor(from)
+      and not frame.is_anchor(onto) {
+    // The pane trades with each socket on its way, and so passes an anchor, which won't trade.
+    step = if from < onto { 1 } else { -1 }
     var at = from
     while at != onto {
-      at += if from < onto { 1 } else { -1 }
+      invariant from <= at <= onto or onto <= at <= from
+      invariant @place_of(pane) is :socket(reached)
+        and reached == (if frame.is_anchor(at) { at - step } else { at })
+        and @is_after_slide(old self, pane, :socket(reached))
+
+      at += step
       @move(pane, :socket(at))
     }
   } else {
@@ -147,6 +154,37 @@ spec fn is_one_place_toward(goal: Socket, was: Socket, now: Socket) -> Bool {
   (goal <= now < was or was < now <= goal) and every passed: Socket {
     if now < passed < was or was < passed < now { frame.is_anchor(passed) }
   }
+}
+
+// A slide doesn't spoil the sorting that the player has already done.
+pub proof fn a_slide_keeps_order(earlier: Board, later: Board, pane: Pane, to: Place) {
+  require earlier.is_slide(pane, to) and later.is_after_slide(earlier, pane, to)
+
+  // Of the other panes that can move, none overtakes another.
+  claim every a: Pane {
+    every b: Pane {
+      if a != pane and b != pane and not frame.is_anchor(a) and not frame.is_anchor(b) {
+        earlier.is_set_before(a, b) == later.is_set_before(a, b)
+      }
+    }
+  }
+
+  // No pane leaves the ring, and nothing changes in another ring or in the crate.
+  claim every other: Pane {
+    if are_in_one_ring(earlier.place_of(other), to) {
+      are_in_one_ring(later.place_of(other), to)
+    } else {
+      later.place_of(other) == earlier.place_of(other)
+    }
+  }
+}
+
+spec fn Board.is_set_before(self, a: Pane, b: Pane) -> Bool {
+  @place_of(a) is :socket(first) and @place_of(b) is :socket(second) and first < second
+}
+
+spec fn are_in_one_ring(a: Place, b: Place) -> Bool {
+  a is :socket(first) and b is :socket(second) and first / 12 == second / 12
 }
 
 // The move from one of two places to the other, unless both are empty.
