@@ -2,7 +2,7 @@
 
 Restore a rose window by ordering nearly identical colors, and get a map of the shades you confuse.
 
-Hue runs clockwise from the keystone, and the glass darkens from center to rim. Six riveted panes are already right. Drag the other thirty out of the crate, or choose a pane and then a place, by clicking or with the arrow keys and Enter. Then let the sun in, which leaves the misplaced panes in shadow. The next window spreads their colors out in finer steps: 30° of hue at first, and then 12°, 6°, 4° and 2°. **Your map** adds up all the windows so far, and lists the hues that you mixed up, which you can try again. A session outlasts a reload, and ends with its tab.
+Hue runs clockwise from the keystone, and the glass darkens from center to rim. Six riveted panes are already right. Drag the other thirty out of the crate, or choose a pane and then a place, by clicking or with the arrow keys and Enter. A pane that's put on another swaps with it, or with **Slide panes along** on, pushes in among the others of its ring. Then let the sun in, which leaves the misplaced panes in shadow. The next window spreads their colors out in finer steps: 30° of hue at first, and then 12°, 6°, 4° and 2°. **Your map** adds up all the windows so far, and lists the hues that you mixed up, which you can try again. A session outlasts a reload, and ends with its tab.
 
 The page is written in Stet, whose pages are experimental. It has been tried only in Chromium.
 
@@ -24,7 +24,7 @@ In site/src, rules/ has the rules, workshop.stet has the state, and views/ has t
 **Every pane has exactly one home.**
 - Proved: with the anchors in place, just one arrangement has smooth rings, and it's the one with every pane at home. Smooth means that neighbors are equally light and one step of hue apart, in either direction.
 - Proved: each pane is in one place, no two share a place, and the anchors never move. A new window has all its other panes in the crate.
-- Proved: a move in the session puts its pane where it was sent, trades places with any pane there, and changes nothing else. It does nothing if it involves an anchor.
+- Proved: a move in the session, unless it's a slide, puts its pane where it was sent, trades places with any pane there, and changes nothing else. No move does anything if it begins or ends on an anchor.
 - Proved: a window's mistakes are just the panes that sit in another's socket, each counted once. Its swatches show each pair of panes once.
 - Proved: only a full window is judged, it counts once, and no move or Undo changes it afterward. Undo never brings in an arrangement from a window of other shades.
 - Only tested: that the crate is shuffled, and that Undo goes back one move at a time.
@@ -32,9 +32,11 @@ In site/src, rules/ has the rules, workshop.stet has the state, and views/ has t
 
 **A pane can slide along its ring.** With "Slide panes along" on, a pane that's moved from its socket onto another pane of the same ring takes that socket. The pane that was there, and the panes and gaps between the two by spoke number, each shift one place toward the socket that it left.
 - A slide steps over an anchor. The ticket has every pane between the two shift, but B4 and B9 are riveted, and anchors never move. So moving B2 onto B6 leaves B3, B5, B4, B6 and B2 in sockets B2 to B6.
-- A slide keeps the panes that it pushes along in their order, and touches no other ring or the crate. One Undo takes it all back.
-- Every other move is an ordinary one, and so is every move with the switch off.
-- The switch is off when the page loads, and stays as it's set from window to window. Flipping it isn't a move.
+- Proved: a slide in the session puts each pane just where that says, and never panics. It keeps the panes that it pushes along in their order, and touches no other ring or the crate.
+- Proved: a move to or from the crate, to another ring or into a gap is an ordinary one, and so is every move with the switch off.
+- Only tested: that one Undo takes back a whole slide, and that the pane that's chosen first is the one that's moved, by a drag, clicks or the keyboard. Choosing a gap and then a pane is still a move into that gap.
+- Only tested: the switch is off when the page loads, and stays as it's set from window to window. Flipping it moves no glass, isn't a move, and leaves a chosen pane chosen.
+- Only tested: the line under the crate, the sentence in Help, and where the switch is. On a phone it comes last, below the window's title and reason, so that it pushes nothing off the first screen.
 
 **Finer steps come from the player's actual errors.** A window *takes in* a mistake when its arc holds both the pane's hue and its socket's, whatever its lightness. If no arc of its grade could hold both, the pane's own hue is enough. These rules are about "Open the next crate". A window from "Try again" counts like any other once it's finished.
 - Proved: after a window with mistakes, unless it's of the finest grade, the next crate has one of the very next grade, which takes in at least one of them. When a follow-up is planned as a closer look at some number of panes, that's how many of the earlier window's mistakes it takes in, including any that had already been followed up.
@@ -76,7 +78,7 @@ In site/src, rules/ has the rules, workshop.stet has the state, and views/ has t
 
 ## Where the proofs stop
 - Apart from those about starting over and saving, they cover rules/, up to the `Session` that the page keeps and the figures that it reads.
-- All that's drawn or worded, every gesture, and what workshop.stet passes to the session are only tested. The page tests sort panes by their colors, compare a run of clicks, drags, Undo and reloads with a plain list, and read back the verdict, the map, its list, the gallery and the table.
+- All that's drawn or worded, every gesture, and what workshop.stet passes to the session are only tested. The page tests sort panes by their colors, compare runs of clicks, drags, slides, Undo and reloads with a plain list, and read back the verdict, the map, its list, the gallery and the table.
 - Those tests read each pane's `fill`. test/pixels.py compares that with the screen.
 - A saved session is checked as it's loaded, and a new one begins if a board, a design or a judged window breaks its rules. That its windows were the ones planned isn't checked again, so one that's edited by hand can tell of mistakes that weren't made.
 - A session that an earlier version saved keeps the window on its bench, along with the sentence about why it was dealt. Its map and its next windows follow today's rules. That's only tested. An earlier version can't read a session whose current window came from "Try again".
