@@ -15,16 +15,20 @@ In site/src, rules/ has the rules, workshop.stet has the state, and views/ has t
 
 ## The rules that it keeps
 
+The proofs are about the game's rules and figures. That the page draws those faithfully, and turns each gesture into the right move, is only tested. REVIEWS.md lists any known bugs.
+
+A window's *grade* is the size of its steps, and its *arc* is the range of hues from its first spoke to its last. A *family* is one of the map's twelve named ranges of hue, such as jade. *Anchors* are the riveted panes.
+
 **Every pane has a distinct displayable color, and none is clipped.** All glass has one chroma in Oklab, and a range of lightness in which every hue fits sRGB. That makes 3,780 shades.
-- Proved: no two panes of a window have the same shade. Around a ring only the hue changes, along a spoke only the lightness, and each in even steps.
-- Tested, for every one of the shades: it's inside sRGB, has an 8-bit color of its own, and isn't rounded far enough to change its order. A color outside sRGB is refused, which is checked on every conversion.
+- Proved: no two panes of a window have the same shade. Around a ring only the hue changes, along a spoke only the lightness, and each in even steps. That's before the shades are rounded to the screen's colors.
+- Tested, for every one of the shades: it's inside sRGB, has an 8-bit color of its own, and isn't rounded far enough to change its order. Rounding does make the finest steps uneven: on the screen, a step of 2° is from 0.5° to 3.5°. A color outside sRGB is refused, which is checked on every conversion.
 - Tested, for the first window: flat glass has those colors in Chromium's pixels, even with a high-contrast theme or forced darkening.
 - The page can't know whether a given screen really shows all 8 bits, or an extension recolors it. The glow and shadow of a sunlit window are decoration, and glass that's being sorted is drawn flat.
 
 **Every pane has exactly one home.**
 - Proved: with the anchors in place, just one arrangement has smooth rings, and it's the one with every pane at home. Smooth means that neighbors are equally light and one step of hue apart, in either direction.
 - Proved: each pane is in one place, no two share a place, and the anchors never move. A new window has all its other panes in the crate.
-- Proved: a move in the session, unless it's a slide, puts its pane where it was sent, trades places with any pane there, and changes nothing else. No move does anything if it begins or ends on an anchor.
+- Proved: any move but a slide puts its pane where it was sent, trades places with any pane there, and changes nothing else. No move does anything if it begins or ends on an anchor.
 - Proved: a window's mistakes are just the panes that sit in another's socket, each counted once. Its swatches show each pair of panes once.
 - Proved: only a full window is judged, it counts once, and no move or Undo changes it afterward. Undo never brings in an arrangement from a window of other shades.
 - Only tested: that the crate is shuffled, and that Undo goes back one move at a time.
@@ -32,24 +36,25 @@ In site/src, rules/ has the rules, workshop.stet has the state, and views/ has t
 
 **A pane can slide along its ring.** With "Slide panes along" on, a pane that's moved from its socket onto another pane of the same ring takes that socket. The pane that was there, and the panes and gaps between the two by spoke number, each shift one place toward the socket that it left.
 - A slide steps over an anchor. The ticket has every pane between the two shift, but B4 and B9 are riveted, and anchors never move. So moving B2 onto B6 leaves B3, B5, B4, B6 and B2 in sockets B2 to B6.
-- Proved: a slide in the session puts each pane just where that says, and never panics. It keeps the panes that it pushes along in their order, and touches no other ring or the crate.
+- Proved: a slide puts each pane just where those rules say. It keeps the panes that it pushes along in their order, and touches no other ring or the crate.
 - Proved: a move to or from the crate, to another ring or into a gap is an ordinary one, and so is every move with the switch off.
 - Only tested: that one Undo takes back a whole slide, and that the pane that's chosen first is the one that's moved, by a drag, clicks or the keyboard. Choosing a gap and then a pane is still a move into that gap.
 - Only tested: the switch is off when the page loads, and stays as it's set from window to window. Flipping it moves no glass, isn't a move, and leaves a chosen pane chosen.
 - Only tested: the line under the crate, the sentence in Help, and where the switch is. On a phone it comes last, below the window's title and reason, so that it pushes nothing off the first screen.
 
 **Finer steps come from the player's actual errors.** A window *takes in* a mistake when its arc holds both the pane's hue and its socket's, whatever its lightness. If no arc of its grade could hold both, the pane's own hue is enough. These rules are about "Open the next crate". A window from "Try again" counts like any other once it's finished.
-- Proved: after a window with mistakes, unless it's of the finest grade, the next crate has one of the very next grade, which takes in at least one of them. When a follow-up is planned as a closer look at some number of panes, that's how many of the earlier window's mistakes it takes in, including any that had already been followed up.
-- Proved: a mistake waits until a later window, one grade finer, has taken it in. While any is waiting, even if its mix-up has been cleared, the next crate is a follow-up, and no arc of its grade would take in more of the waiting mistakes of the window that it's about. Mistakes at 2° aren't followed up, since no finer step is displayable.
+- Proved: a window with mistakes, unless it's of the finest grade, gets a *follow-up* next. That's a window one grade finer, which takes in at least one of the mistakes.
+- Proved: the number in "A closer look at the colors of 4 panes" is how many of the earlier window's mistakes the follow-up takes in, including any that had already been followed up.
+- Proved: a mistake waits until a later window, one grade finer, has taken it in. While any is waiting, even if its mix-up has been cleared, the next crate is a follow-up. Each follow-up is about one earlier window, and takes in as many of that window's waiting mistakes as its grade allows. Mistakes at 2° aren't followed up, since no finer step is displayable.
 - Proved: before follow-ups stop, each pair of confused hues has been on the arc of one later window of the next grade, if any could hold both.
-- Proved: planning and dealing a window never panic.
+- Proved: choosing the next window and shuffling its crate never crash.
 - Only tested, against a plain model over generated sessions: that a follow-up is centered on the own hues and lightness of the waiting panes that it takes in, and that older windows get their turn oldest first.
-- The brief doesn't say what follows when no mistake is waiting. Here a flawless window leads to the next grade, which is proved, in hues that have been tried less. After the finest grade, play goes back to the easiest one that hasn't been all round the circle, or stays at the finest if they all have. Those choices of hues and of an easier grade are only tested. The page says which of these happened.
+- The brief doesn't say what follows when no mistake is waiting. Here a flawless window leads to the next grade, in hues that have been tried less. After the finest grade, play goes back to the easiest one that hasn't been all round the circle, or stays at the finest if they all have. The page says which of these happened. All of that is only tested, except that a window dealt because "Nothing was misplaced" is proved to follow a flawless one, and to be one grade finer.
 
 **The map tells slips from real confusions.** A *mix-up* is a pair of different hues, a misplaced pane's and its socket's, in either order. It's *open* until a later finished window tells it apart, and then *cleared* until it's made again. A window *tells a pair apart* when its arc holds both hues, its steps are no wider than their distance, and every pane less than a step from either is in its own spoke.
 - Proved: only a later window that tells a mix-up apart clears it, and the first such window does. That window didn't repeat the mix-up, and the player set a pane near each of its hues.
 - Proved: the list has each mix-up once, with the last window that made it and any that has cleared it since. Open ones come first, and then the widest, the most recently made and the lowest first hue.
-- Proved: the map never understates an open mix-up. For each of its misplaced panes, neither the session's widest open mix-up nor that of the pane's family is narrower, the family isn't credited with steps as fine, and the pane's hue is marked as mixed up.
+- Proved: the map never understates an open mix-up. Each of its misplaced panes has its hue marked as mixed up. The "widest open mix-up" is at least as wide, both for the session and for that pane's family, and the family is only credited with wider steps.
 - A mix-up that's made again is open for all of its panes, including those of earlier windows, so their marks go back too.
 - Only tested: the number that the sunlit screen says were cleared, the rows' words and swatches, and "Show all". The list is back to five rows each time the map is opened.
 
@@ -68,7 +73,7 @@ In site/src, rules/ has the rules, workshop.stet has the state, and views/ has t
 - Proved: a hue's mark is the worst outcome that it had at that grade, and it has none if it wasn't tried. From worst to best, those are an open mix-up, the wrong lightness, a cleared mix-up and all in order.
 - Proved: a pane's *miss* is the distance from its hue to the one that belongs in the socket where it sat, the short way round. One that's wrong only in lightness has none. The "widest open mix-up" is the largest miss of the panes whose mix-up is open, and the families named with it are just those of such panes that missed by that much.
 - Proved: the "finest steps in order" are strictly wider than the family's widest open mix-up, and some window of those steps had loose panes of the family, all in their own spokes. They're the finest such steps, and are only left blank if there are none.
-- Proved, on Stet's experimental model of a page: no handler calls `workshop.start_over`, which clears the results, until the player has said yes. The saved session is otherwise written only by the workshop's functions for a move, Undo, the sun, the next crate and another try. That those five call the right rule is only tested.
+- Proved, on Stet's experimental model of a page: "Start a new session" clears nothing until the player has said yes. Only a move, Undo, the sun, the next crate and "Try again" can otherwise write the saved session. That each of those five uses the right rule, and so keeps the results, is only tested.
 - Only tested: the table's counts and the gallery, which keep cleared mistakes, the summary's count of panes in the wrong ring, the order in which families are named, that both screens of results say they aren't a diagnosis, and that results stay in their tab.
 
 **A player is told how a session gets lost.** Closing or reloading asks nothing.
