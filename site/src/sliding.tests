@@ -1,9 +1,7 @@
 // The switch, "Slide panes along", and the moves that it changes.
-import colors
 import test_tabs { BrowserTab, css, open_tab }
-import ./player { click_both, open_full_frame, slot, slot_color, socket, socket_color }
-import ./rules/design
-import ./rules/frame
+import ./labels { at, disturbed, held, name_of, verdict }
+import ./player { click_both, open_full_frame, slot, slot_color }
 
 with test_tabs
 
@@ -13,37 +11,6 @@ fn open_sliding() -> BrowserTab {
   tab = open_full_frame()
   tab.click(switch)
   tab
-}
-
-fn number_of(label: Str) -> Int {
-  frame.sockets.find_where(it => frame.label(it) == label) else panic("there's no socket {label}")
-}
-
-fn at(label: Str) -> Text { socket(number_of(label)) }
-
-// A pane of the first window is known by its color, and a gap is a dash.
-fn name_of(color: Text?) -> Text {
-  seen = colors.parse(color else return "-")
-  pane = frame.sockets.first_where(it => seen == design.opening.shade(it).color())
-  frame.label(pane else panic("that color isn't of the first window"))
-}
-
-fn held(tab: BrowserTab, first: Str, last: Str) -> Text {
-  sockets = frame.sockets[number_of(first)..=number_of(last)]
-  sockets.map(it => name_of(socket_color(tab, it))).join(" ")
-}
-
-// The sockets that don't hold their own panes.
-fn disturbed(tab: BrowserTab) -> Text {
-  frame.sockets
-    .filter(it => name_of(socket_color(tab, it)) != frame.label(it))
-    .map(frame.label)
-    .join(" ")
-}
-
-fn verdict(tab: BrowserTab) -> Text {
-  tab.click("Let the sun in")
-  tab.texts(css("h2"))[0]
 }
 
 test "a pane slides clockwise, and the others make room" {

@@ -1,0 +1,140 @@
+// Telling a click from a drag, at the points where a hand is likely to be misread.
+import json
+import test_tabs { BrowserTab, css, open_blank_tab }
+import ./labels { at, disturbed, verdict }
+import ./player { slot, slot_color }
+import ./rules/frame { Pane }
+import ./rules/session { Session }
+
+with test_tabs
+
+type Device = mouse | finger
+
+// Window 1 with every pane home but for these swaps, or a first visit if there's no list. Each test
+// that opens it runs with "Slide panes along" off, and again with it on.
+fn open_bench(device: Device, swaps: List<(Pane, Pane)>?) -> BrowserTab {
+  tab = open_blank_tab()
+  if device == :finger {
+    tab.add_touch_screen()
+    tab.resize(375, 667)
+  } else {
+    tab.resize(1280, 800)
+  }
+
+  if swaps is some(pairs) {
+    var sitting = Session(0)
+    sitting.rearrange(sitting.current.as_made())
+    for (a, b) in pairs { sitting.move(a, :socket(b)) }
+    tab.store(:session, "session", json.encode(sitting))
+  }
+
+  tab.visit("/")
+  if each(false, true) {
+    tab.press_in("Slide panes along", "space")
+    tab.focus("Help")  // This scrolls back to the top.
+  }
+
+  tab
+}
+
+// Pixels from the screen's top left.
+type Spot = (F64, F64)
+
+fn middle_of(tab: BrowserTab, place: Str) -> Spot {
+  box = tab.bounding_box(place)
+  (box.x + box.width / 2.0, box.y + box.height / 2.0)
+}
+
+fn toward(from: Spot, to: Spot, pixels: F64) -> Spot {
+  share = pixels / (to.0 - from.0).hypot(to.1 - from.1)
+  (from.0 + share * (to.0 - from.0), from.1 + share * (to.1 - from.1))
+}
+
+// Presses at the first spot, and lets go at the last.
+fn press_along(tab: BrowserTab, device: Device, path: [Spot]) {
+  screen = css("html")
+  for step, (x, y) in path {
+    match device {
+      :finger => if step == 0 {
+        tab.finger_down(screen, x, y)
+      } else {
+        tab.finger_move(screen, x, y)
+      }
+      :mouse => {
+        tab.point_at(screen, x, y)
+        if step == 0 { tab.pointer_down() }
+      }
+    }
+  }
+
+  if device == :finger { tab.finger_up() } else { tab.pointer_up() }
+}
+
+fn is_only_choice(tab: BrowserTab, place: Str) -> Bool {
+  tab.count(css("[aria-pressed=true]")) == 1 and tab.attribute(place, "aria-pressed") == "true"
+}
+
+fn has_no_choice(tab: BrowserTab) -> Bool { tab.count(css("[aria-pressed=true]")) == 0 }
+
+fn open_and_nudge_a4(pixels: F64) -> BrowserTab {
+  tab = open_bench(:finger, [(3, 4), (31, 32)])
+  start = middle_of(tab, at("A4"))
+  press_along(tab, :finger, [start, toward(start, middle_of(tab, at("A5")), pixels)])
+  tab
+}
+
+test "a finger's drag of 14 px swaps two panes, and leaves neither chosen" {
+  tab = open_and_nudge_a4(14.0)
+  expect disturbed(tab) == "C8 C9" and has_no_choice(tab)
+  tab.tap(at("C8"))
+  tab.tap(at("C9"))
+  expect verdict(tab) == "Every pane is home"
+}
+
+test "a finger that rolls 10 px chooses the pane that it touched" {
+  tab = open_and_nudge_a4(10.0)
+  expect disturbed(tab) == "A4 A5 C8 C9" and is_only_choice(tab, at("A4"))
+}
+
+test "a steady tap near a pane's edge chooses that pane" {
+  tab = open_bench(:finger, [])
+  for (x, y, label) in [(123.0, 197.0, "B11"), (116.0, 324.0, "B8"), (253.0, 192.0, "B2")] {
+    press_along(tab, :finger, [(x, y)])
+    expect is_only_choice(tab, at(label))
+    tab.press("escape")
+  }
+}
+
+test "a click that slips off a pane is still a click on it" {
+  set_time_limit(120s)
+  pixels = each(4.0, 6.0, 11.0)
+  tab = open_bench(:mouse, [(3, 27)])
+  tab.click(at("C4"))
+  press_along(tab, :mouse, [(493.0, 409.0), (493.0, 409.0 - pixels)])
+  expect verdict(tab) == "Every pane is home"
+}
+
+test "a click that slips off a gap is still a click on it" {
+  set_time_limit(120s)
+  pixels = each(4.0, 6.0, 11.0)
+  tab = open_bench(:mouse, none)
+  first = slot_color(tab, 0)
+  tab.click(slot(0))
+  press_along(tab, :mouse, [(493.0, 409.0), (493.0, 409.0 - pixels)])
+  expect tab.attribute(at("A4"), "fill") == first and slot_color(tab, 0) is none
+}
+
+test "a press at a slot's edge is a click after 6 px, and a drag after 20" {
+  set_time_limit(120s)
+  device = each(Device.all)
+  tab = open_bench(device, none)
+  (first, second) = (slot_color(tab, 0), slot_color(tab, 1))
+  box = tab.bounding_box(slot(0))
+  (x, y) = (box.x + box.width - 2.0, box.y + box.height / 2.0)
+  press_along(tab, device, [(x, y), (x + 6.0, y)])
+  expect tab.is_disabled("Undo") and is_only_choice(tab, slot(0))
+
+  tab.press("escape")
+  press_along(tab, device, [(x, y), (x + 20.0, y)])
+  expect slot_color(tab, 0) == second and slot_color(tab, 1) == first and has_no_choice(tab)
+}
