@@ -1,5 +1,5 @@
 """Shows the built site in Chromium, for what Stet's page tests can't do: read the screen's pixels,
-and turn on the browser's own ways of recoloring a page."""
+turn on the browser's own ways of recoloring a page, use a pen and see the page zoom."""
 import contextlib
 import functools
 import http.server
