@@ -32,7 +32,14 @@ A window's *grade* is the size of its steps, and its *arc* is the range of hues 
 - Proved: a window's mistakes are just the panes that sit in another's socket, each counted once. Its swatches show each pair of panes once.
 - Proved: only a full window is judged, it counts once, and no move or Undo changes it afterward. Undo never brings in an arrangement from a window of other shades.
 - Only tested: that the crate is shuffled, and that Undo goes back one move at a time.
-- Only tested: a drag sets down the pane that was pressed, in the place that's under the pointer. If the pane is put back, Escape is pressed or the window changes meanwhile, the drag moves nothing. A press that wanders only a few pixels is still a click.
+- Only tested: a drag sets down the pane that was pressed, in the place that's under the pointer. If the pane is put back, the drag moves nothing.
+
+**A press is one click, one drag or nothing.** The rule is the same for a mouse, a pen and a finger, and its limit is **12 px**. Those are pixels of the screen, so a pinch to zoom doesn't change it.
+- Proved: a press that never gets more than 12 px from where it began is one click, on the pane or gap where it began, wherever it ends. Any other press is never a click, and is a drag if it began on a pane that can move. A press counts once, and no other pointer can finish it. The proof takes the distances, and the place where the press began, as given.
+- Only tested: measuring those distances, and finding that place. Begun on a pane, a press never chooses another, whatever the browser guesses that a finger meant.
+- Only tested: a tap that begins on the stone goes to a place beside it, if the browser takes it for one. A drag from the stone, or a mouse's click there, does nothing.
+- Only tested: a press is nothing if Escape is pressed, the window or the screen changes, the page loses the focus or the touch is interrupted. The second half of a double press on a button chooses no glass that has come in its place.
+- A finger can scroll the page from an empty slot. A phone that begins to scroll in under 12 px interrupts that touch, so it chooses nothing.
 
 **A pane can slide along its ring.** With "Slide panes along" on, a pane that's moved from its socket onto another pane of the same ring takes that socket. The pane that was there, and the panes and gaps between the two by spoke number, each shift one place toward the socket that it left.
 - A slide steps over an anchor. The ticket has every pane between the two shift, but B4 and B9 are riveted, and anchors never move. So moving B2 onto B6 leaves B3, B5, B4, B6 and B2 in sockets B2 to B6.
@@ -90,7 +97,8 @@ A window's *grade* is the size of its steps, and its *arc* is the range of hues 
 
 ## Stet's parts
 
-It uses the look, icons, tabs, dialog, shortcuts, extra/data_table, extra/undo and extra/sortable's `dragging`. These were left:
+It uses the look, icons, tabs, dialog, shortcuts, extra/data_table and extra/undo. These were left:
+- extra/sortable's `dragging` and extra/gestures each have their own limit for a click, which can't be set to 12 px. `dragging` also keeps a pinch from zooming.
 - `Sortable` itself shifts the rows of a list, where panes trade places between a crate and an SVG.
 - widgets/list_keys moves along one axis, and the frame, the crate and the grid of swatch pairs each have two.
 - Tooltips and toasts would cover glass that's being compared, so hints go on a line under the crate, and the notice of a lost session goes above the frame.

@@ -87,8 +87,27 @@ def pen_faults(tab):
         bench.start_afresh()
 
 
+def interruption_faults(tab):
+    bench = Bench(tab, "mouse", at_home())
+    before, start, end = bench.colors(), bench.middles["socket-27"], bench.middles["socket-29"]
+    interruptions = {
+        "a loss of focus": lambda: tab.evaluate("dispatchEvent(new Event('blur'))"),
+        "an unheard release": lambda: tab.mouse("mouseMoved", "#socket-30"),
+    }
+    for name, interrupt in interruptions.items():
+        bench.point("mousePressed", start)
+        bench.point("mouseMoved", end)
+        interrupt()
+        bench.settle()
+        marked = bench.marked()
+        bench.point("mouseReleased", end)
+        bench.settle()
+        if marked or bench.marked() or bench.colors() != before:
+            yield f"mouse: a drag outlasted {name}"
+
+
 with open_site() as tab:
-    faults = [*pen_faults(tab)]
+    faults = [*pen_faults(tab), *interruption_faults(tab)]
     for device in ("mouse", "pen", "finger"):
         faults += drawn_faults(tab, device)
 

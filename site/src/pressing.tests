@@ -1,6 +1,6 @@
 // Telling a click from a drag, at the points where a hand is likely to be misread.
 import json
-import test_tabs { BrowserTab, css, open_blank_tab }
+import test_tabs { BrowserTab, css, open_blank_tab, wait }
 import ./labels { at, disturbed, verdict }
 import ./player { slot, slot_color }
 import ./rules/frame { Pane }
@@ -137,4 +137,50 @@ test "a press at a slot's edge is a click after 6 px, and a drag after 20" {
   tab.press("escape")
   press_along(tab, device, [(x, y), (x + 20.0, y)])
   expect slot_color(tab, 0) == second and slot_color(tab, 1) == first and has_no_choice(tab)
+}
+
+test "the second half of a double press on a button chooses no glass that has come in its place" {
+  device = each(Device.all)
+  tab = open_bench(device, [])
+  expect verdict(tab) == "Every pane is home"
+  tab.resize(1280, 800)
+  wait(1s)
+  (x, y) = middle_of(tab, "Open the next crate")
+  if device == :finger {
+    for _ in 0..2 { press_along(tab, device, [(x + 30.0, y)]) }
+  } else {
+    tab.point_at(css("html"), x + 30.0, y)
+    tab.double_click(css("html"))
+  }
+
+  expect tab.count(css(".slot rect")) == 30 and has_no_choice(tab)
+  wait(1s)
+  press_along(tab, device, [(x + 30.0, y)])
+  expect tab.count(css(".slot[aria-pressed=true]")) == 1
+}
+
+test "from the stone, a tap goes to the place beside it, but a drag or a mouse does nothing" {
+  set_time_limit(120s)
+  device = each(Device.all)
+  tab = open_bench(device, none)
+  box = tab.bounding_box(slot(0))
+  stone = (box.x - 2.0, box.y + box.height / 2.0)
+  press_along(tab, device, [stone, middle_of(tab, at("C7"))])
+  expect tab.is_disabled("Undo") and has_no_choice(tab)
+
+  press_along(tab, device, [stone])
+  expect if device == :finger { is_only_choice(tab, slot(0)) } else { has_no_choice(tab) }
+}
+
+test "a press is nothing if it's of the right button, or the workshop is left before its release" {
+  tab = open_bench(:mouse, none)
+  tab.right_click(slot(0))
+  expect has_no_choice(tab)
+
+  tab.hover(slot(0))
+  tab.pointer_down()
+  for room in ["Your map", "Workshop"] { tab.press_in(room, "enter") }
+
+  tab.pointer_up()
+  expect has_no_choice(tab)
 }

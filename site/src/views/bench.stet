@@ -35,8 +35,7 @@ view FrameSocket(socket: Socket) {
     class.anchor={@place.is_fixed()}
     class.lifted={carrying.origin == @place}
     class.target={carrying.target == @place}
-    on.click={workshop.touch(@place)}
-    on.pointerdown={carrying.press(@place, event)}
+    on.click={carrying.click(@place, event)}
     on.focus={keys.remember_socket(socket)}
     on.keydown={keys.press_on_socket(socket, event)}
   />
@@ -64,8 +63,7 @@ view CrateSlot(slot: Slot) {
     aria-pressed={workshop.chosen == @place}
     class.lifted={carrying.origin == @place}
     class.target={carrying.target == @place}
-    on.click={workshop.touch(@place)}
-    on.pointerdown={carrying.press(@place, event)}
+    on.click={carrying.click(@place, event)}
     on.focus={keys.remember_slot(slot)}
     on.keydown={keys.press_on_slot(slot, event)}
   >

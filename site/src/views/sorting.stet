@@ -2,7 +2,7 @@
 import icons { Icon }
 import ../workshop
 import ./bench { Crate, Frame }
-import ./carrying { CarriedPane }
+import ./carrying { Carrying }
 import ./wording
 
 // A reload brings back the page's old scroll, which can be far below the notice.
@@ -57,7 +57,7 @@ pub view Sorting() {
         </label>
       </div>
     </section>
-    <CarriedPane/>
+    <Carrying/>
   </div>
 }
 
