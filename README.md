@@ -41,6 +41,10 @@ A window's *grade* is the size of its steps, and its *arc* is the range of hues 
 - Only tested: a press is nothing if Escape is pressed, the window or the screen changes, the page loses the focus or the touch is interrupted. The second half of a double press on a button chooses no glass that has come in its place.
 - A finger can scroll the page from an empty slot. A phone that begins to scroll in under 12 px interrupts that touch, so it chooses nothing.
 
+**Two fingers never move or choose glass.** All of this is only tested.
+- From when a second finger touches, anywhere on the page, until all have lifted, no finger moves or chooses anything. A pane that was being carried goes back, and one that was already chosen stays chosen. The keyboard and a mouse still work meanwhile.
+- A pinch on the frame or the crate zooms the page. Once it's zoomed, one finger still drags glass, and it takes two to pan across the frame.
+
 **A pane can slide along its ring.** With "Slide panes along" on, a pane that's moved from its socket onto another pane of the same ring takes that socket. The pane that was there, and the panes and gaps between the two by spoke number, each shift one place toward the socket that it left.
 - A slide steps over an anchor. The ticket has every pane between the two shift, but B4 and B9 are riveted, and anchors never move. So moving B2 onto B6 leaves B3, B5, B4, B6 and B2 in sockets B2 to B6.
 - Proved: a slide puts each pane just where those rules say. It keeps the panes that it pushes along in their order, and touches no other ring or the crate.

@@ -47,8 +47,9 @@
   -webkit-tap-highlight-color: transparent;
 }
 
-/* Browsers differ over touch-action on the shapes in an <svg>, so the whole frame has it. */
-#frame, .slot:has(svg) { touch-action: none; }
+/* One finger drags glass without scrolling, and two zoom. Browsers differ over touch-action on the
+   shapes in an <svg>, so the whole frame has it. */
+#frame, .slot:has(svg) { touch-action: pinch-zoom; }
 .socket.lifted { fill: #0b0b0b; }
 .slot.lifted svg { opacity: 0; }
 .socket.target:not(.anchor) { stroke: #fff; stroke-width: 6; }

@@ -91,11 +91,14 @@ pub fn click(place: Place, event: PointerEvent) {
 
 pub fn cancel() { @hand.cancel() }
 
-// The browser sends a finger's events to whatever it thinks was meant, which can be a neighbor of
-// the pane that was touched. So its guess only counts on the stone.
 fn press(event: browser.PointerEvent) {
+  // A second finger ends the first one's press, wherever it lands, and begins none of its own. No
+  // finger is primary again until all have lifted.
   cancel()
-  if event.button != 0 { return }
+  if not event.is_primary or event.button != 0 { return }
+
+  // The browser sends a finger's events to whatever it thinks was meant, which can be a neighbor of
+  // the pane that was touched. So its guess only counts on the stone.
   guessed = place_of(event.target?.as<Element>())
   touched = place_of(document.element_from_point(event.client_x, event.client_y))
   place = touched else guessed else return
