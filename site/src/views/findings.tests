@@ -1,5 +1,6 @@
 import test_tabs { BrowserTab, css, open_tab }
 import ../player { click_both, open_after, open_full_frame, slot, socket }
+import ../rules/frame { Pane }
 
 with test_tabs
 
@@ -101,6 +102,23 @@ test "a flawless player is credited with only the steps that they've tried" {
   tab.click("Your map")
   expect tab.texts(css(".summary"))
     == ["You have put every hue in order so far, in steps as fine as 6°."]
+}
+
+test "the summary names the families that have its finest steps, unless that's all twelve" {
+  set_time_limit(120s)
+  at_12 = ". Your finest steps were 12°, in rose, coral, amber, violet and orchid."
+  cases: List<(List<List<(Pane, Pane)>>, Text)> = [
+    ([[]], ", in steps as fine as 30°."),
+    ([[], []], at_12),
+    ([[], [(5, 17)]], "{at_12} {two_in_wrong_ring}"),
+    ([[], [], [], [], []], ". Your finest steps were 2°, in jade and teal."),
+  ]
+
+  for (windows, ending) in cases {
+    tab = open_after(windows)
+    tab.click("See your map")
+    expect tab.texts(css(".summary")) == ["You have put every hue in order so far{ending}"]
+  }
 }
 
 test "both screens of results say that they aren't a diagnosis" {
