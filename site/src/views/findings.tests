@@ -1,5 +1,6 @@
 import test_tabs { BrowserTab, css, open_tab }
 import ../player { click_both, open_after, open_full_frame, slot, socket }
+import ../rules/family { Family }
 import ../rules/frame { Pane }
 
 with test_tabs
@@ -119,6 +120,36 @@ test "the summary names the families that have its finest steps, unless that's a
     tab.click("See your map")
     expect tab.texts(css(".summary")) == ["You have put every hue in order so far{ending}"]
   }
+}
+
+// A window with no mistake of hue. A pane in the wrong ring makes the next one a follow-up, which
+// steers the session round the circle.
+type Stray = Int where 1 <= it <= 10
+type Strays = List<Stray?> where 1 <= it.size <= 12
+
+test "the summary credits just the families whose rows have the table's finest steps" (
+  strays: Strays,
+) {
+  set_time_limit(120s)
+  tab = open_after(strays.map(stray => if stray is some(at) {
+    [(Pane(at), Pane(at + 24))]
+  } else {
+    []
+  }))
+
+  tab.click("See your map")
+  rows = tab.texts(css("tbody tr")).map(text => text.lower_ascii().replace("°", ""))
+  steps =
+    rows.map(text => text.words().list()[1].to_int() else panic("window 1 tried every family"))
+  finest = steps.min() else panic("the table has rows")
+  earned = Family.all.filter(named => rows[Int(named)].starts_with("{named.name} {finest} "))
+
+  // A summary that names no family is about them all.
+  summary = tab.texts(css(".summary"))[0]
+  words = summary.replace(",", "").replace(".", "").words().list().map(word => Text(word))
+  named = words.filter_map(word => Family.from_name(word))
+  expect words.filter(word => word.ends_with("°")) == ["{finest}°"]
+  expect named == if earned.size == 12 { [] } else { earned }
 }
 
 test "both screens of results say that they aren't a diagnosis" {
