@@ -84,6 +84,7 @@ A window's *grade* is the size of its steps, and its *arc* is the range of hues 
 - Proved: a hue's mark is the worst outcome that it had at that grade, and it has none if it wasn't tried. From worst to best, those are an open mix-up, the wrong lightness, a cleared mix-up and all in order.
 - Proved: a pane's *miss* is the distance from its hue to the one that belongs in the socket where it sat, the short way round. One that's wrong only in lightness has none. The "widest open mix-up" is the largest miss of the panes whose mix-up is open, and the families named with it are just those of such panes that missed by that much.
 - Proved: the "finest steps in order" are strictly wider than the family's widest open mix-up, and some window of those steps had loose panes of the family, all in their own spokes. They're the finest such steps, and are only left blank if there are none.
+- Proved: the steps that the summary gives for a player with no mix-ups are the finest in any family's row of the table, and its families are just those whose rows have them. That it names them, or speaks of every hue if they're all twelve, is only tested.
 - Proved, on Stet's experimental model of a page: "Start a new session" clears nothing until the player has said yes. Only a move, Undo, the sun, the next crate and "Try again" can otherwise write the saved session. That each of those five uses the right rule, and so keeps the results, is only tested.
 - Only tested: the table's counts and the gallery, which keep cleared mistakes, the summary's count of panes in the wrong ring, the order in which families are named, that both screens of results say they aren't a diagnosis, and that results stay in their tab.
 

@@ -174,6 +174,31 @@ spec fn earns_credit(trial: Trial, trials: [Trial]) -> Bool {
   }
 }
 
+// The finest steps that any family has in order, and the families that have them.
+pub fn finest_families(trials: [Trial]) -> (Grade, List<Family>)? {
+  claim if result is some((finest, families)) {
+    not families.is_empty() and every named: Family {
+      families.has(named) == (finest_in_order(of_family(trials, named)) == finest)
+    }
+  }
+
+  // The summary only speaks of every hue if no family is left out.
+  claim if result is some((_, families)) and families.size == Family.all.size {
+    every named: Family { families.has(named) }
+  }
+
+  // No family has earned more than it's told.
+  claim every named: Family {
+    if finest_in_order(of_family(trials, named)) is some(earned) {
+      result is some((finest, _)) and finest.hue_step <= earned.hue_step
+    }
+  }
+
+  rows = Family.all.map(named => finest_in_order(of_family(trials, named)))
+  finest = try Grade.all.last_where(grade => rows.has(grade))
+  (finest, Family.all.filter(named => rows[Int(named)] == finest))
+}
+
 // The families in which the widest open mix-ups happened.
 pub fn hardest_families(trials: [Trial]) -> List<Family> {
   claim every named: Family {

@@ -41,13 +41,10 @@ task keep_aiming {
 }
 
 task watch_buttons {
-  window.on_click(
-    event => {
-      button = event.target?.as<Element>()?.closest("button:not(.slot)")
-      if button is not none { remember_first_half(point_of(event)) }
-    },
-    capture: true,
-  )
+  window.on_click(event => {
+    button = event.target?.as<Element>()?.closest("button:not(.slot)")
+    if button is not none { remember_first_half(point_of(event)) }
+  }, capture: true)
 }
 
 action remember_first_half(at: Point) {

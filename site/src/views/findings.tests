@@ -1,5 +1,6 @@
 import test_tabs { BrowserTab, css, open_tab }
-import ../player { click_both, open_after, open_full_frame, slot, socket }
+import ../player { click_both, open_after, open_full_frame, played, slot, socket }
+import ../rules/chart
 import ../rules/family { Family }
 import ../rules/frame { Pane }
 
@@ -101,8 +102,9 @@ test "a flawless player is credited with only the steps that they've tried" {
   tab = open_after([[], [], []])
   tab.click("Open the next crate")
   tab.click("Your map")
-  expect tab.texts(css(".summary"))
-    == ["You have put every hue in order so far, in steps as fine as 6°."]
+  expect tab.texts(css(".summary")) == [
+    "You have put every hue in order so far. Your finest steps were 6°, in gold, olive and green.",
+  ]
 }
 
 test "the summary names the families that have its finest steps, unless that's all twelve" {
@@ -122,34 +124,43 @@ test "the summary names the families that have its finest steps, unless that's a
   }
 }
 
-// A window with no mistake of hue. A pane in the wrong ring makes the next one a follow-up, which
+// Windows with no mistake of hue. A pane in the wrong ring makes the next one a follow-up, which
 // steers the session round the circle.
 type Stray = Int where 1 <= it <= 10
 type Strays = List<Stray?> where 1 <= it.size <= 12
 
-test "the summary credits just the families whose rows have the table's finest steps" (
-  strays: Strays,
-) {
-  set_time_limit(120s)
-  tab = open_after(strays.map(stray => if stray is some(at) {
-    [(Pane(at), Pane(at + 24))]
-  } else {
-    []
-  }))
+fn swaps_of(strays: [Stray?]) -> List<List<(Pane, Pane)>> {
+  strays.map(stray => if stray is some(at) { [(Pane(at), Pane(at + 24))] } else { [] })
+}
 
-  tab.click("See your map")
-  rows = tab.texts(css("tbody tr")).map(text => text.lower_ascii().replace("°", ""))
-  steps =
-    rows.map(text => text.words().list()[1].to_int() else panic("window 1 tried every family"))
+// `steps` has each family's finest steps. A summary that names no family is about them all.
+fn credits_just_the_finest(summary: Str, steps: [Int]) -> Bool {
   finest = steps.min() else panic("the table has rows")
-  earned = Family.all.filter(named => rows[Int(named)].starts_with("{named.name} {finest} "))
-
-  // A summary that names no family is about them all.
-  summary = tab.texts(css(".summary"))[0]
+  earned = Family.all.filter(it => steps[Int(it)] == finest)
   words = summary.replace(",", "").replace(".", "").words().list().map(word => Text(word))
   named = words.filter_map(word => Family.from_name(word))
-  expect words.filter(word => word.ends_with("°")) == ["{finest}°"]
-  expect named == if earned.size == 12 { [] } else { earned }
+  words.filter(word => word.ends_with("°")) == ["{finest}°"]
+    and named == if earned.size == 12 { [] } else { earned }
+}
+
+test "the summary credits just the families that have the finest steps" (strays: Strays) {
+  set_time_limit(120s)
+  trials = chart.trials_in(played(swaps_of(strays)).finished)
+  steps = Family.all.map(
+    it => chart.finest_in_order(chart.of_family(trials, it))?.hue_step
+      else panic("window 1 tried every family")
+  )
+  expect credits_just_the_finest(wording.summarize(trials), steps)
+}
+
+test "the summary agrees with the table that's below it" {
+  set_time_limit(120s)
+  strays: List<Stray?> = [3, none, 9, none, none, 1, none, none, 6, none, none, none]
+  tab = open_after(swaps_of(strays[..each(1, 4, 7, 12)]))
+  tab.click("See your map")
+  cells = tab.texts(css("tbody tr")).map(text => text.replace("°", "").words().list()[1].to_int())
+  steps = cells.map(cell => cell else panic("window 1 tried every family"))
+  expect credits_just_the_finest(tab.texts(css(".summary"))[0], steps)
 }
 
 test "both screens of results say that they aren't a diagnosis" {
@@ -272,7 +283,8 @@ test "the summary goes by the mix-ups that are open" {
 test "the summary counts the panes of every window that were only in the wrong ring" {
   tab = open_after([[(1, 13)], [(2, 26)]])
   tab.click("See your map")
-  expect tab.texts(css(".summary"))[0].ends_with("°. 4 panes had the right hue in the wrong ring.")
+  expect tab.texts(css(".summary"))[0]
+    .ends_with("and orchid. 4 panes had the right hue in the wrong ring.")
 
   // A2 is in B2. B2 is in A3, which is the wrong spoke as well as the wrong ring.
   circle = open_after([[(1, 13), (13, 2)]])

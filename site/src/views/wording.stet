@@ -59,8 +59,14 @@ fn summarize_hues(trials: [Trial]) -> Text {
     return "You have cleared every mix-up so far."
   }
 
-  finest = chart.finest_in_order(trials) else return "Finish a window, and your map begins here."
-  "You have put every hue in order so far, in steps as fine as {finest.hue_step}°."
+  (finest, families) =
+    chart.finest_families(trials) else return "Finish a window, and your map begins here."
+  praise = "You have put every hue in order so far"
+  if families.size == family.Family.all.size {
+    return "{praise}, in steps as fine as {finest.hue_step}°."
+  }
+
+  "{praise}. Your finest steps were {finest.hue_step}°, in {listed(families)}."
 }
 
 fn listed(families: [family.Family]) -> Text {
