@@ -220,3 +220,33 @@ test "a phone has room for the window above any of thirty swatch pairs" {
   expect arrows(tab) == ["C11"] and tab.bounding_box(css(".sunlit")).y >= 0.0
   expect not tab.overflows_horizontally(css(".panel"))
 }
+
+// Window 1, before the sun, with the loose panes below `end` each moved on by one socket.
+fn open_muddled(end: Int, width: Int, height: Int) -> BrowserTab {
+  var sitting = Session(0)
+  sitting.rearrange(sitting.current.as_made())
+  for pane in 2..end { sitting.move(pane, :socket(1)) }
+
+  tab = open_saved(json.encode(sitting))
+  tab.resize(width, height)
+  tab
+}
+
+fn is_wholly_in_view(tab: BrowserTab, part: Str, width: Int, height: Int) -> Bool {
+  box = tab.bounding_box(css(part))
+  0.0 <= box.x <= F64(width) - box.width and 0.0 <= box.y <= F64(height) - box.height
+}
+
+test "the sun comes in with the score and the window both in view" {
+  set_time_limit(120s)
+  (width, height) = each((844, 390), (932, 430), (667, 375), (375, 667), (1280, 600), (1280, 800))
+  (end, score) = each(
+    (0, "Every pane is home"),
+    (3, "28 of 30 found their way home"),
+    (36, "0 of 30 found their way home"),
+  )
+  tab = open_muddled(end, width, height)
+  tab.click("Let the sun in")
+  expect tab.texts(css("h2")) == [score]
+  for part in ["h2", ".sunlit"] { expect is_wholly_in_view(tab, part, width, height) }
+}
