@@ -1,4 +1,5 @@
 import json
+import random
 import test_tabs { BrowserTab, css, open_blank_tab, open_tab }
 import ../player {
   click_both, open_after, open_saved, played, restore, six_swaps, slot, slot_color, socket,
@@ -248,5 +249,16 @@ test "the sun comes in with the score and the window both in view" {
   tab = open_muddled(end, width, height)
   tab.click("Let the sun in")
   expect tab.texts(css("h2")) == [score]
+  for part in ["h2", ".sunlit"] { expect is_wholly_in_view(tab, part, width, height) }
+}
+
+test "the score and the window are in view on any screen, however far it had been scrolled" {
+  set_time_limit(120s)
+  var rng = random.new(each(0..24))
+  (width, height) = (320 + rng.below(1100), 260 + rng.below(480))
+  tab = open_muddled(rng.below(37), width, height)
+  tab.focus("Let the sun in")
+  tab.scroll_by("Let the sun in", 0.0, F64(rng.below(1200) - 600))
+  tab.press("enter")
   for part in ["h2", ".sunlit"] { expect is_wholly_in_view(tab, part, width, height) }
 }
