@@ -76,6 +76,7 @@ A window's *grade* is the size of its steps, and its *arc* is the range of hues 
 - Only tested: its lightness, which is that of the pair's misplaced panes in the row's window, its sentence and its number, that it leaves nothing to undo, and that the buttons are disabled when it would be refused. The list only asks for the bench to be finished if it has an open row.
 
 **The screens are easy to read.** All of this is only tested.
+- When the sun comes in, the score and the window are both wholly in view, on screens as small as 320 px wide or 260 high. Where the swatches are beside the window, it stays in view as they scroll.
 - With over six misplaced panes, the sunlit window draws only the arrows of the swatch pair that's pointed at, tapped or focused, and says so. On a phone those swatches scroll sideways, so that the window can stay in view.
 - At 375×667, a first visit shows how the glass is ordered, with the frame and the crate, without scrolling. Undo and "Let the sun in" take that sentence's place once either can be pressed, and no glass shifts.
 

@@ -63,6 +63,7 @@ pub view Sorting() {
 
 fn let_sun_in() {
   workshop.let_sun_in()
+  Window.scroll_into_view("score")
   Window.scroll_into_view("picture")
 }
 

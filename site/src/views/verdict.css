@@ -1,4 +1,11 @@
 .rays { position: relative; isolation: isolate; }
+.rays, #score { scroll-margin-block: 4px; }
+
+/* The window starts level with the score, so that both fit a short screen. It then stays in view
+   while a long list of swatches scrolls by. */
+@media (min-width: 821px) {
+  .rays { position: sticky; top: 4px; align-self: start; max-width: calc(100dvh - 8px); }
+}
 
 /* Shafts of sunlight fan out behind the window. */
 .rays::before {
@@ -15,6 +22,7 @@
 @keyframes sunrise { from { opacity: 0; scale: 0.8; rotate: -8deg; } }
 
 @media (max-width: 820px) {
+  .rays { max-width: calc(100dvh - 92px); } /* This leaves room for the score below. */
   .rays::before { inset: -7%; }
 }
 

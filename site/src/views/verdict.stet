@@ -21,7 +21,7 @@ pub view Verdict(on.show_map) {
       />
     </div>
     <section class="panel">
-      <hgroup>
+      <hgroup id="score">
         <p class="eyebrow">"Window {workshop.number} in the sun"</p>
         <h2 tabindex="-1" autofocus>{headline(@mistakes.size)}</h2>
       </hgroup>

@@ -262,3 +262,10 @@ test "the score and the window are in view on any screen, however far it had bee
   tab.press("enter")
   for part in ["h2", ".sunlit"] { expect is_wholly_in_view(tab, part, width, height) }
 }
+
+test "on a phone on its side, the window stays whole beside the last of thirty swatch pairs" {
+  tab = open_muddled(36, 844, 390)
+  tab.click("Let the sun in")
+  tab.click(css(".mistakes li:last-child button"))
+  expect arrows(tab) == ["C11"] and is_wholly_in_view(tab, ".sunlit", 844, 390)
+}
