@@ -35,8 +35,8 @@ A window's *grade* is the size of its steps, and its *arc* is the range of hues 
 - Only tested: a drag sets down the pane that was pressed, in the place that's under the pointer. If the pane is put back, the drag moves nothing.
 
 **A press is one click, one drag or nothing.** The rule is the same for a mouse, a pen and a finger, and its limit is **12 px**. Those are pixels of the screen, so a pinch to zoom doesn't change it.
-- Proved: a press that never gets more than 12 px from where it began is one click, on the pane or gap where it began, wherever it ends. Any other press is never a click, and is a drag if it began on a pane that can move. A press counts once, and no other pointer can finish it. The proof takes the distances, and the place where the press began, as given.
-- Only tested: measuring those distances, and finding that place. Begun on a pane, a press never chooses another, whatever the browser guesses that a finger meant.
+- Proved: a press that never gets further than the limit from where it began is one click, on the pane or gap where it began, wherever it ends. Any other press is never a click, and is a drag if it began on a pane that can move. A press counts once, and no other pointer can finish it.
+- Only tested: measuring a point against the 12 px, finding the place where a press began, and whether its pane can move. Begun on a pane, a press never chooses another, whatever the browser guesses that a finger meant.
 - Only tested: a tap that begins on the stone goes to a place beside it, if the browser takes it for one. A drag from the stone, or a mouse's click there, does nothing.
 - Only tested: a press is nothing if Escape is pressed, the window or the screen changes, the page loses the focus or the touch is interrupted. The second half of a double press on a button chooses no glass that has come in its place.
 - A finger can scroll the page from an empty slot. A phone that begins to scroll in under 12 px interrupts that touch, so it chooses nothing.
@@ -95,9 +95,10 @@ A window's *grade* is the size of its steps, and its *arc* is the range of hues 
 - Only tested: once a window is finished, the map says that closing the tab clears it.
 
 ## Where the proofs stop
-- Apart from those about starting over and saving, they cover rules/, up to the `Session` that the page keeps and the figures that it reads.
-- All that's drawn or worded, every gesture, and what workshop.stet passes to the session are only tested. The page tests sort panes by their colors, compare runs of clicks, drags, slides, Undo and reloads with a plain list, and read back the verdict, the map, its list, the gallery and the table.
+- Apart from those about starting over and saving, they cover rules/, up to the `Session` and the `Hand` that the page keeps and the figures that it reads.
+- All that's drawn or worded, how the browser's events reach the `Hand`, and what workshop.stet passes to the session are only tested. The page tests sort panes by their colors, compare runs of clicks, drags, slides, Undo and reloads with a plain list, and read back the verdict, the map, its list, the gallery and the table.
 - Those tests read each pane's `fill`. test/pixels.py compares that with the screen.
+- test/presses.py and test/pinches.py draw presses and touches of several fingers, and read the zoom. Their pen and fingers are Chromium's emulation, and no real phone has been tried.
 - A saved session is checked as it's loaded, and a new one begins if a board, a design or a judged window breaks its rules. That its windows were the ones planned isn't checked again, so one that's edited by hand can tell of mistakes that weren't made.
 - A session that an earlier version saved keeps the window on its bench, along with the sentence about why it was dealt. Its map and its next windows follow today's rules. That's only tested. An earlier version can't read a session whose current window came from "Try again".
 

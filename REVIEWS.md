@@ -1,5 +1,7 @@
 # Reviews
 
+No bug below is still open. All three have been fixed, along with the summary that sounded better than the table, and the score that a short screen hid. The owner has chosen to leave the other points as they are.
+
 ## 2027-01-08, at cf7820b
 
 One bug was found, in tapping on a touch screen. The built page was tried in Chromium alone, and touch was emulated.
