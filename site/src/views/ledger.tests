@@ -47,8 +47,15 @@ test "the table and the summary go by how far each pane missed" (windows: Window
   summary = wording.summarize(trials)
   expect summary.contains("between hues {widest}° apart") == (widest > 0)
   expect summary.contains("cleared every") == (open.is_empty() and told.size > 0)
+
+  // With no mix-up ever made, it names the families of the finest steps, unless that's all twelve.
+  finest = settings.map(it => it.step).min()
+  credited = Set.of(settings.filter(it => it.step == finest).map(it => it.family))
+  names_finest = told.size == 0 and 0 < credited.size < 12
+  expect summary.contains("Your finest steps were") == names_finest
   for hues in Family.all {
+    is_hardest = unsettled.any(it => it.family == Int(hues) and it.miss == widest)
     expect summary.contains(hues.name)
-      == (widest > 0 and unsettled.any(it => it.family == Int(hues) and it.miss == widest))
+      == ((widest > 0 and is_hardest) or (names_finest and credited.has(Int(hues))))
   }
 }
