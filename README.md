@@ -13,9 +13,16 @@ The page is written in Stet, whose pages are experimental. It has been tried onl
 
 In site/src, rules/ has the rules, workshop.stet has the state, and views/ has the screens.
 
+## Limits
+
+- A reload keeps the glass where it is, but empties Undo.
+- "Try again" replaces the window on the bench if no pane has been set in it. It does so without asking, even if you have sorted the crate.
+- One stray slide counts as many mix-ups, since every pane that it pushed along is misplaced. Sliding A2 onto A8 makes seven.
+- To print the map with its key, turn on backgrounds in the browser's print settings.
+
 ## The rules that it keeps
 
-The proofs are about the game's rules and figures. That the page draws those faithfully, and turns each gesture into the right move, is only tested. REVIEWS.md lists any known bugs.
+The proofs are about the game's rules and figures. That the page draws those faithfully, and turns each gesture into the right move, is only tested.
 
 A window's *grade* is the size of its steps, and its *arc* is the range of hues from its first spoke to its last. A *family* is one of the map's twelve named ranges of hue, such as jade. *Anchors* are the riveted panes.
 
