@@ -1,10 +1,10 @@
 import json
 import test_tabs { css, open_tab }
 import ./player {
-  click_both, open_after, open_full_frame, open_saved, played, slot, slot_color, socket,
-  socket_color,
+  click_both, open_after, open_full_frame, open_saved, slot, slot_color, socket, socket_color,
 }
 import ./rules/glass { Shade }
+import ./testing/sessions { flawless, played }
 
 with test_tabs
 
@@ -63,7 +63,7 @@ test "an anchor says why it won't move, and the chosen pane stays chosen" {
 }
 
 test "a reload keeps the work, but another tab has a session of its own" {
-  tab = open_after([[(1, 2)]])
+  tab = open_after(["A2 ↔ A3"])
   tab.click("Open the next crate")
   (first, second) = (slot_color(tab, 0), slot_color(tab, 1))
   click_both(tab, slot(0), socket(1))
@@ -81,7 +81,7 @@ test "a saved session that breaks a rule isn't loaded" {
     (`"lightness":69`, `"lightness":75`),
   )
 
-  saved = json.encode(played([[]]))
+  saved = json.encode(played([flawless]))
   expect saved.contains(good)
   tab = open_saved(saved.replace(good, bad))
   expect tab.count(css(".slot rect")) == 30
@@ -173,7 +173,7 @@ test "help opens and closes" {
 }
 
 test "every screen fits a phone, and the frame and the crate show together" {
-  tab = open_after([[(1, 2)]])
+  tab = open_after(["A2 ↔ A3"])
   tab.resize(360, 640)
   for step in ["See your map", "Back to the workshop", "Open the next crate"] {
     tab.click(step)
@@ -197,7 +197,7 @@ test "the game goes on when the browser can't save" {
 
 test "random use breaks nothing" {
   set_time_limit(120s)
-  open_after([[(1, 2)]]).run_random_steps(60)
+  open_after(["A2 ↔ A3"]).run_random_steps(60)
 }
 
 // Two copies of the page in one tab's history share its storage, and Back can wake the older one.
@@ -206,7 +206,7 @@ test "Undo doesn't reach into a window that another copy of the page has dealt" 
   click_both(tab, slot(0), socket(1))
   click_both(tab, slot(1), socket(2))
 
-  var later = played([[]])
+  var later = played([flawless])
   later.begin_next(1)
   tab.store(:session, "session", json.encode(later), is_heard: false)
   tab.click("Undo")
@@ -216,7 +216,7 @@ test "Undo doesn't reach into a window that another copy of the page has dealt" 
 }
 
 test "See your map shows the map on a short phone" {
-  tab = open_after([[(1, 2), (4, 5), (6, 7), (16, 17), (30, 31)]])
+  tab = open_after(["A2 ↔ A3, A5 ↔ A6, A7 ↔ A8, B5 ↔ B6, C7 ↔ C8"])
   tab.resize(375, 553)
   tab.click("See your map")
   expect tab.bounding_box(css(".wheel")).y.round() >= 0.0

@@ -4,10 +4,7 @@ import test_tabs { BrowserTab, css }
 import ./player { socket, socket_color }
 import ./rules/design
 import ./rules/frame
-
-fn number_of(label: Str) -> Int {
-  frame.sockets.find_where(it => frame.label(it) == label) else panic("there's no socket {label}")
-}
+import ./testing/sessions { number_of }
 
 pub fn at(label: Str) -> Text { socket(number_of(label)) }
 

@@ -3,16 +3,15 @@ import json
 import test_tabs { BrowserTab, css, open_blank_tab, wait }
 import ./labels { at, disturbed, verdict }
 import ./player { slot, slot_color }
-import ./rules/frame { Pane }
-import ./rules/session { Session }
+import ./testing/sessions { flawless, full_frame }
 
 with test_tabs
 
 type Device = mouse | finger
 
-// Window 1 with every pane home but for these swaps, or a first visit if there's no list. Each test
+// Window 1 with every pane home but for these swaps, or a first visit if `swaps` is none. Each test
 // that opens it runs with "Slide panes along" off, and again with it on.
-fn open_bench(device: Device, swaps: List<(Pane, Pane)>?) -> BrowserTab {
+fn open_bench(device: Device, swaps: Str?) -> BrowserTab {
   tab = open_blank_tab()
   if device == :finger {
     tab.add_touch_screen()
@@ -21,11 +20,8 @@ fn open_bench(device: Device, swaps: List<(Pane, Pane)>?) -> BrowserTab {
     tab.resize(1280, 800)
   }
 
-  if swaps is some(pairs) {
-    var sitting = Session(0)
-    sitting.rearrange(sitting.current.as_made())
-    for (a, b) in pairs { sitting.move(a, :socket(b)) }
-    tab.store(:session, "session", json.encode(sitting))
+  if swaps is some(made) {
+    tab.store(:session, "session", json.encode(full_frame(swaps: made)))
   }
 
   tab.visit("/")
@@ -77,7 +73,7 @@ fn is_only_choice(tab: BrowserTab, place: Str) -> Bool {
 fn has_no_choice(tab: BrowserTab) -> Bool { tab.count(css("[aria-pressed=true]")) == 0 }
 
 fn open_and_nudge_a4(pixels: F64) -> BrowserTab {
-  tab = open_bench(:finger, [(3, 4), (31, 32)])
+  tab = open_bench(:finger, "A4 ↔ A5, C8 ↔ C9")
   start = middle_of(tab, at("A4"))
   press_along(tab, :finger, [start, toward(start, middle_of(tab, at("A5")), pixels)])
   tab
@@ -97,7 +93,7 @@ test "a finger that rolls 10 px chooses the pane that it touched" {
 }
 
 test "a steady tap near a pane's edge chooses that pane" {
-  tab = open_bench(:finger, [])
+  tab = open_bench(:finger, flawless)
   for (x, y, label) in [(123.0, 197.0, "B11"), (116.0, 324.0, "B8"), (253.0, 192.0, "B2")] {
     press_along(tab, :finger, [(x, y)])
     expect is_only_choice(tab, at(label))
@@ -108,7 +104,7 @@ test "a steady tap near a pane's edge chooses that pane" {
 test "a click that slips off a pane is still a click on it" {
   set_time_limit(120s)
   pixels = each(4.0, 6.0, 11.0)
-  tab = open_bench(:mouse, [(3, 27)])
+  tab = open_bench(:mouse, "A4 ↔ C4")
   tab.click(at("C4"))
   press_along(tab, :mouse, [(493.0, 409.0), (493.0, 409.0 - pixels)])
   expect verdict(tab) == "Every pane is home"
@@ -141,7 +137,7 @@ test "a press at a slot's edge is a click after 6 px, and a drag after 20" {
 
 test "the second half of a double press on a button chooses no glass that has come in its place" {
   device = each(Device.all)
-  tab = open_bench(device, [])
+  tab = open_bench(device, flawless)
   expect verdict(tab) == "Every pane is home"
   tab.resize(1280, 800)
   wait(1s)
@@ -188,7 +184,7 @@ test "a press is nothing if it's of the right button, or the workshop is left be
 test "a pinch moves and chooses nothing, on the frame or the crate" {
   set_time_limit(120s)
   (is_full, delay) = each((true, 0ms), (true, 100ms), (false, 0ms))
-  tab = open_bench(:finger, if is_full { some([]) } else { none })
+  tab = open_bench(:finger, if is_full { some(flawless) } else { none })
   places = if is_full { [at("B6"), at("B2")] } else { [slot(13), slot(16)] }
   spots = places.map(place => middle_of(tab, place))
   for finger, (x, y) in spots {
@@ -210,7 +206,7 @@ test "a pinch moves and chooses nothing, on the frame or the crate" {
 test "a second finger sends a carried pane back, and the next drag works" {
   set_time_limit(120s)
   lifts = each([1, 2], [2, 1])
-  tab = open_bench(:finger, [])
+  tab = open_bench(:finger, flawless)
   (c4, c5) = (middle_of(tab, at("C4")), middle_of(tab, at("C5")))
   (c6, c9) = (middle_of(tab, at("C6")), middle_of(tab, at("C9")))
   tab.finger_down(css("html"), c4.0, c4.1)

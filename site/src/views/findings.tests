@@ -1,8 +1,8 @@
 import test_tabs { BrowserTab, css, open_tab }
-import ../player { click_both, open_after, open_full_frame, played, slot, socket }
+import ../player { click_both, open_after, open_full_frame, slot, socket }
 import ../rules/chart
 import ../rules/family { Family }
-import ../rules/frame { Pane }
+import ../testing/sessions { flawless, played, slip }
 
 with test_tabs
 
@@ -18,7 +18,7 @@ fn hues(tab: BrowserTab, band: Str, step: Int, kind: Str) -> List<Int> {
 // The first window has a swap of 180° and 210°. So the second runs from 132° to 264° in steps of
 // 12°, and there 144° changes rings while 228° and 240° are swapped. That clears the first swap.
 fn open_map() -> BrowserTab {
-  tab = open_after([[(30, 31)], [(1, 13), (8, 9)]])
+  tab = open_after(["C7 ↔ C8", "A2 ↔ B2, A9 ↔ A10"])
   tab.click("See your map")
   tab
 }
@@ -54,7 +54,7 @@ fn numbers(tab: BrowserTab, selector: Str, attribute: Str) -> List<F64> {
 }
 
 test "a mix-up is drawn in its own color, by its family's name and in its step's band" {
-  tab = open_after([[(30, 31)]])
+  tab = open_after(["C7 ↔ C8"])
   tab.click("See your map")
   expect hues(tab, "bold", 30, ".mixed-hue") == [180, 210]
   (cell, jade) = (css("#band-bold .cell[data-hue='180']"), css(".family", text: "Jade"))
@@ -99,7 +99,7 @@ test "the gallery has each window with its own mix-ups" {
 }
 
 test "a flawless player is credited with only the steps that they've tried" {
-  tab = open_after([[], [], []])
+  tab = open_after([flawless, flawless, flawless])
   tab.click("Open the next crate")
   tab.click("Your map")
   expect tab.texts(css(".summary")) == [
@@ -110,11 +110,14 @@ test "a flawless player is credited with only the steps that they've tried" {
 test "the summary names the families that have its finest steps, unless that's all twelve" {
   set_time_limit(120s)
   at_12 = ". Your finest steps were 12°, in rose, coral, amber, violet and orchid."
-  cases: List<(List<List<(Pane, Pane)>>, Text)> = [
-    ([[]], ", in steps as fine as 30°."),
-    ([[], []], at_12),
-    ([[], [(5, 17)]], "{at_12} {two_in_wrong_ring}"),
-    ([[], [], [], [], []], ". Your finest steps were 2°, in jade and teal."),
+  cases: List<(List<Text>, Text)> = [
+    ([flawless], ", in steps as fine as 30°."),
+    ([flawless, flawless], at_12),
+    ([flawless, "A6 ↔ B6"], "{at_12} {two_in_wrong_ring}"),
+    (
+      [flawless, flawless, flawless, flawless, flawless],
+      ". Your finest steps were 2°, in jade and teal.",
+    ),
   ]
 
   for (windows, ending) in cases {
@@ -125,12 +128,12 @@ test "the summary names the families that have its finest steps, unless that's a
 }
 
 // Windows with no mistake of hue. A pane in the wrong ring makes the next one a follow-up, which
-// steers the session round the circle.
-type Stray = Int where 1 <= it <= 10
+// steers the session round the circle. A stray is the spoke whose inner and outer panes swap.
+type Stray = Int where 2 <= it <= 11
 type Strays = List<Stray?> where 1 <= it.size <= 12
 
-fn swaps_of(strays: [Stray?]) -> List<List<(Pane, Pane)>> {
-  strays.map(stray => if stray is some(at) { [(Pane(at), Pane(at + 24))] } else { [] })
+fn swaps_of(strays: [Stray?]) -> List<Text> {
+  strays.map(stray => if stray is some(spoke) { "A{spoke} ↔ C{spoke}" } else { flawless })
 }
 
 // `steps` has each family's finest steps. A summary that names no family is about them all.
@@ -155,7 +158,7 @@ test "the summary credits just the families that have the finest steps" (strays:
 
 test "the summary agrees with the table that's below it" {
   set_time_limit(120s)
-  strays: List<Stray?> = [3, none, 9, none, none, 1, none, none, 6, none, none, none]
+  strays: List<Stray?> = [4, none, 10, none, none, 2, none, none, 7, none, none, none]
   tab = open_after(swaps_of(strays[..each(1, 4, 7, 12)]))
   tab.click("See your map")
   cells = tab.texts(css("tbody tr")).map(text => text.replace("°", "").words().list()[1].to_int())
@@ -165,7 +168,7 @@ test "the summary agrees with the table that's below it" {
 
 test "both screens of results say that they aren't a diagnosis" {
   caution = "This describes this screen and this session, and is not a diagnosis."
-  tab = open_after([[(1, 2)]])
+  tab = open_after(["A2 ↔ A3"])
   expect tab.has_text(css("main"), caution)
   tab.click("Your map")
   expect tab.has_text(css("main"), caution)
@@ -187,7 +190,7 @@ test "the map says that closing the tab clears it, while there's something to cl
 }
 
 test "starting a new session asks first, and then clears everything" {
-  tab = open_after([[(1, 2)]])
+  tab = open_after(["A2 ↔ A3"])
   tab.click("Open the next crate")
   click_both(tab, slot(0), socket(1))
   tab.click(slot(1))
@@ -204,7 +207,7 @@ test "starting a new session asks first, and then clears everything" {
 }
 
 test "a window that's still on the bench isn't on the map" {
-  tab = open_after([[(1, 13)]])
+  tab = open_after(["A2 ↔ B2"])
   tab.click("Open the next crate")
   for at in 0..4 { click_both(tab, slot(at), socket(at + 1)) }
 
@@ -219,7 +222,8 @@ fn row(tab: BrowserTab, title: Str) -> Text? {
 }
 
 test "a mix-up in a fine window is as wide as its two hues are apart" {
-  tab = open_after([[], [], [], [], [(12, 23)]])  // These are 194° and 216°, in steps of 2°.
+  // These are 194° and 216°, in steps of 2°.
+  tab = open_after([flawless, flawless, flawless, flawless, "B1 ↔ B12"])
   tab.click("See your map")
   expect row(tab, "Jade") == "Jade 30° 22° 1 0 22" and row(tab, "Teal") == "Teal 30° 22° 1 0 32"
   expect row(tab, "Green") == "Green 4° – 0 0 19"
@@ -229,14 +233,14 @@ test "a mix-up in a fine window is as wide as its two hues are apart" {
 }
 
 test "a family is credited only with steps that are strictly wider than its mix-up" {
-  (other, jade) = each((14, "Jade 30° 4° 1 0 22"), (13, "Jade 4° 2° 1 0 22"))
-  tab = open_after([[], [], [], [], [(12, other)]])
+  (swap, jade) = each(("B1 ↔ B3", "Jade 30° 4° 1 0 22"), ("B1 ↔ B2", "Jade 4° 2° 1 0 22"))
+  tab = open_after([flawless, flawless, flawless, flawless, swap])
   tab.click("See your map")
   expect row(tab, "Jade") == jade
 }
 
 test "panes that went round in a circle each have their own miss" {
-  tab = open_after([[(1, 3), (2, 3)]])
+  tab = open_after(["A2 ↔ A4, A3 ↔ A4"])
   expect tab.texts(css(".mistakes li")) == ["A2 in A4", "A3 in A2", "A4 in A3"]
   tab.click("See your map")
   expect tab.texts(css(".summary"))
@@ -247,17 +251,17 @@ test "panes that went round in a circle each have their own miss" {
 
 test "a miss is measured the short way round" {
   (swap, summary) = each(
-    ((12, 23), "Your widest open mix-up is between hues 30° apart, in rose and orchid."),
-    ((1, 7), "Your widest open mix-up is between hues 180° apart, in coral and teal."),
+    ("B1 ↔ B12", "Your widest open mix-up is between hues 30° apart, in rose and orchid."),
+    ("A2 ↔ A8", "Your widest open mix-up is between hues 180° apart, in coral and teal."),
   )
 
-  tab = open_after([[swap]])
+  tab = open_after([swap])
   tab.click("See your map")
   expect tab.texts(css(".summary")) == [summary]
 }
 
 test "a slip that the next window tells apart is cleared, and still counted" {
-  tab = open_after([[(5, 6)], []])
+  tab = open_after([slip, flawless])
   tab.click("See your map")
   expect tab.texts(css(".summary")) == ["You have cleared every mix-up so far."]
   expect hues(tab, "gentle", 12, ".cell:not(.untried)") == List.filled_by(12, at => 108 + 12 * at)
@@ -270,24 +274,24 @@ test "a slip that the next window tells apart is cleared, and still counted" {
 
 test "the summary goes by the mix-ups that are open" {
   (swap, summary) = each(
-    ((3, 4), "Your widest open mix-up is between hues 30° apart, in green and jade."),
-    ((7, 8), "Your widest open mix-up is between hues 12° apart, in jade and teal."),
-    ((4, 16), "You have cleared every mix-up so far. " + two_in_wrong_ring),
+    ("A4 ↔ A5", "Your widest open mix-up is between hues 30° apart, in green and jade."),
+    ("A8 ↔ A9", "Your widest open mix-up is between hues 12° apart, in jade and teal."),
+    ("A5 ↔ B5", "You have cleared every mix-up so far. " + two_in_wrong_ring),
   )
 
-  tab = open_after([[(5, 6)], [swap]])
+  tab = open_after([slip, swap])
   tab.click("See your map")
   expect tab.texts(css(".summary")) == [summary]
 }
 
 test "the summary counts the panes of every window that were only in the wrong ring" {
-  tab = open_after([[(1, 13)], [(2, 26)]])
+  tab = open_after(["A2 ↔ B2", "A3 ↔ C3"])
   tab.click("See your map")
   expect tab.texts(css(".summary"))[0]
     .ends_with("and orchid. 4 panes had the right hue in the wrong ring.")
 
   // A2 is in B2. B2 is in A3, which is the wrong spoke as well as the wrong ring.
-  circle = open_after([[(1, 13), (13, 2)]])
+  circle = open_after(["A2 ↔ B2, B2 ↔ A3"])
   circle.click("See your map")
   expect circle.texts(css(".summary"))[0].ends_with(". 1 pane had the right hue in the wrong ring.")
 }

@@ -1,17 +1,14 @@
 import json
 import test_tabs { BrowserTab, css, in_row }
-import ../player {
-  click_both, finish_saved, open_after, restore, saved_in, six_swaps, slot, socket,
-}
+import ../player { click_both, finish_saved, open_after, restore, saved_in, slot, socket }
 import ../rules/design { Design }
-import ../rules/frame { Pane }
+import ../testing/sessions { flawless, six_swaps, slip }
 
 with test_tabs
 
-const slip: List<(Pane, Pane)> = [(5, 6)]
 const green_and_jade = "Green 150° and jade 180° · 30° apart"
 
-fn map_after(windows: [List<(Pane, Pane)>]) -> BrowserTab {
+fn map_after(windows: [Text]) -> BrowserTab {
   tab = open_after(windows)
   tab.click("Your map")
   tab
@@ -20,7 +17,7 @@ fn map_after(windows: [List<(Pane, Pane)>]) -> BrowserTab {
 fn rows(tab: BrowserTab) -> List<Text> { tab.texts(css(".mixups p")) }
 
 test "there's no list until two hues have been confused" {
-  expect map_after([[(1, 13)]]).texts(css("h3")) == ["Your windows", "Hue by hue"]
+  expect map_after(["A2 ↔ B2"]).texts(css("h3")) == ["Your windows", "Hue by hue"]
   expect map_after([slip]).texts(css("h3")) == ["Your mix-ups", "Your windows", "Hue by hue"]
 }
 
@@ -34,10 +31,10 @@ test "a row has both hues as swatches, and says where they were confused" {
 }
 
 test "open rows come before cleared ones" {
-  expect rows(map_after([slip, []])) == ["{green_and_jade} · cleared in window 2"]
-  expect rows(map_after([slip, [(3, 4)]]))
+  expect rows(map_after([slip, flawless])) == ["{green_and_jade} · cleared in window 2"]
+  expect rows(map_after([slip, "A4 ↔ A5"]))
     == ["{green_and_jade} · window 1", "Green 144° and green 156° · 12° apart · window 2"]
-  expect rows(map_after([slip, [(7, 8)]]))
+  expect rows(map_after([slip, "A8 ↔ A9"]))
     == ["Jade 192° and teal 204° · 12° apart · window 2", "{green_and_jade} · cleared in window 2"]
 }
 
@@ -55,7 +52,8 @@ test "five rows show, widest first, until the rest are asked for" {
   tab.click("Show all 6")
   expect rows(tab) == five + ["Orchid 330° and rose 0° · 30° apart · window 1"]
   expect tab.count(css(".more")) == 0 and tab.is_focused(css(".mixups li:last-child"))
-  expect map_after([six_swaps[..5]]).count(css(".more")) == 0
+  five_swaps = "A2 ↔ A8, A3 ↔ A4, A5 ↔ A7, A10 ↔ A11, B1 ↔ B12"
+  expect map_after([five_swaps]).count(css(".more")) == 0
 }
 
 const another_try = "Another try at green 150° and jade 180°."
@@ -84,7 +82,7 @@ test "a flawless try clears its mix-up, whose follow-up still comes" {
 test "a try that repeats the mix-up counts like any window" {
   tab = map_after([slip])
   tab.click("Try again")
-  finish_saved(tab, swaps: [(28, 29)])
+  finish_saved(tab, swaps: "C5 ↔ C6")
   expect tab.is_visible("A closer look at the colors of 2 panes that you misplaced in window 2.")
   tab.click("See your map")
   expect rows(tab) == ["{green_and_jade} · window 2"]
@@ -107,7 +105,7 @@ test "each row's button deals a window for its own pair" {
 }
 
 test "a wide mix-up in a fine window is tried in wide steps, and earns no credit for fine ones" {
-  tab = map_after([[], [], [], [], [(12, 23)]])
+  tab = map_after([flawless, flawless, flawless, flawless, "B1 ↔ B12"])
   tab.click("Try again")
   expect tab.is_visible("Another try at jade 194° and teal 216°.")
   expect saved_in(tab).current.design == Design { grade: :gentle, first_hue: 144, lightness: 69 }
@@ -117,7 +115,7 @@ test "a wide mix-up in a fine window is tried in wide steps, and earns no credit
 }
 
 test "the narrowest mix-up is tried in the finest steps, at its own lightness" {
-  tab = map_after([[], [], [], [], [(1, 2)]])
+  tab = map_after([flawless, flawless, flawless, flawless, "A2 ↔ A3"])
   tab.click("Try again")
   expect saved_in(tab).current.design == Design { grade: :hairline, first_hue: 188, lightness: 72 }
   finish_saved(tab)
@@ -126,11 +124,11 @@ test "the narrowest mix-up is tried in the finest steps, at its own lightness" {
 }
 
 test "a try can clear one mix-up and reopen another" {
-  tab = map_after([[(5, 6), (9, 10)], []])
+  tab = map_after(["A6 ↔ A7, A10 ↔ A11", flawless])
   expect rows(tab)[1] == "{green_and_jade} · cleared in window 2"
   tab.click("Try again")
   expect saved_in(tab).current.design.first_hue == 150
-  finish_saved(tab, swaps: [(12, 13)])
+  finish_saved(tab, swaps: "B1 ↔ B2")
   expect tab.is_visible("This window cleared 1 mix-up.")
   tab.click("See your map")
   expect rows(tab) == [
@@ -161,7 +159,7 @@ test "a try waits for a pane that's set, and takes the place of a window that ha
 }
 
 test "a list that has nothing to try doesn't ask for the bench to be finished" {
-  tab = open_after([slip, []])
+  tab = open_after([slip, flawless])
   tab.click("Open the next crate")
   click_both(tab, slot(0), socket(1))
   tab.click("Your map")

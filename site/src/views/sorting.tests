@@ -1,7 +1,8 @@
 import json
 import test_tabs { css, open_tab, role, wait }
-import ../player { click_both, open_after, open_full_frame, open_saved, played, slot, socket }
+import ../player { click_both, open_after, open_full_frame, open_saved, slot, socket }
 import ../rules/frame
+import ../testing/sessions { flawless, played }
 
 with test_tabs
 
@@ -43,7 +44,7 @@ test "the notice is in view without scrolling, and covers no glass" {
 }
 
 test "the notice is in view after a reload of a page that had been scrolled" {
-  tab = open_after([[(1, 2)]])
+  tab = open_after(["A2 ↔ A3"])
   tab.resize(375, 553)
   tab.click("See your map")
   tab.scroll_by(css(".wheel"), 0.0, each(300.0, 1200.0))
@@ -61,7 +62,7 @@ test "there's no notice on a first visit, or for a session that can be read" {
 }
 
 test "an open page saves over text that has gone bad, so it has no loss to tell of" {
-  tab = open_after([[]])
+  tab = open_after([flawless])
   tab.store(:session, "session", "not a session", is_heard: false)
   tab.click("Open the next crate")
   expect tab.is_visible("Window 2 · Gentle steps of 12°") and not tab.is_visible(notice)
@@ -69,7 +70,7 @@ test "an open page saves over text that has gone bad, so it has no loss to tell 
 
 test "the notice goes if the page takes up a session that another copy of it has saved" {
   tab = open_saved("not a session")
-  var later = played([[]])
+  var later = played([flawless])
   later.begin_next(1)
   tab.store(:session, "session", json.encode(later), is_heard: false)
   click_both(tab, slot(0), socket(1))

@@ -2,12 +2,12 @@ import json
 import random
 import test_tabs { BrowserTab, css, open_blank_tab, open_tab }
 import ../player {
-  click_both, open_after, open_saved, played, restore, six_swaps, slot, slot_color, socket,
-  socket_color,
+  click_both, open_after, open_saved, restore, slot, slot_color, socket, socket_color,
 }
 import ../rules/design
 import ../rules/frame
 import ../rules/session { Session }
+import ../testing/sessions { flawless, muddled_frame, played, six_swaps, slip }
 
 with test_tabs
 
@@ -78,19 +78,14 @@ test "the next crate holds finer steps across the panes that were swapped" {
 }
 
 test "a double click on the sun doesn't press the button that appears under it" {
-  var sitting = Session(0)
-  for pane in frame.sockets { sitting.move(pane, :socket(pane)) }
-
   // The more mistakes there are to list, the lower the buttons come.
-  for pane in 1..each(0, 22, 28, 35) { sitting.move(pane, :socket(1)) }
-
-  tab = open_saved(json.encode(sitting))
+  tab = open_saved(json.encode(muddled_frame(each(0, 22, 28, 35))))
   tab.double_click("Let the sun in")
   expect tab.count(css(".sunlit")) == 1
 }
 
 test "coming back to a sunlit window by the arrow keys leaves the focus on the tabs" {
-  tab = open_after([[]])
+  tab = open_after([flawless])
   tab.click("Your map")
   tab.press("left")
   expect tab.count(css(".sunlit")) == 1 and tab.is_focused("Workshop")
@@ -100,7 +95,7 @@ test "the finest window is drawn in 36 colors, and an easier one follows it" {
   set_time_limit(120s)
 
   // These swap 180° with 150°, 168°, 174° and 176°, so the fifth window is centered on 178°.
-  tab = open_after(List.filled(4, [(17, 18)]))
+  tab = open_after(List.filled(4, Text("B6 ↔ B7")))
   tab.click("Open the next crate")
   expect tab.texts(css(".eyebrow")) == ["Window 5 · Hairline steps of 2°"]
   loose = List.filled_by(30, at => at).filter_map(at => slot_color(tab, at))
@@ -116,7 +111,7 @@ test "the finest window is drawn in 36 colors, and an easier one follows it" {
 }
 
 test "mistakes that had to wait are put down to their own window" {
-  tab = open_after([[(1, 2), (7, 8), (31, 32)], []])
+  tab = open_after(["A2 ↔ A3, A8 ↔ A9, C8 ↔ C9", flawless])
   expect tab.texts(css(".next p")) == [
     "Next · Gentle steps of 12°",
     "A closer look at the colors of 2 panes that you misplaced in window 1.",
@@ -124,7 +119,7 @@ test "mistakes that had to wait are put down to their own window" {
 }
 
 // These confuse 30° with 60°, 120° with 150°, 270° with 300°, and 300° with 330°.
-const four_swaps: List<(frame.Pane, frame.Pane)> = [(1, 2), (4, 5), (9, 10), (22, 23)]
+const four_swaps = "A2 ↔ A3, A5 ↔ A6, A10 ↔ A11, B11 ↔ B12"
 
 // The step and the first hue of each window that a session has finished.
 fn arcs(sitting: Session) -> List<(Int, Int)> {
@@ -132,32 +127,34 @@ fn arcs(sitting: Session) -> List<(Int, Int)> {
 }
 
 test "a pair of confused hues isn't split between two follow-ups" {
-  expect arcs(played([four_swaps, [], []])) == [(30, 0), (12, 240), (12, 24)]
+  expect arcs(played([four_swaps, flawless, flawless])) == [(30, 0), (12, 240), (12, 24)]
 
   why = "A closer look at the colors of 4 panes that you misplaced in window 1."
-  expect open_after([four_swaps]).is_visible(why) and open_after([four_swaps, []]).is_visible(why)
-  expect open_after([four_swaps, [], []]).texts(css(".next p")) == [
+  expect open_after([four_swaps]).is_visible(why)
+    and open_after([four_swaps, flawless]).is_visible(why)
+  expect open_after([four_swaps, flawless, flawless]).texts(css(".next p")) == [
     "Next · Subtle steps of 6°",
     "Nothing was misplaced, so the steps get finer, in hues you've seen less of.",
   ]
 }
 
 test "hues that are too far apart to share a window get one each" {
-  opposites: List<(frame.Pane, frame.Pane)> = [(1, 7)]  // These are 30° and 210°.
-  expect arcs(played([opposites, [], []])) == [(30, 0), (12, 324), (12, 144)]
+  opposites = "A2 ↔ A8"  // These are 30° and 210°.
+  expect arcs(played([opposites, flawless, flawless])) == [(30, 0), (12, 324), (12, 144)]
 
   why = "A closer look at the colors of 1 pane that you misplaced in window 1."
-  expect open_after([opposites]).is_visible(why) and open_after([opposites, []]).is_visible(why)
-  expect open_after([opposites, [], []]).is_visible("Next · Subtle steps of 6°")
+  expect open_after([opposites]).is_visible(why)
+    and open_after([opposites, flawless]).is_visible(why)
+  expect open_after([opposites, flawless, flawless]).is_visible("Next · Subtle steps of 6°")
 }
 
 test "the sun says how many mix-ups a window cleared, if it cleared any" {
-  slip: List<(frame.Pane, frame.Pane)> = [(5, 6)]
-  expect open_after([slip, []]).texts(css(".cleared")) == ["This window cleared 1 mix-up."]
-  expect open_after([slip, [(7, 8)]]).texts(css(".cleared")) == ["This window cleared 1 mix-up."]
-  expect open_after([four_swaps, []]).texts(css(".cleared")) == ["This window cleared 2 mix-ups."]
-  expect open_after([slip, [(3, 4)]]).count(css(".cleared")) == 0
-  expect open_after([slip, [], []]).count(css(".cleared")) == 0
+  expect open_after([slip, flawless]).texts(css(".cleared")) == ["This window cleared 1 mix-up."]
+  expect open_after([slip, "A8 ↔ A9"]).texts(css(".cleared")) == ["This window cleared 1 mix-up."]
+  expect open_after([four_swaps, flawless]).texts(css(".cleared"))
+    == ["This window cleared 2 mix-ups."]
+  expect open_after([slip, "A4 ↔ A5"]).count(css(".cleared")) == 0
+  expect open_after([slip, flawless, flawless]).count(css(".cleared")) == 0
 }
 
 const how_to_trace = "Point at, tap or focus a pair to see just its arrows."
@@ -168,10 +165,10 @@ fn arrows(tab: BrowserTab) -> List<Text> {
 }
 
 test "six misplaced panes have all their arrows, and seven have only those that are asked for" {
-  six = open_after([six_swaps[..3]])
+  six = open_after(["A2 ↔ A8, A3 ↔ A4, A5 ↔ A7"])
   expect arrows(six).size == 6 and not six.is_visible(how_to_trace)
 
-  seven = open_after([[(1, 2), (2, 26), (17, 18), (30, 31)]])
+  seven = open_after(["A2 ↔ A3, A3 ↔ C3, B6 ↔ B7, C7 ↔ C8"])
   expect arrows(seven).is_empty() and seven.is_visible(how_to_trace)
   seven.hover("A2 in A3")
   expect arrows(seven) == ["A2"]
@@ -209,10 +206,7 @@ test "a tapped pair keeps its arrows after the finger has lifted" {
 }
 
 test "a phone has room for the window above any of thirty swatch pairs" {
-  var sitting = Session(0)
-  for pane in frame.sockets { sitting.move(pane, :socket(pane)) }
-  for pane in frame.sockets { sitting.move(pane, :socket(1)) }
-
+  var sitting = muddled_frame(36)
   sitting.let_sun_in()
   tab = open_saved(json.encode(sitting))
   tab.resize(375, 667)
@@ -222,13 +216,8 @@ test "a phone has room for the window above any of thirty swatch pairs" {
   expect not tab.overflows_horizontally(css(".panel"))
 }
 
-// Window 1, before the sun, with the loose panes below `end` each moved on by one socket.
-fn open_muddled(end: Int, width: Int, height: Int) -> BrowserTab {
-  var sitting = Session(0)
-  sitting.rearrange(sitting.current.as_made())
-  for pane in 2..end { sitting.move(pane, :socket(1)) }
-
-  tab = open_saved(json.encode(sitting))
+fn open_muddled(count: Int, width: Int, height: Int) -> BrowserTab {
+  tab = open_saved(json.encode(muddled_frame(count)))
   tab.resize(width, height)
   tab
 }
@@ -241,12 +230,12 @@ fn is_wholly_in_view(tab: BrowserTab, part: Str, width: Int, height: Int) -> Boo
 test "the sun comes in with the score and the window both in view" {
   set_time_limit(120s)
   (width, height) = each((844, 390), (932, 430), (667, 375), (375, 667), (1280, 600), (1280, 800))
-  (end, score) = each(
+  (count, score) = each(
     (0, "Every pane is home"),
     (3, "28 of 30 found their way home"),
     (36, "0 of 30 found their way home"),
   )
-  tab = open_muddled(end, width, height)
+  tab = open_muddled(count, width, height)
   tab.click("Let the sun in")
   expect tab.texts(css("h2")) == [score]
   for part in ["h2", ".sunlit"] { expect is_wholly_in_view(tab, part, width, height) }
