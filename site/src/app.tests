@@ -1,74 +1,73 @@
 import json
 import test_tabs { css, open_tab }
-import ./player {
-  click_both, open_after, open_full_frame, open_saved, slot, slot_color, socket, socket_color,
-}
 import ./rules/glass { Shade }
+import ./testing/player { click_both, slot, slot_color, socket, socket_color }
 import ./testing/sessions { flawless, played }
+import ./testing/visits { open_after, open_full_frame, open_saved }
 
 with test_tabs
 
 test "the page opens on six anchors and a crate of thirty panes" {
   tab = open_tab("/")
   expect tab.count(css(".socket:not(.vacant)")) == 6 and tab.count(css(".slot rect")) == 30
-  expect tab.attribute(css("#socket-0"), "fill") == "#f09fb8ff"
-  expect tab.attribute(css("#socket-35"), "fill") == "#9f679aff"
+  expect socket_color(tab, "A1") == "#f09fb8ff"
+  expect socket_color(tab, "C12") == "#9f679aff"
 }
 
 test "a pane and a gap can be chosen in either order" {
   tab = open_tab("/")
-  (first, second) = (slot_color(tab, 0), slot_color(tab, 1))
-  tab.click(slot(0))
+  (first, second) = (slot_color(tab, 1), slot_color(tab, 2))
+  tab.click(slot(1))
   expect tab.texts(css(".hint")) == ["Now choose where it goes."]
   tab.click("Spoke 2, inner ring: empty")
   tab.click("Spoke 7, outer ring: empty")
   expect tab.texts(css(".hint")) == ["Now choose the pane that goes there."]
-  tab.click(slot(1))
-  expect socket_color(tab, 1) == first and socket_color(tab, 30) == second
-  expect slot_color(tab, 0) is none and slot_color(tab, 1) is none
+  tab.click(slot(2))
+  expect socket_color(tab, "A2") == first and socket_color(tab, "C7") == second
+  expect slot_color(tab, 1) is none and slot_color(tab, 2) is none
   expect tab.texts(css(".hint"))[0].starts_with("28 to set.")
 }
 
 test "panes in the frame can be swapped, replaced and put back" {
   tab = open_tab("/")
-  (a, b, c) = (slot_color(tab, 0), slot_color(tab, 1), slot_color(tab, 2))
-  click_both(tab, slot(0), socket(1))
-  click_both(tab, slot(1), socket(2))
-  click_both(tab, socket(1), socket(2))
-  expect socket_color(tab, 1) == b and socket_color(tab, 2) == a
-  click_both(tab, slot(2), socket(1))
-  expect socket_color(tab, 1) == c and slot_color(tab, 2) == b
-  click_both(tab, socket(2), slot(1))
-  expect socket_color(tab, 2) is none and slot_color(tab, 1) == a
+  (a, b, c) = (slot_color(tab, 1), slot_color(tab, 2), slot_color(tab, 3))
+  click_both(tab, slot(1), socket("A2"))
+  click_both(tab, slot(2), socket("A3"))
+  click_both(tab, socket("A2"), socket("A3"))
+  expect socket_color(tab, "A2") == b and socket_color(tab, "A3") == a
+  click_both(tab, slot(3), socket("A2"))
+  expect socket_color(tab, "A2") == c and slot_color(tab, 3) == b
+  click_both(tab, socket("A3"), slot(2))
+  expect socket_color(tab, "A3") is none and slot_color(tab, 2) == a
 }
 
 test "a change of mind moves nothing" {
   tab = open_tab("/")
-  first = slot_color(tab, 0)
-  click_both(tab, slot(0), slot(1))
-  expect slot_color(tab, 0) == first and tab.attribute(slot(1), "aria-pressed") == "true"
-  click_both(tab, slot(1), socket(1))
-  tab.click(socket(2))
-  expect socket_color(tab, 1) is none and tab.attribute(socket(2), "aria-pressed") == "true"
+  first = slot_color(tab, 1)
+  click_both(tab, slot(1), slot(2))
+  expect slot_color(tab, 1) == first and tab.attribute(slot(2), "aria-pressed") == "true"
+  click_both(tab, slot(2), socket("A2"))
+  tab.click(socket("A3"))
+  expect socket_color(tab, "A2") is none and tab.attribute(socket("A3"), "aria-pressed") == "true"
 }
 
 test "an anchor says why it won't move, and the chosen pane stays chosen" {
   tab = open_tab("/")
-  held = slot_color(tab, 0)
-  click_both(tab, slot(0), "Spoke 1, inner ring: anchor")
+  held = slot_color(tab, 1)
+  click_both(tab, slot(1), "Spoke 1, inner ring: anchor")
   expect tab.texts(css(".hint")) == ["That pane is riveted in. Match the others to it."]
-  expect socket_color(tab, 0) == "#f09fb8ff"
-  tab.click(socket(1))
-  expect socket_color(tab, 1) == held
+  expect socket_color(tab, "A1") == "#f09fb8ff"
+  tab.click(socket("A2"))
+  expect socket_color(tab, "A2") == held
 }
 
 test "a reload keeps the work, but another tab has a session of its own" {
   tab = open_after(["A2 ↔ A3"])
   tab.click("Open the next crate")
-  (first, second) = (slot_color(tab, 0), slot_color(tab, 1))
-  click_both(tab, slot(0), socket(1))
+  (first, second) = (slot_color(tab, 1), slot_color(tab, 2))
+  click_both(tab, slot(1), socket("A2"))
   tab.reload()
-  expect socket_color(tab, 1) == first and slot_color(tab, 1) == second
+  expect socket_color(tab, "A2") == first and slot_color(tab, 2) == second
   expect tab.texts(css(".eyebrow")) == ["Window 2 · Gentle steps of 12°"]
   expect tab.stored_keys(:local).is_empty()
   expect open_tab("/").texts(css(".eyebrow")) == ["Window 1 · Bold steps of 30°"]
@@ -115,15 +114,15 @@ test "a session from an earlier version opens, and its split pair is followed up
   expect tab.texts(css(".eyebrow")) == ["Window 3 in the sun", "Next · Gentle steps of 12°"]
   tab.click("Open the next crate")
   expect tab.is_visible("A closer look at the colors of 2 panes that you misplaced in window 1.")
-  expect socket_color(tab, 0) == "{Shade { hue: 348, lightness: 79 }.color()}ff"
-  expect socket_color(tab, 11) == "{Shade { hue: 120, lightness: 79 }.color()}ff"
+  expect socket_color(tab, "A1") == "{Shade { hue: 348, lightness: 79 }.color()}ff"
+  expect socket_color(tab, "A12") == "{Shade { hue: 120, lightness: 79 }.color()}ff"
 }
 
 test "an earlier version's window stays on the bench as it was dealt" {
   tab = open_saved(split_session(false))
   expect tab.texts(css(".eyebrow")) == ["Window 3 · Gentle steps of 12°"]
   expect tab.is_visible("A closer look at the colors of 3 panes that you misplaced in window 1.")
-  expect socket_color(tab, 1) == "{Shade { hue: 60, lightness: 79 }.color()}ff"
+  expect socket_color(tab, "A2") == "{Shade { hue: 60, lightness: 79 }.color()}ff"
 
   // Its second window ran from 264° to 36°, which cleared the other two mix-ups.
   tab.click("Your map")
@@ -150,18 +149,18 @@ test "a session from before mix-ups could be cleared has its slip cleared" {
 
 test "Undo takes back one move at a time, and Escape puts a pane down" {
   tab = open_tab("/")
-  (first, second) = (slot_color(tab, 0), slot_color(tab, 1))
-  click_both(tab, slot(0), socket(1))
-  click_both(tab, slot(1), socket(1))
+  (first, second) = (slot_color(tab, 1), slot_color(tab, 2))
+  click_both(tab, slot(1), socket("A2"))
+  click_both(tab, slot(2), socket("A2"))
   tab.click("Undo")
-  expect socket_color(tab, 1) == first and slot_color(tab, 1) == second
+  expect socket_color(tab, "A2") == first and slot_color(tab, 2) == second
   tab.press("ctrl+z")
-  expect slot_color(tab, 0) == first and tab.is_disabled("Undo")
+  expect slot_color(tab, 1) == first and tab.is_disabled("Undo")
 
-  tab.click(slot(0))
+  tab.click(slot(1))
   tab.press("escape")
-  tab.click(socket(1))
-  expect socket_color(tab, 1) is none
+  tab.click(socket("A2"))
+  expect socket_color(tab, "A2") is none
 }
 
 test "help opens and closes" {
@@ -189,10 +188,10 @@ test "every screen fits a phone, and the frame and the crate show together" {
 test "the game goes on when the browser can't save" {
   tab = open_tab("/")
   tab.set_storage_full(true)
-  (first, second) = (slot_color(tab, 0), slot_color(tab, 1))
-  click_both(tab, slot(0), socket(1))
-  click_both(tab, slot(1), socket(2))
-  expect socket_color(tab, 1) == first and socket_color(tab, 2) == second
+  (first, second) = (slot_color(tab, 1), slot_color(tab, 2))
+  click_both(tab, slot(1), socket("A2"))
+  click_both(tab, slot(2), socket("A3"))
+  expect socket_color(tab, "A2") == first and socket_color(tab, "A3") == second
 }
 
 test "random use breaks nothing" {
@@ -203,8 +202,8 @@ test "random use breaks nothing" {
 // Two copies of the page in one tab's history share its storage, and Back can wake the older one.
 test "Undo doesn't reach into a window that another copy of the page has dealt" {
   tab = open_tab("/")
-  click_both(tab, slot(0), socket(1))
-  click_both(tab, slot(1), socket(2))
+  click_both(tab, slot(1), socket("A2"))
+  click_both(tab, slot(2), socket("A3"))
 
   var later = played([flawless])
   later.begin_next(1)
@@ -226,7 +225,7 @@ test "each button that changes the screen brings its picture into view" {
   set_time_limit(120s)
   (width, height) = each((375, 553), (667, 375), (844, 390))
   tab = open_full_frame()
-  click_both(tab, socket(1), socket(2))
+  click_both(tab, socket("A2"), socket("A3"))
   tab.resize(width, height)
   steps = [
     "Let the sun in", "See your map", "Back to the workshop", "Open the next crate", "Your map",

@@ -1,8 +1,7 @@
 // Telling a click, a drag and a pinch apart, at the points where a hand is likely to be misread.
 import json
 import test_tabs { BrowserTab, css, open_blank_tab, wait }
-import ./labels { at, disturbed, verdict }
-import ./player { slot, slot_color }
+import ./testing/player { disturbed, slot, slot_color, socket, socket_color, verdict }
 import ./testing/sessions { flawless, full_frame }
 
 with test_tabs
@@ -74,29 +73,29 @@ fn has_no_choice(tab: BrowserTab) -> Bool { tab.count(css("[aria-pressed=true]")
 
 fn open_and_nudge_a4(pixels: F64) -> BrowserTab {
   tab = open_bench(:finger, "A4 ↔ A5, C8 ↔ C9")
-  start = middle_of(tab, at("A4"))
-  press_along(tab, :finger, [start, toward(start, middle_of(tab, at("A5")), pixels)])
+  start = middle_of(tab, socket("A4"))
+  press_along(tab, :finger, [start, toward(start, middle_of(tab, socket("A5")), pixels)])
   tab
 }
 
 test "a finger's drag of 14 px swaps two panes, and leaves neither chosen" {
   tab = open_and_nudge_a4(14.0)
   expect disturbed(tab) == "C8 C9" and has_no_choice(tab)
-  tab.tap(at("C8"))
-  tab.tap(at("C9"))
+  tab.tap(socket("C8"))
+  tab.tap(socket("C9"))
   expect verdict(tab) == "Every pane is home"
 }
 
 test "a finger that rolls 10 px chooses the pane that it touched" {
   tab = open_and_nudge_a4(10.0)
-  expect disturbed(tab) == "A4 A5 C8 C9" and is_only_choice(tab, at("A4"))
+  expect disturbed(tab) == "A4 A5 C8 C9" and is_only_choice(tab, socket("A4"))
 }
 
 test "a steady tap near a pane's edge chooses that pane" {
   tab = open_bench(:finger, flawless)
   for (x, y, label) in [(123.0, 197.0, "B11"), (116.0, 324.0, "B8"), (253.0, 192.0, "B2")] {
     press_along(tab, :finger, [(x, y)])
-    expect is_only_choice(tab, at(label))
+    expect is_only_choice(tab, socket(label))
     tab.press("escape")
   }
 }
@@ -105,7 +104,7 @@ test "a click that slips off a pane is still a click on it" {
   set_time_limit(120s)
   pixels = each(4.0, 6.0, 11.0)
   tab = open_bench(:mouse, "A4 ↔ C4")
-  tab.click(at("C4"))
+  tab.click(socket("C4"))
   press_along(tab, :mouse, [(493.0, 409.0), (493.0, 409.0 - pixels)])
   expect verdict(tab) == "Every pane is home"
 }
@@ -114,25 +113,25 @@ test "a click that slips off a gap is still a click on it" {
   set_time_limit(120s)
   pixels = each(4.0, 6.0, 11.0)
   tab = open_bench(:mouse, none)
-  first = slot_color(tab, 0)
-  tab.click(slot(0))
+  first = slot_color(tab, 1)
+  tab.click(slot(1))
   press_along(tab, :mouse, [(493.0, 409.0), (493.0, 409.0 - pixels)])
-  expect tab.attribute(at("A4"), "fill") == first and slot_color(tab, 0) is none
+  expect socket_color(tab, "A4") == first and slot_color(tab, 1) is none
 }
 
 test "a press at a slot's edge is a click after 6 px, and a drag after 20" {
   set_time_limit(120s)
   device = each(Device.all)
   tab = open_bench(device, none)
-  (first, second) = (slot_color(tab, 0), slot_color(tab, 1))
-  box = tab.bounding_box(slot(0))
+  (first, second) = (slot_color(tab, 1), slot_color(tab, 2))
+  box = tab.bounding_box(slot(1))
   (x, y) = (box.x + box.width - 2.0, box.y + box.height / 2.0)
   press_along(tab, device, [(x, y), (x + 6.0, y)])
-  expect tab.is_disabled("Undo") and is_only_choice(tab, slot(0))
+  expect tab.is_disabled("Undo") and is_only_choice(tab, slot(1))
 
   tab.press("escape")
   press_along(tab, device, [(x, y), (x + 20.0, y)])
-  expect slot_color(tab, 0) == second and slot_color(tab, 1) == first and has_no_choice(tab)
+  expect slot_color(tab, 1) == second and slot_color(tab, 2) == first and has_no_choice(tab)
 }
 
 test "the second half of a double press on a button chooses no glass that has come in its place" {
@@ -159,21 +158,21 @@ test "from the stone, a tap goes to the place beside it, but a drag or a mouse d
   set_time_limit(120s)
   device = each(Device.all)
   tab = open_bench(device, none)
-  box = tab.bounding_box(slot(0))
+  box = tab.bounding_box(slot(1))
   stone = (box.x - 2.0, box.y + box.height / 2.0)
-  press_along(tab, device, [stone, middle_of(tab, at("C7"))])
+  press_along(tab, device, [stone, middle_of(tab, socket("C7"))])
   expect tab.is_disabled("Undo") and has_no_choice(tab)
 
   press_along(tab, device, [stone])
-  expect if device == :finger { is_only_choice(tab, slot(0)) } else { has_no_choice(tab) }
+  expect if device == :finger { is_only_choice(tab, slot(1)) } else { has_no_choice(tab) }
 }
 
 test "a press is nothing if it's of the right button, or the workshop is left before its release" {
   tab = open_bench(:mouse, none)
-  tab.right_click(slot(0))
+  tab.right_click(slot(1))
   expect has_no_choice(tab)
 
-  tab.hover(slot(0))
+  tab.hover(slot(1))
   tab.pointer_down()
   for room in ["Your map", "Workshop"] { tab.press_in(room, "enter") }
 
@@ -185,7 +184,7 @@ test "a pinch moves and chooses nothing, on the frame or the crate" {
   set_time_limit(120s)
   (is_full, delay) = each((true, 0ms), (true, 100ms), (false, 0ms))
   tab = open_bench(:finger, if is_full { some(flawless) } else { none })
-  places = if is_full { [at("B6"), at("B2")] } else { [slot(13), slot(16)] }
+  places = if is_full { [socket("B6"), socket("B2")] } else { [slot(14), slot(17)] }
   spots = places.map(place => middle_of(tab, place))
   for finger, (x, y) in spots {
     tab.finger_down(css("html"), x, y, finger: finger + 1)
@@ -207,8 +206,8 @@ test "a second finger sends a carried pane back, and the next drag works" {
   set_time_limit(120s)
   lifts = each([1, 2], [2, 1])
   tab = open_bench(:finger, flawless)
-  (c4, c5) = (middle_of(tab, at("C4")), middle_of(tab, at("C5")))
-  (c6, c9) = (middle_of(tab, at("C6")), middle_of(tab, at("C9")))
+  (c4, c5) = (middle_of(tab, socket("C4")), middle_of(tab, socket("C5")))
+  (c6, c9) = (middle_of(tab, socket("C6")), middle_of(tab, socket("C9")))
   tab.finger_down(css("html"), c4.0, c4.1)
   tab.finger_move(css("html"), c6.0, c6.1)
   expect tab.count(css(".carried")) == 1

@@ -1,6 +1,7 @@
 import random
 import test_tabs { BrowserTab, open_tab }
-import ./player { click_both, open_full_frame, slot, slot_color, socket, socket_color }
+import ./testing/player { click_both, labels, slot, slot_color, slots, socket, socket_color }
+import ./testing/visits { open_full_frame }
 
 with test_tabs
 
@@ -11,11 +12,11 @@ const scattered = [1, 14, 34, 36, 37, 65]
 const along_a_ring = [13, 14, 16, 17, 18, 36]
 
 fn target(at: Int) -> Text {
-  if at < 36 { socket(at) } else { slot(at - 36) }
+  if at < 36 { socket(labels[at]) } else { slot(slots[at - 36]) }
 }
 
 fn color_in(tab: BrowserTab, at: Int) -> Text? {
-  if at < 36 { socket_color(tab, at) } else { slot_color(tab, at - 36) }
+  if at < 36 { socket_color(tab, labels[at]) } else { slot_color(tab, slots[at - 36]) }
 }
 
 fn all_colors(tab: BrowserTab) -> List<Text?> { List.filled_by(66, at => color_in(tab, at)) }

@@ -1,8 +1,9 @@
 import test_tabs { BrowserTab, css, open_tab }
-import ../player { click_both, open_after, open_full_frame, slot, socket }
 import ../rules/chart
 import ../rules/family { Family }
+import ../testing/player { click_both, slot, socket }
 import ../testing/sessions { flawless, played, slip }
+import ../testing/visits { open_after, open_full_frame }
 
 with test_tabs
 
@@ -192,8 +193,8 @@ test "the map says that closing the tab clears it, while there's something to cl
 test "starting a new session asks first, and then clears everything" {
   tab = open_after(["A2 ↔ A3"])
   tab.click("Open the next crate")
-  click_both(tab, slot(0), socket(1))
-  tab.click(slot(1))
+  click_both(tab, slot(1), socket("A2"))
+  tab.click(slot(2))
   tab.click("Your map")
   click_both(tab, "Start a new session", "Cancel")
   expect tab.count(css(".gallery > li")) == 1
@@ -209,7 +210,7 @@ test "starting a new session asks first, and then clears everything" {
 test "a window that's still on the bench isn't on the map" {
   tab = open_after(["A2 ↔ B2"])
   tab.click("Open the next crate")
-  for at in 0..4 { click_both(tab, slot(at), socket(at + 1)) }
+  for number in 1..=4 { click_both(tab, slot(number), socket("A{number + 1}")) }
 
   tab.click("Your map")
   expect tab.texts(css(".eyebrow")) == ["1 window · 28 of 30 panes home"]

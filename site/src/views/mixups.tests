@@ -1,8 +1,9 @@
 import json
 import test_tabs { BrowserTab, css, in_row }
-import ../player { click_both, finish_saved, open_after, restore, saved_in, slot, socket }
 import ../rules/design { Design }
-import ../testing/sessions { flawless, six_swaps, slip }
+import ../testing/player { click_both, restore, slot, socket }
+import ../testing/sessions { flawless, number_of, six_swaps, slip }
+import ../testing/visits { finish_saved, open_after, saved_in }
 
 with test_tabs
 
@@ -140,13 +141,13 @@ test "a try can clear one mix-up and reopen another" {
 test "a try waits for a pane that's set, and takes the place of a window that has none" {
   tab = open_after([slip])
   tab.click("Open the next crate")
-  click_both(tab, slot(0), socket(1))
+  click_both(tab, slot(1), socket("A2"))
   tab.click("Your map")
   expect tab.is_disabled("Try again") and tab.is_visible(finish_first)
 
   tab.click("Workshop")
-  click_both(tab, socket(1), slot(0))
-  click_both(tab, slot(3), "Your map")
+  click_both(tab, socket("A2"), slot(1))
+  click_both(tab, slot(4), "Your map")
   expect not tab.is_visible(finish_first)
   tab.click("Try again")
   expect tab.is_disabled("Undo") and tab.count(css("[aria-pressed=true]")) == 0
@@ -161,7 +162,7 @@ test "a try waits for a pane that's set, and takes the place of a window that ha
 test "a list that has nothing to try doesn't ask for the bench to be finished" {
   tab = open_after([slip, flawless])
   tab.click("Open the next crate")
-  click_both(tab, slot(0), socket(1))
+  click_both(tab, slot(1), socket("A2"))
   tab.click("Your map")
   expect rows(tab).size == 1 and not tab.is_visible(finish_first)
 }
@@ -171,7 +172,7 @@ test "a try doesn't discard a pane that another copy of the page has set" {
   tab = map_after([slip])
   var later = saved_in(tab)
   later.begin_next(1)
-  later.move(1, :socket(2))
+  later.move(number_of("A2"), :socket(number_of("A3")))
   tab.store(:session, "session", json.encode(later), is_heard: false)
   tab.click("Try again")
   expect saved_in(tab) == later and tab.count(css(".slot rect")) == 29

@@ -1,8 +1,9 @@
 import json
 import test_tabs { css, open_tab, role, wait }
-import ../player { click_both, open_after, open_full_frame, open_saved, slot, socket }
 import ../rules/frame
+import ../testing/player { click_both, labels, slot, slots, socket }
 import ../testing/sessions { flawless, played }
+import ../testing/visits { open_after, open_full_frame, open_saved }
 
 with test_tabs
 
@@ -16,7 +17,7 @@ test "a lost session is announced until the sun comes in, and no glass shifts me
 
   glass = tab.bounding_boxes(css("#frame, .crate"))
   for at, gap in frame.sockets.filter(it => not frame.is_anchor(it)) {
-    click_both(tab, slot(at), socket(gap))
+    click_both(tab, slot(slots[at]), socket(labels[gap]))
     expect tab.bounding_boxes(css("#frame, .crate")) == glass
   }
 
@@ -73,7 +74,7 @@ test "the notice goes if the page takes up a session that another copy of it has
   var later = played([flawless])
   later.begin_next(1)
   tab.store(:session, "session", json.encode(later), is_heard: false)
-  click_both(tab, slot(0), socket(1))
+  click_both(tab, slot(1), socket("A2"))
   expect tab.is_visible("Window 2 · Gentle steps of 12°") and not tab.is_visible(notice)
 }
 
@@ -88,7 +89,7 @@ test "a first visit on a small phone shows how the glass is ordered, with the fr
 
   // The buttons take the guide's place once there's a use for them, and no glass shifts.
   glass = tab.bounding_boxes(css("#frame, .crate"))
-  click_both(tab, slot(0), socket(1))
+  click_both(tab, slot(1), socket("A2"))
   buttons = tab.bounding_box(css(".actions"))
   expect buttons.y + buttons.height <= 667.0 and tab.bounding_boxes(css("#frame, .crate")) == glass
 }

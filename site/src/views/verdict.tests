@@ -1,23 +1,26 @@
 import json
 import random
 import test_tabs { BrowserTab, css, open_blank_tab, open_tab }
-import ../player {
-  click_both, open_after, open_saved, restore, slot, slot_color, socket, socket_color,
-}
 import ../rules/design
-import ../rules/frame
 import ../rules/session { Session }
-import ../testing/sessions { flawless, muddled_frame, played, six_swaps, slip }
+import ../testing/player {
+  click_both, labels, restore, slot, slot_color, slots, socket, socket_color,
+}
+import ../testing/sessions { flawless, muddled_frame, number_of, played, six_swaps, slip }
+import ../testing/visits { open_after, open_saved }
 
 with test_tabs
+
+// The selector of a pane's glass, label or arrow in the sunlit window.
+fn id_of(part: Str, label: Str) -> Text { "#{part}-{number_of(label)}" }
 
 test "the sun waits for a full frame, and finds nothing wrong with a flawless one" {
   set_time_limit(120s)
   tab = open_tab("/")
   restore(tab, design.opening)
-  click_both(tab, socket(1), slot(0))
+  click_both(tab, socket("A2"), slot(1))
   expect tab.is_disabled("Let the sun in")
-  click_both(tab, socket(1), slot(0))
+  click_both(tab, socket("A2"), slot(1))
   tab.click("Let the sun in")
   expect tab.texts(css("h2")) == ["Every pane is home"] and tab.is_focused(css("h2"))
   expect tab.count(css(".gleam")) == 36 and tab.count(css(".shadow, .arrow, .misplaced")) == 0
@@ -32,9 +35,13 @@ test "the sun waits for a full frame, and finds nothing wrong with a flawless on
 test "the sun shows just the misplaced panes, where they are and where they belong" {
   set_time_limit(120s)
   tab = open_tab("/")
+  restore(tab, design.opening)
 
   // The first two swaps send three panes round in a circle, so that "from" and "to" differ.
-  restore(tab, design.opening, swaps: [(1, 2), (2, 26), (17, 18)])
+  for (first, second) in [("A2", "A3"), ("A3", "C3"), ("B6", "B7")] {
+    click_both(tab, socket(first), socket(second))
+  }
+
   tab.click("Let the sun in")
   expect tab.texts(css("h2")) == ["25 of 30 found their way home"]
   expect tab.texts(css(".mistakes li")) == ["A2 in C3", "A3 in A2", "B6 ↔ B7", "C3 in A3"]
@@ -42,25 +49,31 @@ test "the sun shows just the misplaced panes, where they are and where they belo
   expect tab.attribute(css(".mistakes li:first-child .wanted"), "fill") == "#a86e3bff"
 
   expect tab.count(css(".shadow")) == 5 and tab.count(css(".arrow")) == 5
-  expect tab.count(css("#lit-1 + .shadow, #lit-2 + .shadow, #lit-26 + .shadow")) == 3
-  expect tab.texts(css("#label-26.misplaced")) == ["A2"]
-  expect tab.attribute(css("#lit-26"), "fill") == "#f4a294ff"
+  for label in ["A2", "A3", "C3"] {
+    expect tab.count(css("{id_of("lit", label)} + .shadow")) == 1
+  }
+
+  expect tab.texts(css("{id_of("label", "C3")}.misplaced")) == ["A2"]
+  expect tab.attribute(css(id_of("lit", "C3")), "fill") == "#f4a294ff"
 
   // A2's arrow starts by C3, which is at 379, -101, and ends by its home at 96, -96.
-  numbers =
-    (tab.attribute(css("#arrow-1"), "d") else "").words().list().filter_map(word => word.to_float())
+  numbers = (tab.attribute(css(id_of("arrow", "A2")), "d") else "").words()
+    .list()
+    .filter_map(word => word.to_float())
   expect (numbers[0] - 379.0).hypot(numbers[1] + 101.0) < 40.0
   expect (numbers[4] - 96.0).hypot(numbers[5] + 96.0) < 40.0
 
   tab.click("Show it as it was made")
-  expect tab.attribute(css("#lit-26"), "fill") == "#a86e3bff" and tab.count(css(".shadow")) == 0
+  expect tab.attribute(css(id_of("lit", "C3")), "fill") == "#a86e3bff"
+    and tab.count(css(".shadow")) == 0
   expect tab.texts(css("h2")) == ["25 of 30 found their way home"]
 }
 
 test "the next crate holds finer steps across the panes that were swapped" {
   set_time_limit(120s)
   tab = open_tab("/")
-  restore(tab, design.opening, swaps: [(30, 31)])  // These are the darkest at 180° and 210°.
+  restore(tab, design.opening)
+  click_both(tab, socket("C7"), socket("C8"))  // These are the darkest at 180° and 210°.
   tab.click("Let the sun in")
   why = "A closer look at the colors of 2 panes that you misplaced in window 1."
   expect tab.texts(css(".next p, .next h3"))
@@ -98,10 +111,11 @@ test "the finest window is drawn in 36 colors, and an easier one follows it" {
   tab = open_after(List.filled(4, Text("B6 ↔ B7")))
   tab.click("Open the next crate")
   expect tab.texts(css(".eyebrow")) == ["Window 5 · Hairline steps of 2°"]
-  loose = List.filled_by(30, at => at).filter_map(at => slot_color(tab, at))
-  expect Set.of(loose + frame.sockets.filter_map(at => socket_color(tab, at))).size == 36
+  loose = slots.filter_map(it => slot_color(tab, it))
+  expect Set.of(loose + labels.filter_map(it => socket_color(tab, it))).size == 36
 
-  restore(tab, design.Design { grade: :hairline, first_hue: 168, lightness: 69 }, swaps: [(1, 2)])
+  restore(tab, design.Design { grade: :hairline, first_hue: 168, lightness: 69 })
+  click_both(tab, socket("A2"), socket("A3"))
   tab.click("Let the sun in")
   expect tab.texts(css("h2")) == ["28 of 30 found their way home"]
   expect tab.texts(css(".next p")) == [
@@ -161,7 +175,7 @@ const how_to_trace = "Point at, tap or focus a pair to see just its arrows."
 
 // The labels of the panes that have an arrow.
 fn arrows(tab: BrowserTab) -> List<Text> {
-  frame.sockets.filter(pane => tab.count(css("#arrow-{pane}")) == 1).map(frame.label)
+  labels.filter(it => tab.count(css(id_of("arrow", it))) == 1)
 }
 
 test "six misplaced panes have all their arrows, and seven have only those that are asked for" {
