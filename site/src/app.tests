@@ -1,9 +1,11 @@
 import json
 import test_tabs { css, open_tab }
 import ./rules/glass { Shade }
-import ./testing/player { click_both, slot, slot_color, socket, socket_color }
-import ./testing/sessions { flawless, played }
-import ./testing/visits { open_after, open_full_frame, open_saved }
+import ./testing/player {
+  click_both, hint, is_only_choice, slot, slot_color, socket, socket_color, summary,
+}
+import ./testing/sessions { dealt_after, flawless, played }
+import ./testing/visits { open_after, open_full_frame, open_saved, save_unheard }
 
 with test_tabs
 
@@ -18,14 +20,14 @@ test "a pane and a gap can be chosen in either order" {
   tab = open_tab("/")
   (first, second) = (slot_color(tab, 1), slot_color(tab, 2))
   tab.click(slot(1))
-  expect tab.texts(css(".hint")) == ["Now choose where it goes."]
+  expect hint(tab) == "Now choose where it goes."
   tab.click("Spoke 2, inner ring: empty")
   tab.click("Spoke 7, outer ring: empty")
-  expect tab.texts(css(".hint")) == ["Now choose the pane that goes there."]
+  expect hint(tab) == "Now choose the pane that goes there."
   tab.click(slot(2))
   expect socket_color(tab, "A2") == first and socket_color(tab, "C7") == second
   expect slot_color(tab, 1) is none and slot_color(tab, 2) is none
-  expect tab.texts(css(".hint"))[0].starts_with("28 to set.")
+  expect hint(tab).starts_with("28 to set.")
 }
 
 test "panes in the frame can be swapped, replaced and put back" {
@@ -45,17 +47,17 @@ test "a change of mind moves nothing" {
   tab = open_tab("/")
   first = slot_color(tab, 1)
   click_both(tab, slot(1), slot(2))
-  expect slot_color(tab, 1) == first and tab.attribute(slot(2), "aria-pressed") == "true"
+  expect slot_color(tab, 1) == first and is_only_choice(tab, slot(2))
   click_both(tab, slot(2), socket("A2"))
   tab.click(socket("A3"))
-  expect socket_color(tab, "A2") is none and tab.attribute(socket("A3"), "aria-pressed") == "true"
+  expect socket_color(tab, "A2") is none and is_only_choice(tab, socket("A3"))
 }
 
 test "an anchor says why it won't move, and the chosen pane stays chosen" {
   tab = open_tab("/")
   held = slot_color(tab, 1)
   click_both(tab, slot(1), "Spoke 1, inner ring: anchor")
-  expect tab.texts(css(".hint")) == ["That pane is riveted in. Match the others to it."]
+  expect hint(tab) == "That pane is riveted in. Match the others to it."
   expect socket_color(tab, "A1") == "#f09fb8ff"
   tab.click(socket("A2"))
   expect socket_color(tab, "A2") == held
@@ -126,8 +128,8 @@ test "an earlier version's window stays on the bench as it was dealt" {
 
   // Its second window ran from 264° to 36°, which cleared the other two mix-ups.
   tab.click("Your map")
-  expect tab.texts(css(".summary"))
-    == ["Your widest open mix-up is between hues 30° apart, in coral, amber, olive and green."]
+  expect summary(tab)
+    == "Your widest open mix-up is between hues 30° apart, in coral, amber, olive and green."
 }
 
 test "a session from before mix-ups could be cleared has its slip cleared" {
@@ -140,7 +142,7 @@ test "a session from before mix-ups could be cleared has its slip cleared" {
 
   expect tab.is_visible("This window cleared 1 mix-up.")
   tab.click("Your map")
-  expect tab.texts(css(".summary")) == ["You have cleared every mix-up so far."]
+  expect summary(tab) == "You have cleared every mix-up so far."
   expect tab.texts(css(".mixups li"))
     == ["Green 150° and jade 180° · 30° apart · cleared in window 2"]
   expect tab.texts(css("tbody tr"))[5..7] == ["Green 12° – 1 0 8", "Jade 12° – 1 0 12"]
@@ -199,15 +201,11 @@ test "random use breaks nothing" {
   open_after(["A2 ↔ A3"]).run_random_steps(60)
 }
 
-// Two copies of the page in one tab's history share its storage, and Back can wake the older one.
 test "Undo doesn't reach into a window that another copy of the page has dealt" {
   tab = open_tab("/")
   click_both(tab, slot(1), socket("A2"))
   click_both(tab, slot(2), socket("A3"))
-
-  var later = played([flawless])
-  later.begin_next(1)
-  tab.store(:session, "session", json.encode(later), is_heard: false)
+  save_unheard(tab, dealt_after([flawless]))
   tab.click("Undo")
   expect tab.texts(css(".eyebrow")) == ["Window 2 · Gentle steps of 12°"]
   expect tab.count(css(".slot rect")) == 30

@@ -1,78 +1,16 @@
 // Telling a click, a drag and a pinch apart, at the points where a hand is likely to be misread.
-import json
-import test_tabs { BrowserTab, css, open_blank_tab, wait }
-import ./testing/player { disturbed, slot, slot_color, socket, socket_color, verdict }
-import ./testing/sessions { flawless, full_frame }
+import test_tabs { BrowserTab, css, wait }
+import ./testing/hand { middle_of, open_bench, press_along, toward }
+import ./testing/player {
+  disturbed, has_no_choice, is_only_choice, slot, slot_color, socket, socket_color, verdict,
+}
+import ./testing/sessions { full_frame }
+import ./testing/visits { Device }
 
 with test_tabs
 
-type Device = mouse | finger
-
-// Window 1 with every pane home but for these swaps, or a first visit if `swaps` is none. Each test
-// that opens it runs with "Slide panes along" off, and again with it on.
-fn open_bench(device: Device, swaps: Str?) -> BrowserTab {
-  tab = open_blank_tab()
-  if device == :finger {
-    tab.add_touch_screen()
-    tab.resize(375, 667)
-  } else {
-    tab.resize(1280, 800)
-  }
-
-  if swaps is some(made) {
-    tab.store(:session, "session", json.encode(full_frame(swaps: made)))
-  }
-
-  tab.visit("/")
-  if each(false, true) {
-    tab.press_in("Slide panes along", "space")
-    tab.focus("Help")  // This scrolls back to the top.
-  }
-
-  tab
-}
-
-// Pixels from the screen's top left.
-type Spot = (F64, F64)
-
-fn middle_of(tab: BrowserTab, place: Str) -> Spot {
-  box = tab.bounding_box(place)
-  (box.x + box.width / 2.0, box.y + box.height / 2.0)
-}
-
-fn toward(from: Spot, to: Spot, pixels: F64) -> Spot {
-  share = pixels / (to.0 - from.0).hypot(to.1 - from.1)
-  (from.0 + share * (to.0 - from.0), from.1 + share * (to.1 - from.1))
-}
-
-// Presses at the first spot, and lets go at the last.
-fn press_along(tab: BrowserTab, device: Device, path: [Spot]) {
-  screen = css("html")
-  for step, (x, y) in path {
-    match device {
-      :finger => if step == 0 {
-        tab.finger_down(screen, x, y)
-      } else {
-        tab.finger_move(screen, x, y)
-      }
-      :mouse => {
-        tab.point_at(screen, x, y)
-        if step == 0 { tab.pointer_down() }
-      }
-    }
-  }
-
-  if device == :finger { tab.finger_up() } else { tab.pointer_up() }
-}
-
-fn is_only_choice(tab: BrowserTab, place: Str) -> Bool {
-  tab.count(css("[aria-pressed=true]")) == 1 and tab.attribute(place, "aria-pressed") == "true"
-}
-
-fn has_no_choice(tab: BrowserTab) -> Bool { tab.count(css("[aria-pressed=true]")) == 0 }
-
 fn open_and_nudge_a4(pixels: F64) -> BrowserTab {
-  tab = open_bench(:finger, "A4 ↔ A5, C8 ↔ C9")
+  tab = open_bench(:finger, full_frame(swaps: "A4 ↔ A5, C8 ↔ C9"))
   start = middle_of(tab, socket("A4"))
   press_along(tab, :finger, [start, toward(start, middle_of(tab, socket("A5")), pixels)])
   tab
@@ -92,7 +30,7 @@ test "a finger that rolls 10 px chooses the pane that it touched" {
 }
 
 test "a steady tap near a pane's edge chooses that pane" {
-  tab = open_bench(:finger, flawless)
+  tab = open_bench(:finger, full_frame())
   for (x, y, label) in [(123.0, 197.0, "B11"), (116.0, 324.0, "B8"), (253.0, 192.0, "B2")] {
     press_along(tab, :finger, [(x, y)])
     expect is_only_choice(tab, socket(label))
@@ -103,7 +41,7 @@ test "a steady tap near a pane's edge chooses that pane" {
 test "a click that slips off a pane is still a click on it" {
   set_time_limit(120s)
   pixels = each(4.0, 6.0, 11.0)
-  tab = open_bench(:mouse, "A4 ↔ C4")
+  tab = open_bench(:mouse, full_frame(swaps: "A4 ↔ C4"))
   tab.click(socket("C4"))
   press_along(tab, :mouse, [(493.0, 409.0), (493.0, 409.0 - pixels)])
   expect verdict(tab) == "Every pane is home"
@@ -136,7 +74,7 @@ test "a press at a slot's edge is a click after 6 px, and a drag after 20" {
 
 test "the second half of a double press on a button chooses no glass that has come in its place" {
   device = each(Device.all)
-  tab = open_bench(device, flawless)
+  tab = open_bench(device, full_frame())
   expect verdict(tab) == "Every pane is home"
   tab.resize(1280, 800)
   wait(1s)
@@ -183,7 +121,7 @@ test "a press is nothing if it's of the right button, or the workshop is left be
 test "a pinch moves and chooses nothing, on the frame or the crate" {
   set_time_limit(120s)
   (is_full, delay) = each((true, 0ms), (true, 100ms), (false, 0ms))
-  tab = open_bench(:finger, if is_full { some(flawless) } else { none })
+  tab = open_bench(:finger, if is_full { some(full_frame()) } else { none })
   places = if is_full { [socket("B6"), socket("B2")] } else { [slot(14), slot(17)] }
   spots = places.map(place => middle_of(tab, place))
   for finger, (x, y) in spots {
@@ -205,7 +143,7 @@ test "a pinch moves and chooses nothing, on the frame or the crate" {
 test "a second finger sends a carried pane back, and the next drag works" {
   set_time_limit(120s)
   lifts = each([1, 2], [2, 1])
-  tab = open_bench(:finger, flawless)
+  tab = open_bench(:finger, full_frame())
   (c4, c5) = (middle_of(tab, socket("C4")), middle_of(tab, socket("C5")))
   (c6, c9) = (middle_of(tab, socket("C6")), middle_of(tab, socket("C9")))
   tab.finger_down(css("html"), c4.0, c4.1)

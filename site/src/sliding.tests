@@ -1,6 +1,8 @@
 // The switch, "Slide panes along", and the moves that it changes.
 import test_tabs { BrowserTab, css, open_tab }
-import ./testing/player { click_both, disturbed, held, name_of, slot, slot_color, socket, verdict }
+import ./testing/player {
+  click_both, disturbed, held, hint, name_of, slot, slot_color, socket, verdict,
+}
 import ./testing/visits { open_full_frame }
 
 with test_tabs
@@ -128,12 +130,12 @@ test "a reload keeps a slide" {
 
 test "only a full frame's line under the crate follows the switch" {
   tab = open_sliding()
-  expect tab.texts(css(".hint")) == ["All set. Slide any that looks out of step."]
+  expect hint(tab) == "All set. Slide any that looks out of step."
   tab.click(switch)
-  expect tab.texts(css(".hint")) == ["All set. Swap any two that look out of step."]
+  expect hint(tab) == "All set. Swap any two that look out of step."
   tab.click(switch)
   click_both(tab, socket("A5"), slot(1))
-  expect tab.texts(css(".hint")) == ["1 to set. Drag, or pick a pane and a place."]
+  expect hint(tab) == "1 to set. Drag, or pick a pane and a place."
 }
 
 test "help explains the switch" {

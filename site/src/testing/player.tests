@@ -42,6 +42,12 @@ pub fn disturbed(tab: BrowserTab) -> Text {
   labels.filter(it => name_of(socket_color(tab, it)) != it).join(" ")
 }
 
+pub fn is_only_choice(tab: BrowserTab, place: Str) -> Bool {
+  tab.count(css("[aria-pressed=true]")) == 1 and tab.attribute(place, "aria-pressed") == "true"
+}
+
+pub fn has_no_choice(tab: BrowserTab) -> Bool { tab.count(css("[aria-pressed=true]")) == 0 }
+
 // Whether a carried pane would land in this place, and in no other.
 pub fn is_only_target(tab: BrowserTab, place: Str) -> Bool {
   tab.count(css(".target")) == 1
@@ -67,4 +73,19 @@ pub fn restore(tab: BrowserTab, expected: Design) {
 pub fn verdict(tab: BrowserTab) -> Text {
   tab.click("Let the sun in")
   tab.texts(css("h2"))[0]
+}
+
+// The line under the crate.
+pub fn hint(tab: BrowserTab) -> Text { only_text(tab, ".hint") }
+
+pub fn summary(tab: BrowserTab) -> Text { only_text(tab, ".summary") }
+
+fn only_text(tab: BrowserTab, selector: Str) -> Text {
+  [text] = tab.texts(css(selector)) else panic("there isn't just one {selector}")
+  text
+}
+
+// A family's row of the map's table.
+pub fn figures(tab: BrowserTab, title: Str) -> Text? {
+  tab.texts(css("tbody tr")).first_where(text => text.starts_with(title))
 }

@@ -51,3 +51,10 @@ pub fn played(windows: [Text]) -> Session {
 
   sitting
 }
+
+// The same, with the next window dealt.
+pub fn dealt_after(windows: [Text]) -> Session {
+  var sitting = played(windows)
+  sitting.begin_next(windows.size)
+  sitting
+}

@@ -4,6 +4,17 @@ import test_tabs { BrowserTab, open_blank_tab }
 import ../rules/session { Session }
 import ./sessions { fill_frame, flawless, full_frame, played }
 
+// This is how storage gets a session that the page itself didn't save.
+pub fn store_text(tab: BrowserTab, text: Str, is_heard: Bool = true) {
+  tab.store(:session, "session", text, is_heard: is_heard)
+}
+
+// Two copies of the page in one tab's history share its storage, and Back can wake the older one
+// without its having heard what the other saved.
+pub fn save_unheard(tab: BrowserTab, sitting: Session) {
+  store_text(tab, json.encode(sitting), is_heard: false)
+}
+
 pub fn saved_in(tab: BrowserTab) -> Session {
   saved = tab.stored(:session, "session") else panic("nothing is saved")
   json.try_decode<Session>(saved) else panic("the saved session can't be read")
@@ -14,17 +25,44 @@ pub fn finish_saved(tab: BrowserTab, swaps: Str = flawless) {
   var sitting = saved_in(tab)
   fill_frame(edit sitting, swaps)
   sitting.let_sun_in()
-  tab.store(:session, "session", json.encode(sitting))
+  store_text(tab, json.encode(sitting))
   tab.reload()
 }
 
-pub fn open_saved(saved: Str) -> BrowserTab {
+pub fn open_saved(text: Str) -> BrowserTab {
   tab = open_blank_tab()
-  tab.store(:session, "session", saved)
+  store_text(tab, text)
   tab.visit("/")
   tab
 }
 
-pub fn open_after(windows: [Text]) -> BrowserTab { open_saved(json.encode(played(windows))) }
+pub fn open_session(sitting: Session) -> BrowserTab { open_saved(json.encode(sitting)) }
 
-pub fn open_full_frame() -> BrowserTab { open_saved(json.encode(full_frame())) }
+pub fn open_full_frame() -> BrowserTab { open_session(full_frame()) }
+
+// The last of these windows, in the sun.
+pub fn open_after(windows: [Text]) -> BrowserTab { open_session(played(windows)) }
+
+pub fn open_map_after(windows: [Text]) -> BrowserTab {
+  tab = open_after(windows)
+  tab.click("Your map")
+  tab
+}
+
+// A mouse comes with a laptop's screen, and a finger with a phone's.
+pub type Device = mouse | finger
+
+// Without a session, it's a first visit.
+pub fn open_with(device: Device, sitting: Session?) -> BrowserTab {
+  tab = open_blank_tab()
+  if device == :finger {
+    tab.add_touch_screen()
+    tab.resize(375, 667)
+  } else {
+    tab.resize(1280, 800)
+  }
+
+  if sitting is some(saved) { store_text(tab, json.encode(saved)) }
+  tab.visit("/")
+  tab
+}

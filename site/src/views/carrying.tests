@@ -1,10 +1,12 @@
 import json
-import test_tabs { BoundingBox, BrowserTab, css, open_blank_tab, open_tab, wait }
+import test_tabs { BoundingBox, BrowserTab, css, open_tab, wait }
 import ../rules/session { Session }
+import ../testing/hand { middle_of }
 import ../testing/player {
-  click_both, is_only_target, slot, slot_color, slots, socket, socket_color,
+  click_both, has_no_choice, is_only_choice, is_only_target, slot, slot_color, slots, socket,
+  socket_color, verdict,
 }
-import ../testing/visits { open_full_frame }
+import ../testing/visits { open_full_frame, open_with, store_text }
 
 with test_tabs
 
@@ -17,7 +19,7 @@ test "a pane can be dragged to the frame, across it and back to the crate" {
   expect socket_color(tab, "C8") == first and socket_color(tab, "A5") is none
   tab.drag(socket("C8"), slot(30))
   expect slot_color(tab, 30) == first and socket_color(tab, "C8") == last
-  expect tab.count(css("[aria-pressed=true]")) == 0
+  expect has_no_choice(tab)
 }
 
 test "a pane that's dropped on an anchor or on the wall goes back" {
@@ -35,14 +37,12 @@ test "an unsteady click still chooses its pane" {
   tab.pointer_down()
   tab.point_at(slot(1), 32.0, 25.0)
   tab.pointer_up()
-  expect tab.attribute(slot(1), "aria-pressed") == "true"
+  expect is_only_choice(tab, slot(1))
 }
 
 test "a finger can drag or tap, and an interrupted drag moves nothing" {
-  tab = open_blank_tab()
-  tab.add_touch_screen()
+  tab = open_with(:finger, none)
   tab.resize(390, 800)
-  tab.visit("/")
   first = slot_color(tab, 1)
   tab.finger_down(slot(1), 15.0, 20.0)
   tab.finger_move(css("#frame"), 101.0, 379.0)
@@ -100,8 +100,7 @@ test "two panes that are each held up to an anchor and put back don't trade plac
     tab.pointer_up()
   }
 
-  tab.click("Let the sun in")
-  expect tab.texts(css("h2")) == ["Every pane is home"]
+  expect verdict(tab) == "Every pane is home"
 }
 
 // The ways to end a drag without putting the pane in another place.
@@ -147,7 +146,7 @@ test "a click, a tap or Enter still chooses a pane after a drag that took it now
       else => tab.press_in(slot(1), means)
     }
 
-    expect tab.attribute(slot(1), "aria-pressed") == "true"
+    expect is_only_choice(tab, slot(1))
     tab.press("escape")
   }
 }
@@ -175,7 +174,7 @@ fn interrupt(tab: BrowserTab, interruption: Interruption, held: Str) {
     :next_window => enter_each(tab, ["Let the sun in", "Open the next crate"])
     :new_session =>
       enter_each(tab, ["Let the sun in", "See your map", "Start a new session", "Clear them"])
-    :outside_change => tab.store(:session, "session", json.encode(Session(1)))
+    :outside_change => store_text(tab, json.encode(Session(1)))
   }
 }
 
@@ -213,11 +212,6 @@ test "a pane that's carried by scrolling lands where it's let go" {
   expect socket_color(tab, "C6") is none and slot_color(tab, 6) == held
 }
 
-fn middle_of(tab: BrowserTab, place: Str) -> BoundingBox {
-  box = tab.bounding_box(place)
-  BoundingBox { x: box.x + box.width / 2.0, y: box.y + box.height / 2.0, width: 1.0, height: 1.0 }
-}
-
 test "however the page moves under a pane, the slot beneath it is marked and then takes it" {
   set_time_limit(120s)
   tab = open_full_frame()
@@ -227,7 +221,8 @@ test "however the page moves under a pane, the slot beneath it is marked and the
   tab.hover(socket("C6"))
   tab.pointer_down()
   tab.hover(slot(19))
-  pointer = middle_of(tab, slot(19))
+  (x, y) = middle_of(tab, slot(19))
+  pointer = BoundingBox { x, y, width: 1.0, height: 1.0 }
   match each("down", "up", "narrower", "away") {
     "down" => tab.scroll_by(slot(19), 0.0, 60.0)
     "up" => tab.scroll_by(slot(19), 0.0, -60.0)

@@ -1,9 +1,9 @@
 import test_tabs { BrowserTab, css, open_tab }
 import ../rules/chart
 import ../rules/family { Family }
-import ../testing/player { click_both, slot, socket }
+import ../testing/player { click_both, figures, has_no_choice, slot, socket, summary }
 import ../testing/sessions { flawless, played, slip }
-import ../testing/visits { open_after, open_full_frame }
+import ../testing/visits { open_after, open_full_frame, open_map_after }
 
 with test_tabs
 
@@ -18,24 +18,20 @@ fn hues(tab: BrowserTab, band: Str, step: Int, kind: Str) -> List<Int> {
 
 // The first window has a swap of 180° and 210°. So the second runs from 132° to 264° in steps of
 // 12°, and there 144° changes rings while 228° and 240° are swapped. That clears the first swap.
-fn open_map() -> BrowserTab {
-  tab = open_after(["C7 ↔ C8", "A2 ↔ B2, A9 ↔ A10"])
-  tab.click("See your map")
-  tab
-}
+const two_windows: List<Text> = ["C7 ↔ C8", "A2 ↔ B2, A9 ↔ A10"]
 
 test "the map is blank until a window is finished" {
   tab = open_tab("/")
   tab.click("Your map")
-  expect tab.texts(css(".summary")) == ["Finish a window, and your map begins here."]
+  expect summary(tab) == "Finish a window, and your map begins here."
   expect tab.count(css(".cell")) == 372 and tab.count(css(".cell.untried")) == 372
 }
 
 test "the map marks just the hues that were tried, and those that were mixed up" {
-  tab = open_map()
+  tab = open_map_after(two_windows)
   expect tab.texts(css(".eyebrow")) == ["2 windows · 54 of 60 panes home"]
-  expect tab.texts(css(".summary"))
-    == ["Your widest open mix-up is between hues 12° apart, in sky. " + two_in_wrong_ring]
+  expect summary(tab)
+    == "Your widest open mix-up is between hues 12° apart, in sky. " + two_in_wrong_ring
   expect tab.count(css(".cell:not(.untried)")) == 24
   expect hues(tab, "gentle", 12, ".cell:not(.untried)") == List.filled_by(12, at => 132 + 12 * at)
   expect hues(tab, "bold", 30, ".cleared-hue") == [180, 210]
@@ -55,8 +51,7 @@ fn numbers(tab: BrowserTab, selector: Str, attribute: Str) -> List<F64> {
 }
 
 test "a mix-up is drawn in its own color, by its family's name and in its step's band" {
-  tab = open_after(["C7 ↔ C8"])
-  tab.click("See your map")
+  tab = open_map_after(["C7 ↔ C8"])
   expect hues(tab, "bold", 30, ".mixed-hue") == [180, 210]
   (cell, jade) = (css("#band-bold .cell[data-hue='180']"), css(".family", text: "Jade"))
   expect tab.attribute(cell, "fill") == "#59c0adff"
@@ -71,7 +66,7 @@ test "a mix-up is drawn in its own color, by its family's name and in its step's
 }
 
 test "the table has the figures for each family of hues" {
-  expect open_map().texts(css("tbody tr")) == [
+  expect open_map_after(two_windows).texts(css("tbody tr")) == [
     "Rose 30° – 0 0 1",
     "Coral 30° – 0 0 3",
     "Amber 30° – 0 0 3",
@@ -88,7 +83,7 @@ test "the table has the figures for each family of hues" {
 }
 
 test "the gallery has each window with its own mix-ups" {
-  tab = open_map()
+  tab = open_map_after(two_windows)
   expect tab.texts(css(".gallery > li")) == [
     "1. The whole wheel Bold steps of 30° C7 ↔ C8",
     "2. Olive into blue Gentle steps of 12° A2 ↔ B2 A9 ↔ A10",
@@ -103,9 +98,8 @@ test "a flawless player is credited with only the steps that they've tried" {
   tab = open_after([flawless, flawless, flawless])
   tab.click("Open the next crate")
   tab.click("Your map")
-  expect tab.texts(css(".summary")) == [
-    "You have put every hue in order so far. Your finest steps were 6°, in gold, olive and green.",
-  ]
+  expect summary(tab)
+    == "You have put every hue in order so far. Your finest steps were 6°, in gold, olive and green."
 }
 
 test "the summary names the families that have its finest steps, unless that's all twelve" {
@@ -122,9 +116,8 @@ test "the summary names the families that have its finest steps, unless that's a
   ]
 
   for (windows, ending) in cases {
-    tab = open_after(windows)
-    tab.click("See your map")
-    expect tab.texts(css(".summary")) == ["You have put every hue in order so far{ending}"]
+    tab = open_map_after(windows)
+    expect summary(tab) == "You have put every hue in order so far{ending}"
   }
 }
 
@@ -160,11 +153,10 @@ test "the summary credits just the families that have the finest steps" (strays:
 test "the summary agrees with the table that's below it" {
   set_time_limit(120s)
   strays: List<Stray?> = [4, none, 10, none, none, 2, none, none, 7, none, none, none]
-  tab = open_after(swaps_of(strays[..each(1, 4, 7, 12)]))
-  tab.click("See your map")
+  tab = open_map_after(swaps_of(strays[..each(1, 4, 7, 12)]))
   cells = tab.texts(css("tbody tr")).map(text => text.replace("°", "").words().list()[1].to_int())
   steps = cells.map(cell => cell else panic("window 1 tried every family"))
-  expect credits_just_the_finest(tab.texts(css(".summary"))[0], steps)
+  expect credits_just_the_finest(summary(tab), steps)
 }
 
 test "both screens of results say that they aren't a diagnosis" {
@@ -201,7 +193,7 @@ test "starting a new session asks first, and then clears everything" {
 
   click_both(tab, "Start a new session", "Clear them")
   expect tab.texts(css(".eyebrow")) == ["Window 1 · Bold steps of 30°"]
-  expect tab.is_disabled("Undo") and tab.count(css("[aria-pressed=true]")) == 0
+  expect tab.is_disabled("Undo") and has_no_choice(tab)
   tab.reload()
   tab.click("Your map")
   expect tab.texts(css(".eyebrow")) == ["No windows yet"]
@@ -214,59 +206,51 @@ test "a window that's still on the bench isn't on the map" {
 
   tab.click("Your map")
   expect tab.texts(css(".eyebrow")) == ["1 window · 28 of 30 panes home"]
-  expect tab.texts(css(".summary"))
-    == ["You have put every hue in order so far, in steps as fine as 30°. " + two_in_wrong_ring]
-}
-
-fn row(tab: BrowserTab, title: Str) -> Text? {
-  tab.texts(css("tbody tr")).first_where(text => text.starts_with(title))
+  expect summary(tab)
+    == "You have put every hue in order so far, in steps as fine as 30°. " + two_in_wrong_ring
 }
 
 test "a mix-up in a fine window is as wide as its two hues are apart" {
   // These are 194° and 216°, in steps of 2°.
-  tab = open_after([flawless, flawless, flawless, flawless, "B1 ↔ B12"])
-  tab.click("See your map")
-  expect row(tab, "Jade") == "Jade 30° 22° 1 0 22" and row(tab, "Teal") == "Teal 30° 22° 1 0 32"
-  expect row(tab, "Green") == "Green 4° – 0 0 19"
+  tab = open_map_after([flawless, flawless, flawless, flawless, "B1 ↔ B12"])
+  expect figures(tab, "Jade") == "Jade 30° 22° 1 0 22"
+    and figures(tab, "Teal") == "Teal 30° 22° 1 0 32"
+  expect figures(tab, "Green") == "Green 4° – 0 0 19"
   expect tab.texts(css("thead th"))[1..3] == ["Finest steps in order", "Widest open mix-up"]
-  expect tab.texts(css(".summary"))
-    == ["Your widest open mix-up is between hues 22° apart, in jade and teal."]
+  expect summary(tab) == "Your widest open mix-up is between hues 22° apart, in jade and teal."
 }
 
 test "a family is credited only with steps that are strictly wider than its mix-up" {
   (swap, jade) = each(("B1 ↔ B3", "Jade 30° 4° 1 0 22"), ("B1 ↔ B2", "Jade 4° 2° 1 0 22"))
-  tab = open_after([flawless, flawless, flawless, flawless, swap])
-  tab.click("See your map")
-  expect row(tab, "Jade") == jade
+  tab = open_map_after([flawless, flawless, flawless, flawless, swap])
+  expect figures(tab, "Jade") == jade
 }
 
 test "panes that went round in a circle each have their own miss" {
   tab = open_after(["A2 ↔ A4, A3 ↔ A4"])
   expect tab.texts(css(".mistakes li")) == ["A2 in A4", "A3 in A2", "A4 in A3"]
   tab.click("See your map")
-  expect tab.texts(css(".summary"))
-    == ["Your widest open mix-up is between hues 60° apart, in coral."]
+  expect summary(tab) == "Your widest open mix-up is between hues 60° apart, in coral."
   expect tab.texts(css("tbody tr"))[1..4]
     == ["Coral – 60° 1 0 3", "Amber – 30° 1 0 3", "Gold – 30° 1 0 2"]
 }
 
 test "a miss is measured the short way round" {
-  (swap, summary) = each(
+  (swap, expected) = each(
     ("B1 ↔ B12", "Your widest open mix-up is between hues 30° apart, in rose and orchid."),
     ("A2 ↔ A8", "Your widest open mix-up is between hues 180° apart, in coral and teal."),
   )
 
-  tab = open_after([swap])
-  tab.click("See your map")
-  expect tab.texts(css(".summary")) == [summary]
+  tab = open_map_after([swap])
+  expect summary(tab) == expected
 }
 
 test "a slip that the next window tells apart is cleared, and still counted" {
-  tab = open_after([slip, flawless])
-  tab.click("See your map")
-  expect tab.texts(css(".summary")) == ["You have cleared every mix-up so far."]
+  tab = open_map_after([slip, flawless])
+  expect summary(tab) == "You have cleared every mix-up so far."
   expect hues(tab, "gentle", 12, ".cell:not(.untried)") == List.filled_by(12, at => 108 + 12 * at)
-  expect row(tab, "Green") == "Green 12° – 1 0 8" and row(tab, "Jade") == "Jade 12° – 1 0 12"
+  expect figures(tab, "Green") == "Green 12° – 1 0 8"
+    and figures(tab, "Jade") == "Jade 12° – 1 0 12"
   expect hues(tab, "bold", 30, ".cleared-hue") == [150, 180] and tab.count(css(".mixed-hue")) == 0
   expect tab.is_visible("Mixed up, then cleared")
   expect tab.texts(css(".eyebrow")) == ["2 windows · 58 of 60 panes home"]
@@ -274,25 +258,21 @@ test "a slip that the next window tells apart is cleared, and still counted" {
 }
 
 test "the summary goes by the mix-ups that are open" {
-  (swap, summary) = each(
+  (swap, expected) = each(
     ("A4 ↔ A5", "Your widest open mix-up is between hues 30° apart, in green and jade."),
     ("A8 ↔ A9", "Your widest open mix-up is between hues 12° apart, in jade and teal."),
     ("A5 ↔ B5", "You have cleared every mix-up so far. " + two_in_wrong_ring),
   )
 
-  tab = open_after([slip, swap])
-  tab.click("See your map")
-  expect tab.texts(css(".summary")) == [summary]
+  tab = open_map_after([slip, swap])
+  expect summary(tab) == expected
 }
 
 test "the summary counts the panes of every window that were only in the wrong ring" {
-  tab = open_after(["A2 ↔ B2", "A3 ↔ C3"])
-  tab.click("See your map")
-  expect tab.texts(css(".summary"))[0]
-    .ends_with("and orchid. 4 panes had the right hue in the wrong ring.")
+  tab = open_map_after(["A2 ↔ B2", "A3 ↔ C3"])
+  expect summary(tab).ends_with("and orchid. 4 panes had the right hue in the wrong ring.")
 
   // A2 is in B2. B2 is in A3, which is the wrong spoke as well as the wrong ring.
-  circle = open_after(["A2 ↔ B2, B2 ↔ A3"])
-  circle.click("See your map")
-  expect circle.texts(css(".summary"))[0].ends_with(". 1 pane had the right hue in the wrong ring.")
+  circle = open_map_after(["A2 ↔ B2, B2 ↔ A3"])
+  expect summary(circle).ends_with(". 1 pane had the right hue in the wrong ring.")
 }

@@ -1,29 +1,22 @@
-import json
 import test_tabs { BrowserTab, css, in_row }
 import ../rules/design { Design }
-import ../testing/player { click_both, restore, slot, socket }
-import ../testing/sessions { flawless, number_of, six_swaps, slip }
-import ../testing/visits { finish_saved, open_after, saved_in }
+import ../testing/player { click_both, figures, has_no_choice, restore, slot, socket }
+import ../testing/sessions { dealt_after, flawless, number_of, six_swaps, slip }
+import ../testing/visits { finish_saved, open_after, open_map_after, save_unheard, saved_in }
 
 with test_tabs
 
 const green_and_jade = "Green 150° and jade 180° · 30° apart"
 
-fn map_after(windows: [Text]) -> BrowserTab {
-  tab = open_after(windows)
-  tab.click("Your map")
-  tab
-}
-
 fn rows(tab: BrowserTab) -> List<Text> { tab.texts(css(".mixups p")) }
 
 test "there's no list until two hues have been confused" {
-  expect map_after(["A2 ↔ B2"]).texts(css("h3")) == ["Your windows", "Hue by hue"]
-  expect map_after([slip]).texts(css("h3")) == ["Your mix-ups", "Your windows", "Hue by hue"]
+  expect open_map_after(["A2 ↔ B2"]).texts(css("h3")) == ["Your windows", "Hue by hue"]
+  expect open_map_after([slip]).texts(css("h3")) == ["Your mix-ups", "Your windows", "Hue by hue"]
 }
 
 test "a row has both hues as swatches, and says where they were confused" {
-  tab = map_after([slip])
+  tab = open_map_after([slip])
   expect rows(tab) == ["{green_and_jade} · window 1"]
   expect tab.attribute(css(".mixups i:first-child"), "style")
     == "background-color: rgb(124, 189, 137);"
@@ -32,15 +25,15 @@ test "a row has both hues as swatches, and says where they were confused" {
 }
 
 test "open rows come before cleared ones" {
-  expect rows(map_after([slip, flawless])) == ["{green_and_jade} · cleared in window 2"]
-  expect rows(map_after([slip, "A4 ↔ A5"]))
+  expect rows(open_map_after([slip, flawless])) == ["{green_and_jade} · cleared in window 2"]
+  expect rows(open_map_after([slip, "A4 ↔ A5"]))
     == ["{green_and_jade} · window 1", "Green 144° and green 156° · 12° apart · window 2"]
-  expect rows(map_after([slip, "A8 ↔ A9"]))
+  expect rows(open_map_after([slip, "A8 ↔ A9"]))
     == ["Jade 192° and teal 204° · 12° apart · window 2", "{green_and_jade} · cleared in window 2"]
 }
 
 test "five rows show, widest first, until the rest are asked for" {
-  tab = map_after([six_swaps])
+  tab = open_map_after([six_swaps])
   five: List<Text> = [
     "Coral 30° and teal 210° · 180° apart · window 1",
     "Olive 120° and jade 180° · 60° apart · window 1",
@@ -54,19 +47,15 @@ test "five rows show, widest first, until the rest are asked for" {
   expect rows(tab) == five + ["Orchid 330° and rose 0° · 30° apart · window 1"]
   expect tab.count(css(".more")) == 0 and tab.is_focused(css(".mixups li:last-child"))
   five_swaps = "A2 ↔ A8, A3 ↔ A4, A5 ↔ A7, A10 ↔ A11, B1 ↔ B12"
-  expect map_after([five_swaps]).count(css(".more")) == 0
+  expect open_map_after([five_swaps]).count(css(".more")) == 0
 }
 
 const another_try = "Another try at green 150° and jade 180°."
 const finish_first = "Finish the window on your bench first."
 
-fn figures(tab: BrowserTab, title: Str) -> Text? {
-  tab.texts(css("tbody tr")).first_where(text => text.starts_with(title))
-}
-
 test "a flawless try clears its mix-up, whose follow-up still comes" {
   set_time_limit(120s)
-  tab = map_after([slip])
+  tab = open_map_after([slip])
   tab.click("Try again")
   expect tab.is_visible("Window 2 · Bold steps of 30°") and tab.is_visible(another_try)
   expect tab.is_focused(css("#frame"))
@@ -81,7 +70,7 @@ test "a flawless try clears its mix-up, whose follow-up still comes" {
 }
 
 test "a try that repeats the mix-up counts like any window" {
-  tab = map_after([slip])
+  tab = open_map_after([slip])
   tab.click("Try again")
   finish_saved(tab, swaps: "C5 ↔ C6")
   expect tab.is_visible("A closer look at the colors of 2 panes that you misplaced in window 2.")
@@ -96,7 +85,7 @@ test "each row's button deals a window for its own pair" {
     ("Coral 30° and teal 210° · 180° apart · window 1", 270),
   )
 
-  tab = map_after([six_swaps])
+  tab = open_map_after([six_swaps])
   click_both(tab, "Show all 6", in_row(text, "Try again"))
   expect saved_in(tab).current.design.first_hue == first_hue
   finish_saved(tab)
@@ -106,7 +95,7 @@ test "each row's button deals a window for its own pair" {
 }
 
 test "a wide mix-up in a fine window is tried in wide steps, and earns no credit for fine ones" {
-  tab = map_after([flawless, flawless, flawless, flawless, "B1 ↔ B12"])
+  tab = open_map_after([flawless, flawless, flawless, flawless, "B1 ↔ B12"])
   tab.click("Try again")
   expect tab.is_visible("Another try at jade 194° and teal 216°.")
   expect saved_in(tab).current.design == Design { grade: :gentle, first_hue: 144, lightness: 69 }
@@ -116,7 +105,7 @@ test "a wide mix-up in a fine window is tried in wide steps, and earns no credit
 }
 
 test "the narrowest mix-up is tried in the finest steps, at its own lightness" {
-  tab = map_after([flawless, flawless, flawless, flawless, "A2 ↔ A3"])
+  tab = open_map_after([flawless, flawless, flawless, flawless, "A2 ↔ A3"])
   tab.click("Try again")
   expect saved_in(tab).current.design == Design { grade: :hairline, first_hue: 188, lightness: 72 }
   finish_saved(tab)
@@ -125,7 +114,7 @@ test "the narrowest mix-up is tried in the finest steps, at its own lightness" {
 }
 
 test "a try can clear one mix-up and reopen another" {
-  tab = map_after(["A6 ↔ A7, A10 ↔ A11", flawless])
+  tab = open_map_after(["A6 ↔ A7, A10 ↔ A11", flawless])
   expect rows(tab)[1] == "{green_and_jade} · cleared in window 2"
   tab.click("Try again")
   expect saved_in(tab).current.design.first_hue == 150
@@ -150,7 +139,7 @@ test "a try waits for a pane that's set, and takes the place of a window that ha
   click_both(tab, slot(4), "Your map")
   expect not tab.is_visible(finish_first)
   tab.click("Try again")
-  expect tab.is_disabled("Undo") and tab.count(css("[aria-pressed=true]")) == 0
+  expect tab.is_disabled("Undo") and has_no_choice(tab)
 
   if each(false, true) { tab.reload() }
   expect tab.is_visible("Window 2 · Bold steps of 30°") and tab.is_visible(another_try)
@@ -167,22 +156,20 @@ test "a list that has nothing to try doesn't ask for the bench to be finished" {
   expect rows(tab).size == 1 and not tab.is_visible(finish_first)
 }
 
-// Two copies of the page in one tab's history share its storage, and Back can wake the older one.
 test "a try doesn't discard a pane that another copy of the page has set" {
-  tab = map_after([slip])
-  var later = saved_in(tab)
-  later.begin_next(1)
+  tab = open_map_after([slip])
+  var later = dealt_after([slip])
   later.move(number_of("A2"), :socket(number_of("A3")))
-  tab.store(:session, "session", json.encode(later), is_heard: false)
+  save_unheard(tab, later)
   tab.click("Try again")
   expect saved_in(tab) == later and tab.count(css(".slot rect")) == 29
 }
 
 test "a try brings its window into view on a phone" {
-  tab = map_after([slip])
+  tab = open_map_after([slip])
   tab.resize(375, 667)
   tab.double_click("Try again")
   picture = tab.bounding_box(css("#frame"))
   expect picture.y >= -1.0 and picture.y + picture.height <= 667.0
-  expect tab.count(css("[aria-pressed=true]")) == 0
+  expect has_no_choice(tab)
 }

@@ -1,9 +1,8 @@
-import json
 import test_tabs { css, open_tab, role, wait }
 import ../rules/frame
 import ../testing/player { click_both, labels, slot, slots, socket }
-import ../testing/sessions { flawless, played }
-import ../testing/visits { open_after, open_full_frame, open_saved }
+import ../testing/sessions { dealt_after, flawless }
+import ../testing/visits { open_after, open_full_frame, open_saved, save_unheard, store_text }
 
 with test_tabs
 
@@ -51,7 +50,7 @@ test "the notice is in view after a reload of a page that had been scrolled" {
   tab.scroll_by(css(".wheel"), 0.0, each(300.0, 1200.0))
   expect tab.bounding_box(css("main")).y < -200.0
 
-  tab.store(:session, "session", "not a session")
+  store_text(tab, "not a session")
   tab.reload()
   wait(1s)
   expect 0.0 <= tab.bounding_box(role(:alert)).y.round() < 100.0
@@ -64,16 +63,14 @@ test "there's no notice on a first visit, or for a session that can be read" {
 
 test "an open page saves over text that has gone bad, so it has no loss to tell of" {
   tab = open_after([flawless])
-  tab.store(:session, "session", "not a session", is_heard: false)
+  store_text(tab, "not a session", is_heard: false)
   tab.click("Open the next crate")
   expect tab.is_visible("Window 2 · Gentle steps of 12°") and not tab.is_visible(notice)
 }
 
 test "the notice goes if the page takes up a session that another copy of it has saved" {
   tab = open_saved("not a session")
-  var later = played([flawless])
-  later.begin_next(1)
-  tab.store(:session, "session", json.encode(later), is_heard: false)
+  save_unheard(tab, dealt_after([flawless]))
   click_both(tab, slot(1), socket("A2"))
   expect tab.is_visible("Window 2 · Gentle steps of 12°") and not tab.is_visible(notice)
 }

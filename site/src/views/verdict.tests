@@ -1,13 +1,12 @@
-import json
 import random
-import test_tabs { BrowserTab, css, open_blank_tab, open_tab }
+import test_tabs { BrowserTab, css, open_tab }
 import ../rules/design
 import ../rules/session { Session }
 import ../testing/player {
-  click_both, labels, restore, slot, slot_color, slots, socket, socket_color,
+  click_both, labels, restore, slot, slot_color, slots, socket, socket_color, verdict,
 }
 import ../testing/sessions { flawless, muddled_frame, number_of, played, six_swaps, slip }
-import ../testing/visits { open_after, open_saved }
+import ../testing/visits { open_after, open_session, open_with }
 
 with test_tabs
 
@@ -21,8 +20,7 @@ test "the sun waits for a full frame, and finds nothing wrong with a flawless on
   click_both(tab, socket("A2"), slot(1))
   expect tab.is_disabled("Let the sun in")
   click_both(tab, socket("A2"), slot(1))
-  tab.click("Let the sun in")
-  expect tab.texts(css("h2")) == ["Every pane is home"] and tab.is_focused(css("h2"))
+  expect verdict(tab) == "Every pane is home" and tab.is_focused(css("h2"))
   expect tab.count(css(".gleam")) == 36 and tab.count(css(".shadow, .arrow, .misplaced")) == 0
 
   // Undo reaches neither behind the sunlight nor back from the next window.
@@ -42,8 +40,7 @@ test "the sun shows just the misplaced panes, where they are and where they belo
     click_both(tab, socket(first), socket(second))
   }
 
-  tab.click("Let the sun in")
-  expect tab.texts(css("h2")) == ["25 of 30 found their way home"]
+  expect verdict(tab) == "25 of 30 found their way home"
   expect tab.texts(css(".mistakes li")) == ["A2 in C3", "A3 in A2", "B6 ↔ B7", "C3 in A3"]
   expect tab.attribute(css(".mistakes li:first-child .placed"), "fill") == "#f4a294ff"
   expect tab.attribute(css(".mistakes li:first-child .wanted"), "fill") == "#a86e3bff"
@@ -84,15 +81,14 @@ test "the next crate holds finer steps across the panes that were swapped" {
   expect tab.is_visible(why) and tab.count(css(".slot rect")) == 30
 
   restore(tab, design.Design { grade: :gentle, first_hue: 132, lightness: 66 })
-  tab.click("Let the sun in")
-  expect tab.texts(css("h2")) == ["Every pane is home"]
+  expect verdict(tab) == "Every pane is home"
   expect tab.texts(css(".eyebrow")) == ["Window 2 in the sun", "Next · Subtle steps of 6°"]
   expect tab.has_text(css(".next"), "Nothing was misplaced, so the steps get finer")
 }
 
 test "a double click on the sun doesn't press the button that appears under it" {
   // The more mistakes there are to list, the lower the buttons come.
-  tab = open_saved(json.encode(muddled_frame(each(0, 22, 28, 35))))
+  tab = open_session(muddled_frame(each(0, 22, 28, 35)))
   tab.double_click("Let the sun in")
   expect tab.count(css(".sunlit")) == 1
 }
@@ -116,8 +112,7 @@ test "the finest window is drawn in 36 colors, and an easier one follows it" {
 
   restore(tab, design.Design { grade: :hairline, first_hue: 168, lightness: 69 })
   click_both(tab, socket("A2"), socket("A3"))
-  tab.click("Let the sun in")
-  expect tab.texts(css("h2")) == ["28 of 30 found their way home"]
+  expect verdict(tab) == "28 of 30 found their way home"
   expect tab.texts(css(".next p")) == [
     "Next · Gentle steps of 12°",
     "Steps don't come any finer, so it's time for hues you've seen less of.",
@@ -208,11 +203,7 @@ test "the arrows follow the pointer or the focus, whichever moved last" {
 }
 
 test "a tapped pair keeps its arrows after the finger has lifted" {
-  tab = open_blank_tab()
-  tab.add_touch_screen()
-  tab.resize(375, 667)
-  tab.store(:session, "session", json.encode(played([six_swaps])))
-  tab.visit("/")
+  tab = open_with(:finger, played([six_swaps]))
   tab.tap("A5 ↔ A7")
   expect arrows(tab) == ["A5", "A7"]
   tab.tap("C5 ↔ C6")
@@ -222,7 +213,7 @@ test "a tapped pair keeps its arrows after the finger has lifted" {
 test "a phone has room for the window above any of thirty swatch pairs" {
   var sitting = muddled_frame(36)
   sitting.let_sun_in()
-  tab = open_saved(json.encode(sitting))
+  tab = open_session(sitting)
   tab.resize(375, 667)
   expect tab.count(css(".mistakes button")) == 30
   tab.click(css(".mistakes li:last-child button"))
@@ -231,7 +222,7 @@ test "a phone has room for the window above any of thirty swatch pairs" {
 }
 
 fn open_muddled(count: Int, width: Int, height: Int) -> BrowserTab {
-  tab = open_saved(json.encode(muddled_frame(count)))
+  tab = open_session(muddled_frame(count))
   tab.resize(width, height)
   tab
 }
@@ -250,8 +241,7 @@ test "the sun comes in with the score and the window both in view" {
     (36, "0 of 30 found their way home"),
   )
   tab = open_muddled(count, width, height)
-  tab.click("Let the sun in")
-  expect tab.texts(css("h2")) == [score]
+  expect verdict(tab) == score
   for part in ["h2", ".sunlit"] { expect is_wholly_in_view(tab, part, width, height) }
 }
 
