@@ -66,7 +66,7 @@ def drawn_faults(tab, device):
 
 
 def pen_faults(tab):
-    """The cases that site/src/pressing.tests tries by mouse."""
+    """The cases that site/src/moves/presses.tests tries by mouse."""
     for slip in (4, 6, 11):
         for places, first in ((at_home(), "socket-27"), (None, "slot-0")):
             bench = Bench(tab, "pen", places)

@@ -1,11 +1,9 @@
 import json
 import test_tabs { css, open_tab }
 import ./rules/glass { Shade }
-import ./testing/player {
-  click_both, hint, is_only_choice, slot, slot_color, socket, socket_color, summary,
-}
-import ./testing/sessions { dealt_after, flawless, played }
-import ./testing/visits { open_after, open_full_frame, open_saved, save_unheard }
+import ./testing/player { click_both, slot, slot_color, socket, socket_color, summary }
+import ./testing/sessions { flawless, played }
+import ./testing/visits { open_after, open_full_frame, open_saved }
 
 with test_tabs
 
@@ -14,53 +12,6 @@ test "the page opens on six anchors and a crate of thirty panes" {
   expect tab.count(css(".socket:not(.vacant)")) == 6 and tab.count(css(".slot rect")) == 30
   expect socket_color(tab, "A1") == "#f09fb8ff"
   expect socket_color(tab, "C12") == "#9f679aff"
-}
-
-test "a pane and a gap can be chosen in either order" {
-  tab = open_tab("/")
-  (first, second) = (slot_color(tab, 1), slot_color(tab, 2))
-  tab.click(slot(1))
-  expect hint(tab) == "Now choose where it goes."
-  tab.click("Spoke 2, inner ring: empty")
-  tab.click("Spoke 7, outer ring: empty")
-  expect hint(tab) == "Now choose the pane that goes there."
-  tab.click(slot(2))
-  expect socket_color(tab, "A2") == first and socket_color(tab, "C7") == second
-  expect slot_color(tab, 1) is none and slot_color(tab, 2) is none
-  expect hint(tab).starts_with("28 to set.")
-}
-
-test "panes in the frame can be swapped, replaced and put back" {
-  tab = open_tab("/")
-  (a, b, c) = (slot_color(tab, 1), slot_color(tab, 2), slot_color(tab, 3))
-  click_both(tab, slot(1), socket("A2"))
-  click_both(tab, slot(2), socket("A3"))
-  click_both(tab, socket("A2"), socket("A3"))
-  expect socket_color(tab, "A2") == b and socket_color(tab, "A3") == a
-  click_both(tab, slot(3), socket("A2"))
-  expect socket_color(tab, "A2") == c and slot_color(tab, 3) == b
-  click_both(tab, socket("A3"), slot(2))
-  expect socket_color(tab, "A3") is none and slot_color(tab, 2) == a
-}
-
-test "a change of mind moves nothing" {
-  tab = open_tab("/")
-  first = slot_color(tab, 1)
-  click_both(tab, slot(1), slot(2))
-  expect slot_color(tab, 1) == first and is_only_choice(tab, slot(2))
-  click_both(tab, slot(2), socket("A2"))
-  tab.click(socket("A3"))
-  expect socket_color(tab, "A2") is none and is_only_choice(tab, socket("A3"))
-}
-
-test "an anchor says why it won't move, and the chosen pane stays chosen" {
-  tab = open_tab("/")
-  held = slot_color(tab, 1)
-  click_both(tab, slot(1), "Spoke 1, inner ring: anchor")
-  expect hint(tab) == "That pane is riveted in. Match the others to it."
-  expect socket_color(tab, "A1") == "#f09fb8ff"
-  tab.click(socket("A2"))
-  expect socket_color(tab, "A2") == held
 }
 
 test "a reload keeps the work, but another tab has a session of its own" {
@@ -149,22 +100,6 @@ test "a session from before mix-ups could be cleared has its slip cleared" {
   expect tab.count(css("#band-bold .cleared-hue")) == 2
 }
 
-test "Undo takes back one move at a time, and Escape puts a pane down" {
-  tab = open_tab("/")
-  (first, second) = (slot_color(tab, 1), slot_color(tab, 2))
-  click_both(tab, slot(1), socket("A2"))
-  click_both(tab, slot(2), socket("A2"))
-  tab.click("Undo")
-  expect socket_color(tab, "A2") == first and slot_color(tab, 2) == second
-  tab.press("ctrl+z")
-  expect slot_color(tab, 1) == first and tab.is_disabled("Undo")
-
-  tab.click(slot(1))
-  tab.press("escape")
-  tab.click(socket("A2"))
-  expect socket_color(tab, "A2") is none
-}
-
 test "help opens and closes" {
   tab = open_tab("/")
   tab.click("Help")
@@ -199,17 +134,6 @@ test "the game goes on when the browser can't save" {
 test "random use breaks nothing" {
   set_time_limit(120s)
   open_after(["A2 ↔ A3"]).run_random_steps(60)
-}
-
-test "Undo doesn't reach into a window that another copy of the page has dealt" {
-  tab = open_tab("/")
-  click_both(tab, slot(1), socket("A2"))
-  click_both(tab, slot(2), socket("A3"))
-  save_unheard(tab, dealt_after([flawless]))
-  tab.click("Undo")
-  expect tab.texts(css(".eyebrow")) == ["Window 2 · Gentle steps of 12°"]
-  expect tab.count(css(".slot rect")) == 30
-  expect tab.is_disabled("Undo")
 }
 
 test "See your map shows the map on a short phone" {

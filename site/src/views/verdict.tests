@@ -2,9 +2,7 @@ import random
 import test_tabs { BrowserTab, css, open_tab }
 import ../rules/design
 import ../rules/session { Session }
-import ../testing/player {
-  click_both, labels, restore, slot, slot_color, slots, socket, socket_color, verdict,
-}
+import ../testing/player { click_both, labels, restore, slot, slot_color, slots, socket, socket_color, verdict }
 import ../testing/sessions { flawless, muddled_frame, number_of, played, six_swaps, slip }
 import ../testing/visits { open_after, open_session, open_with }
 

@@ -1,3 +1,4 @@
+// Where a dragged pane lands, and what ends a drag early.
 import json
 import test_tabs { BoundingBox, BrowserTab, css, open_tab, wait }
 import ../rules/session { Session }
@@ -29,15 +30,6 @@ test "a pane that's dropped on an anchor or on the wall goes back" {
   expect tab.has_text(css(".hint"), "riveted in")
   tab.drag(slot(1), css("h1"))
   expect slot_color(tab, 1) == first and tab.count(css(".carried")) == 0
-}
-
-test "an unsteady click still chooses its pane" {
-  tab = open_tab("/")
-  tab.point_at(slot(1), 20.0, 25.0)
-  tab.pointer_down()
-  tab.point_at(slot(1), 32.0, 25.0)
-  tab.pointer_up()
-  expect is_only_choice(tab, slot(1))
 }
 
 test "a finger can drag or tap, and an interrupted drag moves nothing" {

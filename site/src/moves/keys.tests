@@ -1,3 +1,4 @@
+// Moving glass with the keyboard.
 import test_tabs { css, open_tab }
 import ../testing/player { slot, slot_color, socket, socket_color }
 

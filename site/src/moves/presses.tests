@@ -1,11 +1,11 @@
-// Telling a click, a drag and a pinch apart, at the points where a hand is likely to be misread.
+// Whether one press is a click, a drag or nothing, where a hand is likely to be misread.
 import test_tabs { BrowserTab, css, wait }
-import ./testing/hand { middle_of, open_bench, press_along, toward }
-import ./testing/player {
+import ../testing/hand { middle_of, open_bench, press_along, toward }
+import ../testing/player {
   disturbed, has_no_choice, is_only_choice, slot, slot_color, socket, socket_color, verdict,
 }
-import ./testing/sessions { full_frame }
-import ./testing/visits { Device }
+import ../testing/sessions { full_frame }
+import ../testing/visits { Device }
 
 with test_tabs
 
@@ -57,17 +57,19 @@ test "a click that slips off a gap is still a click on it" {
   expect socket_color(tab, "A4") == first and slot_color(tab, 1) is none
 }
 
-test "a press at a slot's edge is a click after 6 px, and a drag after 20" {
+test "a press at a slot's edge is a click after 6 or 12 px, and a drag after 20" {
   set_time_limit(120s)
   device = each(Device.all)
   tab = open_bench(device, none)
   (first, second) = (slot_color(tab, 1), slot_color(tab, 2))
   box = tab.bounding_box(slot(1))
   (x, y) = (box.x + box.width - 2.0, box.y + box.height / 2.0)
-  press_along(tab, device, [(x, y), (x + 6.0, y)])
-  expect tab.is_disabled("Undo") and is_only_choice(tab, slot(1))
+  for pixels in [6.0, 12.0] {
+    press_along(tab, device, [(x, y), (x + pixels, y)])
+    expect tab.is_disabled("Undo") and is_only_choice(tab, slot(1))
+    tab.press("escape")
+  }
 
-  tab.press("escape")
   press_along(tab, device, [(x, y), (x + 20.0, y)])
   expect slot_color(tab, 1) == second and slot_color(tab, 2) == first and has_no_choice(tab)
 }
@@ -116,44 +118,4 @@ test "a press is nothing if it's of the right button, or the workshop is left be
 
   tab.pointer_up()
   expect has_no_choice(tab)
-}
-
-test "a pinch moves and chooses nothing, on the frame or the crate" {
-  set_time_limit(120s)
-  (is_full, delay) = each((true, 0ms), (true, 100ms), (false, 0ms))
-  tab = open_bench(:finger, if is_full { some(full_frame()) } else { none })
-  places = if is_full { [socket("B6"), socket("B2")] } else { [slot(14), slot(17)] }
-  spots = places.map(place => middle_of(tab, place))
-  for finger, (x, y) in spots {
-    tab.finger_down(css("html"), x, y, finger: finger + 1)
-    wait(delay)
-  }
-
-  for finger, spot in spots {
-    (x, y) = toward(spot, spots[1 - finger], -45.0)
-    tab.finger_move(css("html"), x, y, finger: finger + 1)
-  }
-
-  for finger in [1, 2] { tab.finger_up(finger: finger) }
-
-  expect tab.is_disabled("Undo") and has_no_choice(tab)
-  if is_full { expect verdict(tab) == "Every pane is home" }
-}
-
-test "a second finger sends a carried pane back, and the next drag works" {
-  set_time_limit(120s)
-  lifts = each([1, 2], [2, 1])
-  tab = open_bench(:finger, full_frame())
-  (c4, c5) = (middle_of(tab, socket("C4")), middle_of(tab, socket("C5")))
-  (c6, c9) = (middle_of(tab, socket("C6")), middle_of(tab, socket("C9")))
-  tab.finger_down(css("html"), c4.0, c4.1)
-  tab.finger_move(css("html"), c6.0, c6.1)
-  expect tab.count(css(".carried")) == 1
-  tab.finger_down(css("html"), c9.0, c9.1, finger: 2)
-  expect tab.count(css(".carried, .lifted, .target")) == 0
-  for finger in lifts { tab.finger_up(finger: finger) }
-
-  expect tab.is_disabled("Undo") and has_no_choice(tab)
-  press_along(tab, :finger, [c4, c5])
-  expect disturbed(tab) == "C4 C5"
 }

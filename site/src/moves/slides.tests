@@ -1,9 +1,9 @@
 // The switch, "Slide panes along", and the moves that it changes.
 import test_tabs { BrowserTab, css, open_tab }
-import ./testing/player {
+import ../testing/player {
   click_both, disturbed, held, hint, name_of, slot, slot_color, socket, verdict,
 }
-import ./testing/visits { open_full_frame }
+import ../testing/visits { open_full_frame }
 
 with test_tabs
 

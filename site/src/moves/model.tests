@@ -1,11 +1,13 @@
+// Long runs that mix the ways of moving glass, compared with a plain list.
 import random
 import test_tabs { BrowserTab, open_tab }
-import ./testing/player { click_both, labels, slot, slot_color, slots, socket, socket_color }
-import ./testing/visits { open_full_frame }
+import ../testing/player { click_both, labels, slot, slot_color, slots, socket, socket_color }
+import ../testing/visits { open_full_frame }
 
 with test_tabs
 
 // The model numbers the 36 sockets, and then the 30 slots. Using few makes the moves overlap.
+// These are A2, B3, C11, and slots 1, 2 and 30.
 const scattered = [1, 14, 34, 36, 37, 65]
 
 // B2 to B7, without the anchor at B4, and one slot.
