@@ -13,6 +13,20 @@ The page is written in Stet, whose pages are experimental. It has been tried onl
 
 In site/src, rules/ has the rules, workshop.stet has the state, and views/ has the screens.
 
+A test goes in the file for its subject. These are in site/src too, apart from the last.
+
+| A test of | Goes in |
+|-|-|
+| a rule | rules/, beside the rule |
+| moving glass | moves/, which has clicks, drags, keys, slides, pinches and undo. presses.tests tells a click from a drag, and model.tests mixes the moves |
+| what a screen says | views/, beside the view |
+| what fits on a screen, or scrolls into view | layout.tests |
+| a reload, or an old or unreadable session | saving.tests |
+| the page as a whole | app.tests |
+| the screen's pixels, a pen or zooming | a script in test/, at the project's top |
+
+The page tests share the helpers in testing/. They name places as the page does, as in `socket("A4")`, `slot(1)` and the swaps `"A4 ↔ A5, C8 ↔ C9"`.
+
 ## Limits
 
 - A reload keeps the glass where it is, but empties Undo.

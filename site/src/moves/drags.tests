@@ -3,10 +3,7 @@ import json
 import test_tabs { BoundingBox, BrowserTab, css, open_tab, wait }
 import ../rules/session { Session }
 import ../testing/hand { middle_of }
-import ../testing/player {
-  click_both, has_no_choice, is_only_choice, is_only_target, slot, slot_color, slots, socket,
-  socket_color, verdict,
-}
+import ../testing/player { click_both, has_no_choice, is_only_choice, is_only_target, slot, slot_color, slots, socket, socket_color, verdict }
 import ../testing/visits { open_full_frame, open_with, store_text }
 
 with test_tabs

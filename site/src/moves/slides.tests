@@ -1,8 +1,6 @@
 // The switch, "Slide panes along", and the moves that it changes.
 import test_tabs { BrowserTab, css, open_tab }
-import ../testing/player {
-  click_both, disturbed, held, hint, name_of, slot, slot_color, socket, verdict,
-}
+import ../testing/player { click_both, disturbed, held, hint, name_of, slot, slot_color, socket, verdict }
 import ../testing/visits { open_full_frame }
 
 with test_tabs
@@ -136,28 +134,4 @@ test "only a full frame's line under the crate follows the switch" {
   tab.click(switch)
   click_both(tab, socket("A5"), slot(1))
   expect hint(tab) == "1 to set. Drag, or pick a pane and a place."
-}
-
-test "help explains the switch" {
-  tab = open_tab("/")
-  tab.click("Help")
-  expect tab.has_text(
-    css("dialog"),
-    "With “{switch}” on, a pane that you put on another of its ring",
-  )
-}
-
-test "on a phone the switch comes last, so it pushes nothing off the first screen" {
-  tab = open_tab("/")
-  tab.resize(375, 667)
-  top = tab.bounding_box(css(".sliding")).y
-  for box in tab.bounding_boxes(css("#frame, .crate, .actions, .panel h2, .panel p")) {
-    expect box.y + box.height <= top
-  }
-}
-
-test "on a short laptop the switch is in view, along with the whole frame" {
-  tab = open_tab("/")
-  tab.resize(1280, 640)
-  for box in tab.bounding_boxes(css("#frame, .sliding")) { expect box.y + box.height <= 640.0 }
 }

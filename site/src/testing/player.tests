@@ -89,3 +89,11 @@ fn only_text(tab: BrowserTab, selector: Str) -> Text {
 pub fn figures(tab: BrowserTab, title: Str) -> Text? {
   tab.texts(css("tbody tr")).first_where(text => text.starts_with(title))
 }
+
+// The selector of a pane's glass, label or arrow in the sunlit window.
+pub fn id_of(part: Str, label: Str) -> Text { "#{part}-{number_of(label)}" }
+
+// The labels of the panes that have an arrow.
+pub fn arrows(tab: BrowserTab) -> List<Text> {
+  labels.filter(it => tab.count(css(id_of("arrow", it))) == 1)
+}

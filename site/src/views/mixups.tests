@@ -164,12 +164,3 @@ test "a try doesn't discard a pane that another copy of the page has set" {
   tab.click("Try again")
   expect saved_in(tab) == later and tab.count(css(".slot rect")) == 29
 }
-
-test "a try brings its window into view on a phone" {
-  tab = open_map_after([slip])
-  tab.resize(375, 667)
-  tab.double_click("Try again")
-  picture = tab.bounding_box(css("#frame"))
-  expect picture.y >= -1.0 and picture.y + picture.height <= 667.0
-  expect has_no_choice(tab)
-}

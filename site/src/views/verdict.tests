@@ -1,15 +1,14 @@
-import random
-import test_tabs { BrowserTab, css, open_tab }
+import test_tabs { css, open_tab }
 import ../rules/design
 import ../rules/session { Session }
-import ../testing/player { click_both, labels, restore, slot, slot_color, slots, socket, socket_color, verdict }
-import ../testing/sessions { flawless, muddled_frame, number_of, played, six_swaps, slip }
+import ../testing/player {
+  arrows, click_both, id_of, labels, restore, slot, slot_color, slots, socket, socket_color,
+  verdict,
+}
+import ../testing/sessions { flawless, muddled_frame, played, six_swaps, slip }
 import ../testing/visits { open_after, open_session, open_with }
 
 with test_tabs
-
-// The selector of a pane's glass, label or arrow in the sunlit window.
-fn id_of(part: Str, label: Str) -> Text { "#{part}-{number_of(label)}" }
 
 test "the sun waits for a full frame, and finds nothing wrong with a flawless one" {
   set_time_limit(120s)
@@ -166,11 +165,6 @@ test "the sun says how many mix-ups a window cleared, if it cleared any" {
 
 const how_to_trace = "Point at, tap or focus a pair to see just its arrows."
 
-// The labels of the panes that have an arrow.
-fn arrows(tab: BrowserTab) -> List<Text> {
-  labels.filter(it => tab.count(css(id_of("arrow", it))) == 1)
-}
-
 test "six misplaced panes have all their arrows, and seven have only those that are asked for" {
   six = open_after(["A2 ↔ A8, A3 ↔ A4, A5 ↔ A7"])
   expect arrows(six).size == 6 and not six.is_visible(how_to_trace)
@@ -206,57 +200,4 @@ test "a tapped pair keeps its arrows after the finger has lifted" {
   expect arrows(tab) == ["A5", "A7"]
   tab.tap("C5 ↔ C6")
   expect arrows(tab) == ["C5", "C6"]
-}
-
-test "a phone has room for the window above any of thirty swatch pairs" {
-  var sitting = muddled_frame(36)
-  sitting.let_sun_in()
-  tab = open_session(sitting)
-  tab.resize(375, 667)
-  expect tab.count(css(".mistakes button")) == 30
-  tab.click(css(".mistakes li:last-child button"))
-  expect arrows(tab) == ["C11"] and tab.bounding_box(css(".sunlit")).y >= 0.0
-  expect not tab.overflows_horizontally(css(".panel"))
-}
-
-fn open_muddled(count: Int, width: Int, height: Int) -> BrowserTab {
-  tab = open_session(muddled_frame(count))
-  tab.resize(width, height)
-  tab
-}
-
-fn is_wholly_in_view(tab: BrowserTab, part: Str, width: Int, height: Int) -> Bool {
-  box = tab.bounding_box(css(part))
-  0.0 <= box.x <= F64(width) - box.width and 0.0 <= box.y <= F64(height) - box.height
-}
-
-test "the sun comes in with the score and the window both in view" {
-  set_time_limit(120s)
-  (width, height) = each((844, 390), (932, 430), (667, 375), (375, 667), (1280, 600), (1280, 800))
-  (count, score) = each(
-    (0, "Every pane is home"),
-    (3, "28 of 30 found their way home"),
-    (36, "0 of 30 found their way home"),
-  )
-  tab = open_muddled(count, width, height)
-  expect verdict(tab) == score
-  for part in ["h2", ".sunlit"] { expect is_wholly_in_view(tab, part, width, height) }
-}
-
-test "the score and the window are in view on any screen, however far it had been scrolled" {
-  set_time_limit(120s)
-  var rng = random.new(each(0..24))
-  (width, height) = (320 + rng.below(1100), 260 + rng.below(480))
-  tab = open_muddled(rng.below(37), width, height)
-  tab.focus("Let the sun in")
-  tab.scroll_by("Let the sun in", 0.0, F64(rng.below(1200) - 600))
-  tab.press("enter")
-  for part in ["h2", ".sunlit"] { expect is_wholly_in_view(tab, part, width, height) }
-}
-
-test "on a phone on its side, the window stays whole beside the last of thirty swatch pairs" {
-  tab = open_muddled(36, 844, 390)
-  tab.click("Let the sun in")
-  tab.click(css(".mistakes li:last-child button"))
-  expect arrows(tab) == ["C11"] and is_wholly_in_view(tab, ".sunlit", 844, 390)
 }
