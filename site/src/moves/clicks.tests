@@ -1,6 +1,8 @@
 // What a click on one place and then on another does.
 import test_tabs { open_tab }
-import ../testing/player { click_both, hint, is_only_choice, slot, slot_color, socket, socket_color }
+import ../testing/player {
+  click_both, hint, is_only_choice, slot, slot_color, socket, socket_color,
+}
 
 with test_tabs
 

@@ -3,7 +3,11 @@ import json
 import test_tabs { BoundingBox, BrowserTab, css, open_tab, wait }
 import ../rules/session { Session }
 import ../testing/hand { middle_of }
-import ../testing/player { click_both, has_no_choice, is_only_choice, is_only_target, slot, slot_color, slots, socket, socket_color, verdict }
+import ../testing/player {
+  click_both, disturbed, has_no_choice, held, is_only_choice, is_only_target, slot, slot_color,
+  slots, socket, socket_color, verdict,
+}
+import ../testing/sessions { full_frame }
 import ../testing/visits { open_full_frame, open_with, store_text }
 
 with test_tabs
@@ -18,6 +22,13 @@ test "a pane can be dragged to the frame, across it and back to the crate" {
   tab.drag(socket("C8"), slot(30))
   expect slot_color(tab, 30) == first and socket_color(tab, "C8") == last
   expect has_no_choice(tab)
+}
+
+test "a drag moves the pane that was pressed, and puts down one that was chosen" {
+  tab = open_with(:mouse, full_frame())
+  tab.click(socket("C2"))
+  tab.drag(socket("C6"), socket("C7"))
+  expect held(tab, "C6", "C7") == "C7 C6" and disturbed(tab) == "C6 C7" and has_no_choice(tab)
 }
 
 test "a pane that's dropped on an anchor or on the wall goes back" {

@@ -1,7 +1,9 @@
 // Whether one press is a click, a drag or nothing, where a hand is likely to be misread.
 import test_tabs { BrowserTab, css, wait }
 import ../testing/hand { middle_of, open_bench, press_along, toward }
-import ../testing/player { disturbed, has_no_choice, is_only_choice, slot, slot_color, socket, socket_color, verdict }
+import ../testing/player {
+  disturbed, has_no_choice, is_only_choice, slot, slot_color, socket, socket_color, verdict,
+}
 import ../testing/sessions { full_frame }
 import ../testing/visits { Device }
 

@@ -1,6 +1,8 @@
 // The switch, "Slide panes along", and the moves that it changes.
 import test_tabs { BrowserTab, css, open_tab }
-import ../testing/player { click_both, disturbed, held, hint, name_of, slot, slot_color, socket, verdict }
+import ../testing/player {
+  click_both, disturbed, held, hint, name_of, slot, slot_color, socket, verdict,
+}
 import ../testing/visits { open_full_frame }
 
 with test_tabs

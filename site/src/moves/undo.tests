@@ -1,8 +1,11 @@
 // How far back Undo reaches.
 import test_tabs { css, open_tab }
-import ../testing/player { click_both, slot, slot_color, socket, socket_color }
-import ../testing/sessions { dealt_after, flawless }
-import ../testing/visits { save_unheard }
+import ../testing/player {
+  click_both, disturbed, has_no_choice, hint, is_only_choice, slot, slot_color, socket,
+  socket_color,
+}
+import ../testing/sessions { dealt_after, flawless, full_frame }
+import ../testing/visits { open_with, save_unheard }
 
 with test_tabs
 
@@ -31,4 +34,18 @@ test "Undo doesn't reach into a window that another copy of the page has dealt" 
   expect tab.texts(css(".eyebrow")) == ["Window 2 · Gentle steps of 12°"]
   expect tab.count(css(".slot rect")) == 30
   expect tab.is_disabled("Undo")
+}
+
+test "Ctrl+Z does nothing on the map, and in the workshop it also puts a chosen pane down" {
+  tab = open_with(:mouse, full_frame())
+  for label in ["A2", "A3", "C5"] { tab.click(socket(label)) }
+
+  tab.click("Your map")
+  tab.press("ctrl+z")
+  tab.click("Workshop")
+  expect disturbed(tab) == "A2 A3" and is_only_choice(tab, socket("C5"))
+  expect hint(tab) == "Now choose where it goes."
+
+  tab.press("ctrl+z")
+  expect disturbed(tab) == "" and has_no_choice(tab)
 }

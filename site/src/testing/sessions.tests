@@ -58,3 +58,8 @@ pub fn dealt_after(windows: [Text]) -> Session {
   sitting.begin_next(windows.size)
   sitting
 }
+
+// The step and the first hue of each window that a session has finished.
+pub fn arcs(sitting: Session) -> List<(Int, Int)> {
+  sitting.finished.map(it => (it.design.grade.hue_step, Int(it.design.first_hue)))
+}

@@ -2,8 +2,8 @@ import test_tabs { BrowserTab, css, open_tab }
 import ../rules/chart
 import ../rules/family { Family }
 import ../testing/player { click_both, figures, has_no_choice, slot, socket, summary }
-import ../testing/sessions { flawless, played, slip }
-import ../testing/visits { open_after, open_full_frame, open_map_after }
+import ../testing/sessions { arcs, flawless, played, slip }
+import ../testing/visits { open_after, open_full_frame, open_map_after, open_with }
 
 with test_tabs
 
@@ -119,6 +119,17 @@ test "the summary names the families that have its finest steps, unless that's a
     tab = open_map_after(windows)
     expect summary(tab) == "You have put every hue in order so far{ending}"
   }
+}
+
+test "two windows of one grade can between them earn its steps for every hue" {
+  sitting = played(["A3 ↔ C3, A4 ↔ C4, A9 ↔ C9, A10 ↔ C10", flawless, flawless])
+  expect arcs(sitting) == [(30, 0), (12, 12), (12, 192)]
+
+  tab = open_with(:mouse, sitting)
+  tab.click("Your map")
+  expect summary(tab)
+    == "You have put every hue in order so far, in steps as fine as 12°. "
+      + "8 panes had the right hue in the wrong ring."
 }
 
 // Windows with no mistake of hue. A pane in the wrong ring makes the next one a follow-up, which

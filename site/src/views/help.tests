@@ -1,4 +1,5 @@
 import test_tabs { css, open_tab }
+import ../testing/visits { open_with }
 
 with test_tabs
 
@@ -8,6 +9,13 @@ test "help opens and closes" {
   expect tab.has_text(css("dialog"), "Undo a move")
   tab.click("Back to the glass")
   expect tab.count(css("dialog")) == 0
+}
+
+test "the question mark opens help on a first visit" {
+  tab = open_with(:mouse, none)
+  expect not tab.is_visible("How to restore a window")
+  tab.press("?")
+  expect tab.texts(css("dialog h2")) == ["How to restore a window"]
 }
 
 test "help explains the switch" {

@@ -1,8 +1,12 @@
 import test_tabs { BrowserTab, css, in_row }
 import ../rules/design { Design }
-import ../testing/player { click_both, figures, has_no_choice, restore, slot, socket }
-import ../testing/sessions { dealt_after, flawless, number_of, six_swaps, slip }
-import ../testing/visits { finish_saved, open_after, open_map_after, save_unheard, saved_in }
+import ../testing/player {
+  click_both, figures, has_no_choice, restore, slot, slot_color, socket, summary, verdict,
+}
+import ../testing/sessions { dealt_after, flawless, full_frame, number_of, played, six_swaps, slip }
+import ../testing/visits {
+  finish_saved, open_after, open_map_after, open_with, save_unheard, saved_in,
+}
 
 with test_tabs
 
@@ -48,6 +52,22 @@ test "five rows show, widest first, until the rest are asked for" {
   expect tab.count(css(".more")) == 0 and tab.is_focused(css(".mixups li:last-child"))
   five_swaps = "A2 ↔ A8, A3 ↔ A4, A5 ↔ A7, A10 ↔ A11, B1 ↔ B12"
   expect open_map_after([five_swaps]).count(css(".more")) == 0
+}
+
+test "a stray slide makes seven mix-ups, and the list is back to five rows when the map reopens" {
+  tab = open_with(:mouse, full_frame())
+  tab.click("Slide panes along")
+  click_both(tab, socket("A2"), socket("A8"))
+  expect verdict(tab) == "23 of 30 found their way home"
+
+  tab.click("See your map")
+  expect summary(tab) == "Your widest open mix-up is between hues 180° apart, in coral."
+  expect rows(tab).size == 5
+  tab.click("Show all 7")
+  expect rows(tab).size == 7
+
+  click_both(tab, "Workshop", "Your map")
+  expect rows(tab).size == 5 and tab.is_visible("Show all 7")
 }
 
 const another_try = "Another try at green 150° and jade 180°."
@@ -146,6 +166,20 @@ test "a try waits for a pane that's set, and takes the place of a window that ha
   expect saved_in(tab).current.design.first_hue == 30 and tab.count(css(".slot rect")) == 30
   tab.click("Your map")
   expect tab.is_visible("1 window · 28 of 30 panes home")
+}
+
+test "a try takes the place of a crate that has been sorted, without asking" {
+  tab = open_with(:mouse, played([slip]))
+  tab.click("Open the next crate")
+  first = slot_color(tab, 1)
+  tab.drag(slot(1), slot(2))
+  expect slot_color(tab, 2) == first and tab.is_enabled("Undo")
+
+  tab.click("Your map")
+  expect tab.is_enabled("Try again")
+  tab.click("Try again")
+  expect tab.count(css("dialog")) == 0 and tab.is_visible("Window 2 · Bold steps of 30°")
+  expect tab.count(css(".slot rect")) == 30 and tab.is_disabled("Undo")
 }
 
 test "a list that has nothing to try doesn't ask for the bench to be finished" {

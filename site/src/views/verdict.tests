@@ -1,11 +1,10 @@
 import test_tabs { css, open_tab }
 import ../rules/design
-import ../rules/session { Session }
 import ../testing/player {
   arrows, click_both, id_of, labels, restore, slot, slot_color, slots, socket, socket_color,
   verdict,
 }
-import ../testing/sessions { flawless, muddled_frame, played, six_swaps, slip }
+import ../testing/sessions { arcs, flawless, muddled_frame, played, six_swaps, slip }
 import ../testing/visits { open_after, open_session, open_with }
 
 with test_tabs
@@ -61,6 +60,16 @@ test "the sun shows just the misplaced panes, where they are and where they belo
   expect tab.attribute(css(id_of("lit", "C3")), "fill") == "#a86e3bff"
     and tab.count(css(".shadow")) == 0
   expect tab.texts(css("h2")) == ["25 of 30 found their way home"]
+}
+
+test "the window is shown as the player set it again after a look at the map" {
+  switch = "Show it as it was made"
+  tab = open_with(:mouse, played(["A2 ↔ A3"]))
+  tab.click(switch)
+  expect tab.is_checked(switch) and tab.count(css(".shadow")) == 0
+
+  click_both(tab, "Your map", "Workshop")
+  expect not tab.is_checked(switch) and tab.count(css(".shadow")) == 2
 }
 
 test "the next crate holds finer steps across the panes that were swapped" {
@@ -126,11 +135,6 @@ test "mistakes that had to wait are put down to their own window" {
 
 // These confuse 30° with 60°, 120° with 150°, 270° with 300°, and 300° with 330°.
 const four_swaps = "A2 ↔ A3, A5 ↔ A6, A10 ↔ A11, B11 ↔ B12"
-
-// The step and the first hue of each window that a session has finished.
-fn arcs(sitting: Session) -> List<(Int, Int)> {
-  sitting.finished.map(it => (it.design.grade.hue_step, Int(it.design.first_hue)))
-}
 
 test "a pair of confused hues isn't split between two follow-ups" {
   expect arcs(played([four_swaps, flawless, flawless])) == [(30, 0), (12, 240), (12, 24)]
