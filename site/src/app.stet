@@ -3,9 +3,9 @@ import icons { Icon }
 import widgets/dialog
 import widgets/shortcuts
 import widgets/tabs
-import ./views/carrying
 import ./views/findings { Findings }
 import ./views/help { Help }
+import ./views/pointer
 import ./views/sorting { Sorting }
 import ./views/verdict { Verdict }
 import ./workshop
@@ -35,9 +35,9 @@ var shows_help = false
 fn run_shortcut(event: KeyEvent) {
   shortcut = @listener.press(event, help.commands) else return
   match shortcut {
-    :undo => if @room == :bench and carrying.origin is none { workshop.undo_move() }
+    :undo => if @room == :bench and pointer.origin is none { workshop.undo_move() }
     :let_go => {
-      carrying.cancel()
+      pointer.cancel()
       workshop.let_go()
     }
     :help => @shows_help = true

@@ -3,8 +3,8 @@
 import ../rules/board { Place, Slot }
 import ../rules/frame { Socket }
 import ../workshop
-import ./carrying
 import ./keys
+import ./pointer
 import ./stonework { Stonework }
 import ./tracery
 
@@ -33,9 +33,9 @@ view FrameSocket(socket: Socket) {
     aria-label={describe(@place)}
     aria-pressed={workshop.chosen == @place}
     class.anchor={@place.is_fixed()}
-    class.lifted={carrying.origin == @place}
-    class.target={carrying.target == @place}
-    on.click={carrying.click(@place, event)}
+    class.lifted={pointer.origin == @place}
+    class.target={pointer.target == @place}
+    on.click={pointer.click(@place, event)}
     on.focus={keys.remember_socket(socket)}
     on.keydown={keys.press_on_socket(socket, event)}
   />
@@ -61,9 +61,9 @@ view CrateSlot(slot: Slot) {
     tabindex={if keys.slot_stop == slot { 0 } else { -1 }}
     aria-label={describe(@place)}
     aria-pressed={workshop.chosen == @place}
-    class.lifted={carrying.origin == @place}
-    class.target={carrying.target == @place}
-    on.click={carrying.click(@place, event)}
+    class.lifted={pointer.origin == @place}
+    class.target={pointer.target == @place}
+    on.click={pointer.click(@place, event)}
     on.focus={keys.remember_slot(slot)}
     on.keydown={keys.press_on_slot(slot, event)}
   >

@@ -2,7 +2,8 @@
 import icons { Icon }
 import ../workshop
 import ./bench { Crate, Frame }
-import ./carrying { Carrying }
+import ./carried { CarriedPane }
+import ./pointer
 import ./wording
 
 // A reload brings back the page's old scroll, which can be far below the notice.
@@ -57,7 +58,8 @@ pub view Sorting() {
         </label>
       </div>
     </section>
-    <Carrying/>
+    <pointer.Listener/>
+    <CarriedPane/>
   </div>
 }
 
