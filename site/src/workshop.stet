@@ -41,8 +41,9 @@ fn new_seed() -> Int { Random.below(1_000_000_000) }
 
 pub fn set_may_slide(is_on: Bool) { @may_slide = is_on }
 
-// A click on one place chooses it, and a click on a second makes the move between the two.
-pub fn touch(place: Place) {
+// The player chooses a place by a click, a tap or a key. Choosing a second makes the move between
+// the two.
+pub fn choose(place: Place) {
   if place.is_fixed() {
     @met_anchor = true
   } else if @chosen == place {

@@ -4,16 +4,17 @@ import ./board { Place }
 // A click may wander this many pixels from where it began.
 pub const click_slack = 12.0
 
-pub data Point { x: F64, y: F64 }
+// This is in the page's pixels, from the top left of the browser's window.
+pub data PixelPoint { x: F64, y: F64 }
 
-pub fn Point.distance_to(self, other: Point) -> F64 { (other.x - @x).hypot(other.y - @y) }
+pub fn PixelPoint.distance_to(self, other: PixelPoint) -> F64 { (other.x - @x).hypot(other.y - @y) }
 
 // How a press began: the place that it chooses if it's a click, and the one whose pane it lifts if
 // it's a drag. `zoom` is how many pixels of the screen there are to one of the page.
-pub data Press { pointer: Int, start: Point, zoom: F64 = 1.0, chooses: Place?, lifts: Place? }
+pub data Press { pointer: Int, start: PixelPoint, zoom: F64 = 1.0, chooses: Place?, lifts: Place? }
 
 // A browser rounds its positions, so a wander of just the slack can measure a hair more.
-fn Press.is_far_from(self, point: Point) -> Bool {
+fn Press.is_far_from(self, point: PixelPoint) -> Bool {
   @start.distance_to(point) * @zoom > click_slack + 0.001
 }
 
@@ -23,11 +24,11 @@ pub type Gesture = click(Place) | drag(Place) | nothing
 pub type Hand {
   press: Press? = none,
   has_strayed: Bool = false,
-  trail: ProofOnly<List<Point>> = proof_only([]),
+  trail: ProofOnly<List<PixelPoint>> = proof_only([]),
 }
   claim if @press is some(press) { @has_strayed == not stays_near(press, @trail) }
 
-spec fn stays_near(press: Press, points: [Point]) -> Bool {
+spec fn stays_near(press: Press, points: [PixelPoint]) -> Bool {
   every point in points { not press.is_far_from(point) }
 }
 
@@ -52,7 +53,7 @@ pub fn Hand.begin(edit self, press: Press) {
   self = Hand { press }
 }
 
-pub fn Hand.follow(edit self, pointer: Int, to: Point) {
+pub fn Hand.follow(edit self, pointer: Int, to: PixelPoint) {
   claim identical(@press, old @press)
   claim identical(@trail, if @is_following(pointer) { old @trail + [to] } else { old @trail })
 
@@ -62,7 +63,7 @@ pub fn Hand.follow(edit self, pointer: Int, to: Point) {
   }
 }
 
-pub fn Hand.release(edit self, pointer: Int, at: Point) -> Gesture {
+pub fn Hand.release(edit self, pointer: Int, at: PixelPoint) -> Gesture {
   // Where a press ends has no say in which place it's about.
   claim if old @press is some(press) and press.pointer == pointer {
     every place: Place {

@@ -2,14 +2,14 @@ const pane = Place.socket(3)
 
 const on_pane = Press {
   pointer: 1,
-  start: Point { x: 100.0, y: 200.0 },
+  start: PixelPoint { x: 100.0, y: 200.0 },
   chooses: pane,
   lifts: pane,
 }
 
 // The path is in whole pixels from the start, and the press ends at its last point.
 fn gesture_of(press: Press, path: [(Int, Int)]) -> Gesture {
-  points = path.map(((x, y)) => Point { x: press.start.x + F64(x), y: press.start.y + F64(y) })
+  points = path.map(((x, y)) => PixelPoint { x: press.start.x + F64(x), y: press.start.y + F64(y) })
   var hand = Hand()
   hand.begin(press)
   for point in points[..points.size - 1] { hand.follow(press.pointer, point) }

@@ -75,16 +75,16 @@ pub fn Rose.is_swap(self, mistake: Mistake) -> Bool {
 pub fn Rose.swatch_pairs(self) -> List<Mistake> {
   claim every shown in result { @mistakes().has(shown) }
   claim every mistake in @mistakes() {
-    any shown in result { is_same_pair(shown, mistake) }
+    any shown in result { are_of_same_panes(shown, mistake) }
   }
 
   claim every later in 0..result.size {
-    every earlier in 0..later { not is_same_pair(result[earlier], result[later]) }
+    every earlier in 0..later { not are_of_same_panes(result[earlier], result[later]) }
   }
 
   @mistakes().filter(mistake => mistake.pane < mistake.socket or not @is_swap(mistake))
 }
 
-spec fn is_same_pair(a: Mistake, b: Mistake) -> Bool {
+spec fn are_of_same_panes(a: Mistake, b: Mistake) -> Bool {
   (a.pane, a.socket) == (b.pane, b.socket) or (a.pane, a.socket) == (b.socket, b.pane)
 }

@@ -37,7 +37,7 @@ view FrameSocket(socket: Socket) {
     class.target={pointer.target == @place}
     on.click={pointer.click(@place, event)}
     on.focus={keys.remember_socket(socket)}
-    on.keydown={keys.press_on_socket(socket, event)}
+    on.keydown={keys.handle_socket_key(socket, event)}
   />
   if @place.is_fixed() {
     center = tracery.center_of(socket)
@@ -65,7 +65,7 @@ view CrateSlot(slot: Slot) {
     class.target={pointer.target == @place}
     on.click={pointer.click(@place, event)}
     on.focus={keys.remember_slot(slot)}
-    on.keydown={keys.press_on_slot(slot, event)}
+    on.keydown={keys.handle_slot_key(slot, event)}
   >
     if workshop.rose.color_at(@place) is some(color) {
       <svg aria-hidden="true"><rect width="100%" height="100%" fill={color}/></svg>

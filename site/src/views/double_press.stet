@@ -1,7 +1,7 @@
 // The first half of a double press on a button can put glass where that button was, and the second
 // half mustn't choose it. Stet's own guard only covers clicks, and glass acts on the release.
 import browser
-import ../rules/gesture { Point }
+import ../rules/gesture { PixelPoint }
 import ./places
 
 // The two halves come within this time, and a finger's within this many pixels.
@@ -9,7 +9,7 @@ const double_press_time = 500ms
 const double_tap_slack = 32.0
 
 // Where a button was clicked, for as long as that could be the first half of a double press.
-var first_half: Point? = none
+var first_half: PixelPoint? = none
 
 task watch_buttons {
   window.on_click(event => {
@@ -18,7 +18,7 @@ task watch_buttons {
   }, capture: true)
 }
 
-action remember_first_half(at: Point) {
+action remember_first_half(at: PixelPoint) {
   restart if running
 
   @first_half = at

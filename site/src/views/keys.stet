@@ -11,7 +11,7 @@ pub fn remember_socket(socket: Socket) { @socket_stop = socket }
 
 pub fn remember_slot(slot: Slot) { @slot_stop = slot }
 
-pub fn press_on_socket(socket: Socket, event: KeyEvent) {
+pub fn handle_socket_key(socket: Socket, event: KeyEvent) {
   if event.alt or event.ctrl or event.meta { return }
   (ring, spoke) = (frame.ring(socket), frame.spoke(socket))
   match event.key {
@@ -19,7 +19,7 @@ pub fn press_on_socket(socket: Socket, event: KeyEvent) {
     "ArrowLeft" => focus_socket(ring, spoke - 1)
     "ArrowUp" => focus_socket(ring + 1, spoke)
     "ArrowDown" => focus_socket(ring - 1, spoke)
-    "Enter" | " " => if not event.repeat { workshop.touch(:socket(socket)) }
+    "Enter" | " " => if not event.repeat { workshop.choose(:socket(socket)) }
     else => return
   }
 
@@ -32,7 +32,7 @@ fn focus_socket(ring: Int, spoke: Int) {
   Window.focus("socket-{socket}")
 }
 
-pub fn press_on_slot(slot: Slot, event: KeyEvent) {
+pub fn handle_slot_key(slot: Slot, event: KeyEvent) {
   if event.alt or event.ctrl or event.meta { return }
 
   // bench.css lays the crate out in this many columns.

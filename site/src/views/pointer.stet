@@ -2,13 +2,13 @@
 // Nothing happens until the release, so an interrupted press has nothing to undo.
 import browser
 import ../rules/board { Place }
-import ../rules/gesture { Hand, Point, Press }
+import ../rules/gesture { Hand, PixelPoint, Press }
 import ../workshop
 import ./double_press
 import ./places
 
 var hand = Hand()
-pub var held_at = Point { x: 0.0, y: 0.0 }
+pub var held_at = PixelPoint { x: 0.0, y: 0.0 }
 var aimed_at: Place? = none
 
 // Where the pane was lifted from, and where it would land.
@@ -51,7 +51,7 @@ pub view Listener() {
 
 // A key or a screen reader clicks without a press. A pointer's click was settled at its release.
 pub fn click(place: Place, event: PointerEvent) {
-  if event.click_count == 0 { workshop.touch(place) }
+  if event.click_count == 0 { workshop.choose(place) }
 }
 
 pub fn cancel() { @hand.cancel() }
@@ -103,7 +103,7 @@ fn aim() { @aimed_at = places.landing_at(@held_at) }
 fn release(event: browser.PointerEvent) {
   end = places.point_of(event)
   match @hand.release(event.pointer_id, end) {
-    :click(place) => workshop.touch(place)
+    :click(place) => workshop.choose(place)
     :drag(from) => if places.landing_at(end) is some(to) and from != to {
       workshop.make_move(from, to)
     }

@@ -13,8 +13,9 @@ pub fn is_tangled(judged: Rose) -> Bool { judged.mistakes().size > most_arrows }
 // A swap has two arrows, and any other swatch pair has one.
 fn arrows(shown: Rose, traced: Mistake?) -> List<Mistake> {
   if not is_tangled(shown) { return shown.mistakes() }
-  pair = traced else return []
-  shown.mistakes().filter(it => it == pair or (it.pane, it.socket) == (pair.socket, pair.pane))
+  mistake = traced else return []
+  reversed = (mistake.socket, mistake.pane)
+  shown.mistakes().filter(it => it == mistake or (it.pane, it.socket) == reversed)
 }
 
 pub view SunlitRose(shown: Rose, traced: Mistake?) {
@@ -90,7 +91,7 @@ view Label(shown: Rose, socket: Socket) {
     id="label-{socket}"
     class="label"
     class.misplaced={pane != socket}
-    transform="translate({tracery.center_of(socket).pair()})"
+    transform="translate({tracery.center_of(socket).coordinates()})"
   >
     if pane != socket { <rect x="-27" y="-17" width="54" height="34" rx="5"/> }
     <text>{frame.label(pane)}</text>

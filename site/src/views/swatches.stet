@@ -10,10 +10,10 @@ pub view SwatchPairs(judged: Rose) {
   </ul>
 }
 
-// The pair that's under the pointer, and the one that was tapped or has the focus.
+// The mistake whose swatches are under the pointer, and the one that was tapped or has the focus.
 pub data Attention { pointed_at: Mistake? = none, held: Mistake? = none }
 
-pub fn Attention.pair(self) -> Mistake? {
+pub fn Attention.mistake(self) -> Mistake? {
   if @pointed_at is none { @held } else { @pointed_at }
 }
 
@@ -25,7 +25,7 @@ pub view SwatchButtons(judged: Rose, edit attention: Attention) {
       <li>
         <button
           class="plain"
-          class.traced={@attention.pair() == mistake}
+          class.traced={@attention.mistake() == mistake}
           on.pointerenter={@attention.pointed_at = mistake}
           on.pointerleave={@attention.pointed_at = none}
           on.click={@attention = Attention { held: mistake }}

@@ -12,19 +12,20 @@ pub const roundel_radius = 92.0
 // Half the thickness of the stone between two spokes.
 const half_mullion = 7.0
 
-pub data Point { x: F64, y: F64 }
+// This is in the drawing's own units, whatever size it's shown at.
+pub data DrawingPoint { x: F64, y: F64 }
 
-pub fn polar(distance: F64, angle: F64) -> Point {
-  Point { x: distance * angle.to_radians().sin(), y: -distance * angle.to_radians().cos() }
+pub fn polar(distance: F64, angle: F64) -> DrawingPoint {
+  DrawingPoint { x: distance * angle.to_radians().sin(), y: -distance * angle.to_radians().cos() }
 }
 
-fn Point.moved(self, distance: F64, angle: F64) -> Point {
+fn DrawingPoint.moved(self, distance: F64, angle: F64) -> DrawingPoint {
   step = polar(distance, angle)
-  Point { x: @x + step.x, y: @y + step.y }
+  DrawingPoint { x: @x + step.x, y: @y + step.y }
 }
 
-// The point as it's written in a path.
-pub fn Point.pair(self) -> Text { "{@x.to_fixed(1)} {@y.to_fixed(1)}" }
+// The point as it's written in a path or a transform.
+pub fn DrawingPoint.coordinates(self) -> Text { "{@x.to_fixed(1)} {@y.to_fixed(1)}" }
 
 pub fn angle_of(socket: Socket) -> F64 { (F64(frame.spoke(socket)) + 0.5) * spoke_angle }
 
@@ -60,12 +61,12 @@ fn foil(lobes: Int) -> Text {
   reach = (roundel_radius - 6.0) / (half_turn.cos() + half_turn.sin())
   lobe = (reach * half_turn.sin()).floor()
   center = polar(roundel_distance, 0.0)
-  cusps = List.filled_by(lobes + 1, at => center.moved(reach, (F64(at) + 0.5) * turn).pair())
+  cusps = List.filled_by(lobes + 1, at => center.moved(reach, (F64(at) + 0.5) * turn).coordinates())
   "M {cusps.join(" A {lobe} {lobe} 0 0 1 ")} Z"
 }
 
 // The middle of a socket's glass, where a rivet or a label goes.
-pub fn center_of(socket: Socket) -> Point {
+pub fn center_of(socket: Socket) -> DrawingPoint {
   polar([136.0, 238.0, roundel_distance][frame.ring(socket)], angle_of(socket))
 }
 
@@ -74,13 +75,13 @@ pub fn center_of(socket: Socket) -> Point {
 pub fn arrow(from: Socket, to: Socket) -> Text {
   (start, end) = (center_of(from), center_of(to))
   left = (end.x - start.x).atan2(start.y - end.y).to_degrees() - 90.0
-  middle = Point { x: (start.x + end.x) / 2.0, y: (start.y + end.y) / 2.0 }
+  middle = DrawingPoint { x: (start.x + end.x) / 2.0, y: (start.y + end.y) / 2.0 }
   (tail, head) = (start.moved(32.0, left + 25.0), end.moved(36.0, left - 25.0))
-  "M {tail.pair()} Q {middle.moved(56.0, left).pair()} {head.pair()}"
+  "M {tail.coordinates()} Q {middle.moved(56.0, left).coordinates()} {head.coordinates()}"
 }
 
 // The socket that a pane dropped here belongs to. The stone round a socket counts as part of it.
-pub fn socket_near(point: Point) -> Socket? {
+pub fn socket_near(point: DrawingPoint) -> Socket? {
   distance = point.x.hypot(point.y)
   if distance < 56.0 or distance > width / 2.0 { return none }
   angle = point.x.atan2(-point.y).to_degrees().floor_mod(360.0)

@@ -17,7 +17,7 @@ pub view Verdict(on.show_map) {
     <div id="picture" class="picture rays">
       <SunlitRose
         shown={if @shows_original { workshop.rose.as_made() } else { workshop.rose }}
-        traced={@attention.pair()}
+        traced={@attention.mistake()}
       />
     </div>
     <section class="panel">

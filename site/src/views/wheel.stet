@@ -28,8 +28,8 @@ fn cell_outline(grade: Grade, hue: Hue) -> Text {
   half_depth = band_width / 2.0 - 2.0
   (near, far) = (band_middle(grade) - half_depth, band_middle(grade) + half_depth)
   """
-    M {polar(far, from).pair()} A {far} {far} 0 0 1 {polar(far, to).pair()}
-    L {polar(near, to).pair()} A {near} {near} 0 0 0 {polar(near, from).pair()} Z
+    M {polar(far, from).coordinates()} A {far} {far} 0 0 1 {polar(far, to).coordinates()}
+    L {polar(near, to).coordinates()} A {near} {near} 0 0 0 {polar(near, from).coordinates()} Z
     """
 }
 
@@ -107,7 +107,7 @@ view ClearedMark(grade: Grade, hue: Hue) {
 
   <g class="cleared-hue" data-hue={hue}>
     <path class="outline" d={cell_outline(grade, hue)}/>
-    <path class="tick" d={tick} transform="translate({@at.pair()}) scale({@scale})"/>
+    <path class="tick" d={tick} transform="translate({@at.coordinates()}) scale({@scale})"/>
   </g>
 }
 
