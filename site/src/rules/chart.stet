@@ -126,10 +126,10 @@ spec fn has_happened(trials: [Trial], grade: Grade, hue: Hue, outcome: Outcome) 
   }
 }
 
-pub fn of_family(trials: [Trial], wanted: Family) -> List<Trial> {
-  claim result == trials.filter(trial => wanted.holds(trial.hue))
+pub fn of_family(trials: [Trial], family: Family) -> List<Trial> {
+  claim result == trials.filter(trial => family.holds(trial.hue))
 
-  trials.filter(trial => family.nearest(trial.hue) == wanted)
+  trials.filter(trial => Family.nearest(trial.hue) == family)
 }
 
 // The largest miss, in degrees, of the panes whose mix-up is open.
@@ -177,33 +177,33 @@ spec fn earns_credit(trial: Trial, trials: [Trial]) -> Bool {
 // The finest steps that any family has in order, and the families that have them.
 pub fn finest_families(trials: [Trial]) -> (Grade, List<Family>)? {
   claim if result is some((finest, families)) {
-    not families.is_empty() and every named: Family {
-      families.has(named) == (finest_in_order(of_family(trials, named)) == finest)
+    not families.is_empty() and every family: Family {
+      families.has(family) == (finest_in_order(of_family(trials, family)) == finest)
     }
   }
 
   // The summary only speaks of every hue if no family is left out.
   claim if result is some((_, families)) and families.size == Family.all.size {
-    every named: Family { families.has(named) }
+    every family: Family { families.has(family) }
   }
 
   // No family has earned more than it's told.
-  claim every named: Family {
-    if finest_in_order(of_family(trials, named)) is some(earned) {
+  claim every family: Family {
+    if finest_in_order(of_family(trials, family)) is some(earned) {
       result is some((finest, _)) and finest.hue_step <= earned.hue_step
     }
   }
 
-  rows = Family.all.map(named => finest_in_order(of_family(trials, named)))
+  rows = Family.all.map(family => finest_in_order(of_family(trials, family)))
   finest = try Grade.all.last_where(grade => rows.has(grade))
-  (finest, Family.all.filter(named => rows[Int(named)] == finest))
+  (finest, Family.all.filter(family => rows[Int(family)] == finest))
 }
 
 // The families in which the widest open mix-ups happened.
 pub fn hardest_families(trials: [Trial]) -> List<Family> {
-  claim every named: Family {
-    result.has(named) == any trial in trials {
-      named.holds(trial.hue)
+  claim every family: Family {
+    result.has(family) == any trial in trials {
+      family.holds(trial.hue)
         and trial.outcome == :open_mixup
         and widest_open_mixup(trials) == trial.miss
     }
@@ -214,7 +214,7 @@ pub fn hardest_families(trials: [Trial]) -> List<Family> {
 
   widest = widest_open_mixup(trials) else return []
   worst = trials.filter(trial => trial.outcome == :open_mixup and trial.miss == widest)
-  Family.all.filter(named => worst.any(trial => family.nearest(trial.hue) == named))
+  Family.all.filter(family => worst.any(trial => Family.nearest(trial.hue) == family))
 }
 
 // However far a pane strayed, neither the summary nor its family's row makes less of it, and the
@@ -233,16 +233,16 @@ pub proof fn no_open_miss_is_understated(
   )
   require mixup.is_still_open(finished, pair)
 
-  spec (arc, trials) = (finished[window].design, trials_in(finished))
-  spec hue = arc.shade(pane).hue
-  spec miss = glass.degrees_apart(hue, arc.shade(socket).hue)
-  spec row = of_family(trials, family.nearest(hue))
+  spec (design, trials) = (finished[window].design, trials_in(finished))
+  spec hue = design.shade(pane).hue
+  spec miss = glass.degrees_apart(hue, design.shade(socket).hue)
+  spec row = of_family(trials, Family.nearest(hue))
   claim (widest_open_mixup(trials) else 0) >= miss
   claim (widest_open_mixup(row) else 0) >= miss
   claim if finest_in_order(row) is some(credited) { credited.hue_step > miss }
-  claim mark(trials, arc.grade, hue) == :open_mixup
+  claim mark(trials, design.grade, hue) == :open_mixup
 
-  trial = Trial { window, grade: arc.grade, hue, outcome: :open_mixup, miss }
+  trial = Trial { window, grade: design.grade, hue, outcome: :open_mixup, miss }
   prove is_about(trial, finished, pane) and trials.has(trial)
   prove row.has(trial)
 }

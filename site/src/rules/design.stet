@@ -78,7 +78,8 @@ pub fn Design.spans(self, hue: Hue) -> Bool {
 
 // Whether any arc of this grade holds both hues.
 pub fn Grade.can_span(self, a: Hue, b: Hue) -> Bool {
-  claim result == any arc: Design { arc.grade == self and arc.spans(a) and arc.spans(b) }
+  claim result
+    == any design: Design { design.grade == self and design.spans(a) and design.spans(b) }
 
   Design.starting_at(self, a).spans(b) or Design.starting_at(self, b).spans(a)
 }

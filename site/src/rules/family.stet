@@ -20,11 +20,11 @@ pub fn Family.hue(self) -> Hue { 30 * Int(self) }
 
 pub spec fn Family.holds(self, hue: Hue) -> Bool { glass.degrees_apart(@hue(), hue) < 15 }
 
-pub fn nearest(hue: Hue) -> Family {
+pub fn Family.nearest(hue: Hue) -> Family {
   // A hue is in just one family, so the table's rows neither share a pane nor leave one out.
-  claim every named: Family { named.holds(hue) == (named == result) }
+  claim every family: Family { family.holds(hue) == (family == result) }
 
   Family.all[(hue + 15) % 360 / 30]
 }
 
-expect [344, 346, 14, 16].map(hue => nearest(hue)) == [:orchid, :rose, :rose, :coral]
+expect [344, 346, 14, 16].map(hue => Family.nearest(hue)) == [:orchid, :rose, :rose, :coral]

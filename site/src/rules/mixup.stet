@@ -177,13 +177,13 @@ fn since(finished: [Rose], pair: Pair, made_in: Size) -> Mixup {
 fn clears(judged: Rose, pair: Pair) -> Bool {
   claim result == tells_apart(judged, pair)
 
-  (arc, step) = (judged.design, judged.design.grade.hue_step)
-  if step > pair.distance() or not arc.spans(pair.first) or not arc.spans(pair.second) {
+  (design, step) = (judged.design, judged.design.grade.hue_step)
+  if step > pair.distance() or not design.spans(pair.first) or not design.spans(pair.second) {
     return false
   }
 
   for pane in 0..frame.size {
-    hue = arc.shade(pane).hue
+    hue = design.shade(pane).hue
     gap = min(glass.degrees_apart(hue, pair.first), glass.degrees_apart(hue, pair.second))
     if gap < step and not is_in_own_spoke(judged, pane) { return false }
   }

@@ -43,9 +43,9 @@ spec fn held(judged: Rose, socket: Socket) -> Pane { judged.board.pane_at(:socke
 // The pane that was made this many spokes clockwise from another.
 spec fn turned(pane: Int, spokes: Int) -> Int { pane - pane % 12 + (pane + spokes).floor_mod(12) }
 
-proof fn close_shades_were_neighbors(made: Design, a: Pane, b: Pane) {
-  require made.shade(a).lightness == made.shade(b).lightness
-  require glass.degrees_apart(made.shade(a).hue, made.shade(b).hue) == made.grade.hue_step
+proof fn close_shades_were_neighbors(design: Design, a: Pane, b: Pane) {
+  require design.shade(a).lightness == design.shade(b).lightness
+  require glass.degrees_apart(design.shade(a).hue, design.shade(b).hue) == design.grade.hue_step
   claim b == turned(a, 1) or b == turned(a, -1)
 }
 

@@ -79,27 +79,30 @@ pub fn another_try(finished: [Rose], pair: Pair) -> Plan? {
 
   row = try mixup.all_in(finished).first_where(it => it.pair == pair and it.is_open())
   mistakes = finished[row.made_in].mistakes().filter(it => mixup.confused_by(it) == pair)
-  arc = arc_for(pair)
+  design = design_for(pair)
 
   // That window made the mix-up, and the arc holds both of its hues.
   prove mixup.makes(finished[row.made_in], pair)
   prove not mistakes.is_empty()
-  prove holds_both(arc, mistakes[0]) and takes_in(arc, mistakes[0])
-  Plan { design: arc.near_lightness(mean_lightness(arc, mistakes)), reason: :another_try(pair) }
+  prove holds_both(design, mistakes[0]) and takes_in(design, mistakes[0])
+  Plan {
+    design: design.near_lightness(mean_lightness(design, mistakes)),
+    reason: :another_try(pair),
+  }
 }
 
 // It has the widest steps that don't exceed the pair's distance, the first hue at its fifth spoke
 // or just after it, and the second on its arc too.
-pub spec fn is_made_for(arc: Design, pair: Pair) -> Bool {
-  step = arc.grade.hue_step
+pub spec fn is_made_for(design: Design, pair: Pair) -> Bool {
+  step = design.grade.hue_step
   step <= pair.distance()
     and (every other: Grade { other.hue_step <= step or other.hue_step > pair.distance() })
-    and arc.shade(4).hue == pair.first / step * step
-    and arc.spans(pair.first)
-    and arc.spans(pair.second)
+    and design.shade(4).hue == pair.first / step * step
+    and design.spans(pair.first)
+    and design.spans(pair.second)
 }
 
-fn arc_for(pair: Pair) -> Design {
+fn design_for(pair: Pair) -> Design {
   claim is_made_for(result, pair)
 
   widest = Grade.all.first_where(it => it.hue_step <= pair.distance())
@@ -110,30 +113,32 @@ fn arc_for(pair: Pair) -> Design {
 }
 
 // Follow-ups go on until each pair of confused hues has met again in one window of the next grade,
-// if there's any design, `able`, that could hold both.
+// if there's any design that could hold both.
 pub proof fn confused_hues_meet_again(
   finished: [Rose],
   index: Size,
   mistake: Mistake,
-  able: Design,
+  design: Design,
 ) {
   require index < finished.size and finished[index].mistakes().has(mistake)
-  require finished[index].design.grade.finer() == able.grade
+  require finished[index].design.grade.finer() == design.grade
 
   spec placed = finished[index].design.shade(mistake.pane).hue
   spec wanted = finished[index].design.shade(mistake.socket).hue
-  claim if able.spans(placed) and able.spans(wanted) {
+  claim if design.spans(placed) and design.spans(wanted) {
     next(finished).reason is :follow_up(_, _) or any later in finished[index + 1..] {
-      later.design.grade == able.grade and later.design.spans(placed) and later.design.spans(wanted)
+      later.design.grade == design.grade
+        and later.design.spans(placed)
+        and later.design.spans(wanted)
     }
   }
 }
 
-pub spec fn follows_up(next_design: Design, earlier: Rose) -> Bool {
-  earlier.design.grade.finer() == next_design.grade
-    and next_design.grade.hue_step < earlier.design.grade.hue_step
-    and next_design.grade.lightness_step < earlier.design.grade.lightness_step
-    and any mistake in earlier.mistakes() { takes_in(next_design, mistake) }
+pub spec fn follows_up(design: Design, earlier: Rose) -> Bool {
+  earlier.design.grade.finer() == design.grade
+    and design.grade.hue_step < earlier.design.grade.hue_step
+    and design.grade.lightness_step < earlier.design.grade.lightness_step
+    and any mistake in earlier.mistakes() { takes_in(design, mistake) }
 }
 
 // A mistake waits until a later window, one grade finer, has taken it in.
@@ -145,17 +150,17 @@ spec fn is_waiting(finished: [Rose], index: Int, mistake: Mistake) -> Bool {
 }
 
 // It takes in a mistake that's waiting, and no design of its grade would take in more of them.
-spec fn is_best_follow_up(chosen: Design, finished: [Rose], index: Int) -> Bool {
+spec fn is_best_follow_up(design: Design, finished: [Rose], index: Int) -> Bool {
   takes_in_the_most(
-    chosen,
+    design,
     finished[index].mistakes().filter(it => is_waiting(finished, index, it)),
   )
 }
 
-spec fn takes_in_the_most(chosen: Design, mistakes: [Mistake]) -> Bool {
-  taken = mistakes.count(it => takes_in(chosen, it))
+spec fn takes_in_the_most(design: Design, mistakes: [Mistake]) -> Bool {
+  taken = mistakes.count(it => takes_in(design, it))
   taken > 0 and every other: Design {
-    other.grade != chosen.grade or mistakes.count(it => takes_in(other, it)) <= taken
+    other.grade != design.grade or mistakes.count(it => takes_in(other, it)) <= taken
   }
 }
 
@@ -176,30 +181,31 @@ fn follow_up(finished: [Rose], index: Size) -> Plan? {
   waiting = mistakes.filter(mistake => not is_followed_up(finished[index + 1..], grade, mistake))
   if waiting.is_empty() { return none }
 
-  chosen = across(grade, waiting)
-  Plan { design: chosen, reason: :follow_up(index, count_taken_in(chosen, mistakes)) }
+  design = across(grade, waiting)
+  Plan { design: design, reason: :follow_up(index, count_taken_in(design, mistakes)) }
 }
 
 // An arc has to hold both of the hues that were confused. If no arc of its grade could, the pane's
 // own hue is enough.
-fn takes_in(arc: Design, mistake: Mistake) -> Bool {
-  spec could_meet = any other: Design { other.grade == arc.grade and holds_both(other, mistake) }
-  claim result == if could_meet { holds_both(arc, mistake) } else { arc.spans(mistake.shade.hue) }
+fn takes_in(design: Design, mistake: Mistake) -> Bool {
+  spec could_meet = any other: Design { other.grade == design.grade and holds_both(other, mistake) }
+  claim result
+    == if could_meet { holds_both(design, mistake) } else { design.spans(mistake.shade.hue) }
 
   (own, wanted) = (mistake.shade.hue, mistake.wanted.hue)
-  arc.spans(own) and (arc.spans(wanted) or not arc.grade.can_span(own, wanted))
+  design.spans(own) and (design.spans(wanted) or not design.grade.can_span(own, wanted))
 }
 
-spec fn holds_both(arc: Design, mistake: Mistake) -> Bool {
-  arc.spans(mistake.shade.hue) and arc.spans(mistake.wanted.hue)
+spec fn holds_both(design: Design, mistake: Mistake) -> Bool {
+  design.spans(mistake.shade.hue) and design.spans(mistake.wanted.hue)
 }
 
 fn is_followed_up(later: [Rose], grade: Grade, mistake: Mistake) -> Bool {
   later.any(it => it.design.grade == grade and takes_in(it.design, mistake))
 }
 
-fn count_taken_in(candidate: Design, mistakes: [Mistake]) -> Int {
-  mistakes.count(mistake => takes_in(candidate, mistake))
+fn count_taken_in(design: Design, mistakes: [Mistake]) -> Int {
+  mistakes.count(mistake => takes_in(design, mistake))
 }
 
 // The design that takes in the most mistakes, with those nearest to its middle, at their lightness.
@@ -233,15 +239,15 @@ fn across(grade: Grade, mistakes: [Mistake]) -> Design {
   }
 
   // Every mistake is taken in by some design, so the best one takes in at least one.
-  prove any able: Design { able.grade == grade and takes_in(able, mistakes[0]) }
+  prove any design: Design { design.grade == grade and takes_in(design, mistakes[0]) }
   best.near_lightness(mean_lightness(best, mistakes))
 }
 
 // How light, on average, the misplaced panes that a design takes in are.
-fn mean_lightness(chosen: Design, mistakes: [Mistake]) -> Int {
-  proved require count_taken_in(chosen, mistakes) > 0
+fn mean_lightness(design: Design, mistakes: [Mistake]) -> Int {
+  proved require count_taken_in(design, mistakes) > 0
 
-  taken = mistakes.filter(mistake => takes_in(chosen, mistake))
+  taken = mistakes.filter(mistake => takes_in(design, mistake))
   taken.sum(mistake => mistake.shade.lightness) / taken.size
 }
 

@@ -141,13 +141,13 @@ fn expect_best_plan(finished: [Rose]) {
   }
 }
 
-fn expect_centered(chosen: Design, judged: Rose, waiting: [Mistake]) {
-  expect rivals(chosen).all(it => misfit(it, judged, waiting) >= misfit(chosen, judged, waiting))
+fn expect_centered(design: Design, judged: Rose, waiting: [Mistake]) {
+  expect rivals(design).all(it => misfit(it, judged, waiting) >= misfit(design, judged, waiting))
 
-  reached = taken_in(chosen, judged, waiting)
+  reached = taken_in(design, judged, waiting)
   mean = reached.sum(it => it.shade.lightness) / reached.size
-  step = chosen.grade.lightness_step
-  expect chosen.lightness == min(max(mean, 59 + step), 79 - step)
+  step = design.grade.lightness_step
+  expect design.lightness == min(max(mean, 59 + step), 79 - step)
 }
 
 // How many mistakes a design misses, and then how far the others are from its sixth spoke.
@@ -192,13 +192,13 @@ table widest_pair(step: Int) -> Int {
   else => 20
 }
 
-fn taken_in(arc: Design, judged: Rose, mistakes: [Mistake]) -> List<Mistake> {
+fn taken_in(design: Design, judged: Rose, mistakes: [Mistake]) -> List<Mistake> {
   step = judged.design.grade.hue_step
   mistakes.filter(it => {
     along = (it.pane % 12 - it.socket % 12).abs() * step
     is_too_wide = min(along, 360 - along) > widest_pair(step)
     wanted = judged.design.first_hue + it.socket % 12 * step
-    is_on_arc(arc, it.shade.hue) and (is_too_wide or is_on_arc(arc, wanted))
+    is_on_arc(design, it.shade.hue) and (is_too_wide or is_on_arc(design, wanted))
   })
 }
 
@@ -206,18 +206,20 @@ fn finer_step(judged: Rose) -> Int? {
   [12, 6, 4, 2].first_where(step => step < judged.design.grade.hue_step)
 }
 
-fn rivals(chosen: Design) -> List<Design> {
-  step = chosen.grade.hue_step
-  List.filled_by(360 / step, at => Design { ..chosen, first_hue: at * step })
+fn rivals(design: Design) -> List<Design> {
+  step = design.grade.hue_step
+  List.filled_by(360 / step, at => Design { ..design, first_hue: at * step })
 }
 
 fn was_shown(roses: [Rose], step: Int, hue: Int) -> Bool {
   roses.any(it => it.design.grade.hue_step == step and is_on_arc(it.design, hue))
 }
 
-fn is_on_arc(arc: Design, hue: Int) -> Bool { degrees_along(arc, hue) <= 11 * arc.grade.hue_step }
+fn is_on_arc(design: Design, hue: Int) -> Bool {
+  degrees_along(design, hue) <= 11 * design.grade.hue_step
+}
 
-fn degrees_along(arc: Design, hue: Int) -> Int { (hue + 360 - arc.first_hue) % 360 }
+fn degrees_along(design: Design, hue: Int) -> Int { (hue + 360 - design.first_hue) % 360 }
 
 test "another try is as light as the pair's misplaced panes were when it was last made" {
   // The last time, 12° was in the place of 14° in the inner and the middle ring: 72, 72, 69 and 69.
@@ -235,11 +237,11 @@ test "a flawless try clears a swap of any two spokes, at any grade" {
     for second in loose[..at] {
       judged = restored(grade, 360 - 3 * grade.hue_step, swaps: [(first, second)])
       pair = mixup.all_in([judged])[0].pair
-      chosen = another_try([judged], pair)?.design else panic("the mix-up is open")
+      design = another_try([judged], pair)?.design else panic("the mix-up is open")
       step = [30, 12, 6, 4, 2].first_where(it => it <= pair.distance()) else panic("they differ")
-      expect chosen.grade.hue_step == step and degrees_along(chosen, pair.first) / step == 4
+      expect design.grade.hue_step == step and degrees_along(design, pair.first) / step == 4
 
-      finished = [judged, Rose { design: chosen, board: restored(:bold, 0).board }]
+      finished = [judged, Rose { design: design, board: restored(:bold, 0).board }]
       expect mixup.just_cleared(finished) == 1 and another_try(finished, pair) is none
     }
   }

@@ -6,7 +6,7 @@ import ../rules/family { Family }
 import ../rules/glass { Shade }
 
 data Entry {
-  hues: Family,
+  family: Family,
   finest: Int?,
   widest: Int?,
   wrong_hue: Int,
@@ -16,10 +16,10 @@ data Entry {
 
 Entry is fields.Fields
 
-fn entry_for(hues: Family, all_trials: [Trial]) -> Entry {
-  trials = chart.of_family(all_trials, hues)
+fn entry_for(family: Family, all_trials: [Trial]) -> Entry {
+  trials = chart.of_family(all_trials, family)
   Entry {
-    hues,
+    family,
     finest: chart.finest_in_order(trials)?.hue_step,
     widest: chart.widest_open_mixup(trials),
     wrong_hue: trials.count(trial => trial.miss > 0),
@@ -30,20 +30,20 @@ fn entry_for(hues: Family, all_trials: [Trial]) -> Entry {
 
 pub view Ledger(trials: List<Trial>) {
   live columns = [
-    data_table.column("hues", "Hues"),
+    data_table.column("family", "Hues"),
     data_table.column("finest", "Finest steps in order", numeric: true),
     data_table.column("widest", "Widest open mix-up", numeric: true),
     data_table.column("wrong_hue", "Wrong hue", numeric: true),
     data_table.column("wrong_lightness", "Wrong lightness only", numeric: true),
     data_table.column("panes", "Panes set", numeric: true),
   ]
-  live entries = Family.all.map(hues => entry_for(hues, trials))
-  live table = data_table.table(@entries, entry => entry.hues.name, @columns)
+  live entries = Family.all.map(family => entry_for(family, trials))
+  live table = data_table.table(@entries, entry => entry.family.name, @columns)
 
   <data_table.Table table={@table} label="Results by hue" cards={false} class="pin-first">
     view cell(entry, field) {
       match field {
-        "hues" => <FamilyName hues={entry.hues}/>
+        "family" => <FamilyName family={entry.family}/>
         "finest" => "{degrees(entry.finest)}"
         "widest" => "{degrees(entry.widest)}"
         else => "{@table.cell_text(entry, field)}"
@@ -54,10 +54,10 @@ pub view Ledger(trials: List<Trial>) {
 
 fn degrees(angle: Int?) -> Text { angle.map(it => "{it}°") else "–" }
 
-view FamilyName(hues: Family) {
+view FamilyName(family: Family) {
   <span
     class="swatch"
-    style.background-color="{Shade { hue: hues.hue(), lightness: 74 }.color()}"
+    style.background-color="{Shade { hue: family.hue(), lightness: 74 }.color()}"
   ></span>
-  {hues.title}
+  {family.title}
 }

@@ -25,15 +25,15 @@ test "the table and the summary go by how far each pane missed" (windows: Window
   open = told.keys().filter(hues => told[hues].cleared is none)
   by_window = finished.map(judged => settings_of(judged, open))
   (trials, settings) = (chart.trials_in(finished), by_window.flat_map(it => it))
-  for hues in Family.all {
-    own = settings.filter(it => it.family == Int(hues))
+  for family in Family.all {
+    own = settings.filter(it => it.family == Int(family))
     misses = own.filter(it => it.is_open).map(it => it.miss)
     in_order = by_window
-      .map(window => window.filter(it => it.family == Int(hues)))
+      .map(window => window.filter(it => it.family == Int(family)))
       .filter(panes => panes.all(it => it.miss == 0))
       .flat_map(panes => panes.map(it => it.step))
-    expect entry_for(hues, trials) == Entry {
-      hues,
+    expect entry_for(family, trials) == Entry {
+      family,
       finest: in_order.filter(step => misses.all(miss => step > miss)).min(),
       widest: misses.max(),
       wrong_hue: own.count(it => it.miss > 0),
@@ -53,9 +53,9 @@ test "the table and the summary go by how far each pane missed" (windows: Window
   credited = Set.of(settings.filter(it => it.step == finest).map(it => it.family))
   names_finest = told.size == 0 and 0 < credited.size < 12
   expect summary.contains("Your finest steps were") == names_finest
-  for hues in Family.all {
-    is_hardest = unsettled.any(it => it.family == Int(hues) and it.miss == widest)
-    expect summary.contains(hues.name)
-      == ((widest > 0 and is_hardest) or (names_finest and credited.has(Int(hues))))
+  for family in Family.all {
+    is_hardest = unsettled.any(it => it.family == Int(family) and it.miss == widest)
+    expect summary.contains(family.name)
+      == ((widest > 0 and is_hardest) or (names_finest and credited.has(Int(family))))
   }
 }

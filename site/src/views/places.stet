@@ -8,10 +8,14 @@ import ../rules/frame { Socket }
 import ../rules/gesture { PixelPoint }
 import ./tracery
 
-pub fn point_of(event: MouseEvent) -> PixelPoint { PixelPoint { x: event.client_x, y: event.client_y } }
+pub fn point_of(event: MouseEvent) -> PixelPoint {
+  PixelPoint { x: event.client_x, y: event.client_y }
+}
 
 // The place whose own shape is at this point. The stone has none.
-pub fn drawn_at(point: PixelPoint) -> Place? { drawn_by(document.element_from_point(point.x, point.y)) }
+pub fn drawn_at(point: PixelPoint) -> Place? {
+  drawn_by(document.element_from_point(point.x, point.y))
+}
 
 // The browser sends a finger's events to whatever it thinks was meant, which can be a neighbor of
 // the place that was touched.

@@ -52,9 +52,9 @@ pub view Wheel(trials: List<Trial>) {
       </pattern>
     </defs>
     for grade in Grade.all { <Band trials={trials} grade={grade}/> }
-    for named in Family.all {
-      at = polar(hub_radius + 5.0 * band_width + 48.0, angle_of(F64(named.hue())))
-      <text class="family" x={at.x} y={at.y}>{named.title}</text>
+    for family in Family.all {
+      at = polar(hub_radius + 5.0 * band_width + 48.0, angle_of(F64(family.hue())))
+      <text class="family" x={at.x} y={at.y}>{family.title}</text>
     }
     <text class="caveat" y="-16">"this screen,"</text>
     <text class="caveat" y="18">"this session"</text>

@@ -1,20 +1,20 @@
 // The sentences that the page builds from a window, a plan or the results.
 import ../rules/chart { Trial }
 import ../rules/design { Design }
-import ../rules/family
+import ../rules/family { Family }
 import ../rules/frame
 import ../rules/glass { Hue }
 import ../rules/mixup { Mixup }
 import ../rules/planner { Reason }
 
-pub fn title(named: Design) -> Text {
-  if named.grade == :bold { return "The whole wheel" }
-  hues = named.hues()
-  (first, last) = (family.nearest(hues[0]), family.nearest(hues[frame.spokes - 1]))
+pub fn title(design: Design) -> Text {
+  if design.grade == :bold { return "The whole wheel" }
+  hues = design.hues()
+  (first, last) = (Family.nearest(hues[0]), Family.nearest(hues[frame.spokes - 1]))
   if first == last { "A study in {first.name}" } else { "{first.title} into {last.name}" }
 }
 
-pub fn steps(named: Design) -> Text { "{named.grade.title} steps of {named.grade.hue_step}°" }
+pub fn steps(design: Design) -> Text { "{design.grade.title} steps of {design.grade.hue_step}°" }
 
 pub fn explain(reason: Reason) -> Text {
   match reason {
@@ -31,7 +31,7 @@ pub fn explain(reason: Reason) -> Text {
 }
 
 pub fn describe(row: Mixup) -> Text {
-  hues = "{family.nearest(row.pair.first).title} {row.pair.first}° and {named_hue(row.pair.second)}"
+  hues = "{Family.nearest(row.pair.first).title} {row.pair.first}° and {named_hue(row.pair.second)}"
   window = match row.cleared_in {
     some(index) => "cleared in window {index + 1}"
     none => "window {row.made_in + 1}"
@@ -40,7 +40,7 @@ pub fn describe(row: Mixup) -> Text {
   "{hues} · {row.pair.distance()}° apart · {window}"
 }
 
-fn named_hue(hue: Hue) -> Text { "{family.nearest(hue).name} {hue}°" }
+fn named_hue(hue: Hue) -> Text { "{Family.nearest(hue).name} {hue}°" }
 
 pub fn summarize(trials: [Trial]) -> Text {
   (hues, strays) =
@@ -62,14 +62,12 @@ fn summarize_hues(trials: [Trial]) -> Text {
   (finest, families) =
     chart.finest_families(trials) else return "Finish a window, and your map begins here."
   praise = "You have put every hue in order so far"
-  if families.size == family.Family.all.size {
-    return "{praise}, in steps as fine as {finest.hue_step}°."
-  }
+  if families.size == Family.all.size { return "{praise}, in steps as fine as {finest.hue_step}°." }
 
   "{praise}. Your finest steps were {finest.hue_step}°, in {listed(families)}."
 }
 
-fn listed(families: [family.Family]) -> Text {
+fn listed(families: [Family]) -> Text {
   names = families.map(it => Text(it.name))
   if names.size < 2 { return names.join("") }
   "{names[..names.size - 1].join(", ")} and {names[names.size - 1]}"
