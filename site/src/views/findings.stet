@@ -40,7 +40,7 @@ pub view Findings(on.leave) {
       </p>
       <Legend/>
       <p class="caution">
-        "This describes this screen and this session, and is not a diagnosis. "
+        "{wording.not_a_diagnosis} "
         "Brightness, night filters, the light in the room and tired eyes can all change it."
       </p>
       if not @trials.is_empty() { <p>"Closing this tab clears your map."</p> }

@@ -3,7 +3,7 @@ import fields
 import extra/data_table
 import ../rules/chart { Trial }
 import ../rules/family { Family }
-import ../rules/glass { Shade }
+import ./wheel
 
 data Entry {
   family: Family,
@@ -55,9 +55,6 @@ pub view Ledger(trials: List<Trial>) {
 fn degrees(angle: Int?) -> Text { angle.map(it => "{it}°") else "–" }
 
 view FamilyName(family: Family) {
-  <span
-    class="swatch"
-    style.background-color="{Shade { hue: family.hue(), lightness: 74 }.color()}"
-  ></span>
+  <span class="swatch" style.background-color="{wheel.color_of(family.hue())}"></span>
   {family.title}
 }

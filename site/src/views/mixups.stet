@@ -1,8 +1,8 @@
 // The map's list of the pairs of hues that have been confused, with another try for each that's
 // still open.
-import ../rules/glass { Shade }
 import ../rules/mixup { Mixup, Pair }
 import ../workshop
+import ./wheel
 import ./wording
 
 const rows_at_first = 5
@@ -46,7 +46,7 @@ view Row(at: Int, row: Mixup, on.try_again) {
   <li id="mixup-{at}" tabindex="-1">
     <span class="hues">
       for hue in [row.pair.first, row.pair.second] {
-        <i style.background-color="{Shade { hue, lightness: 74 }.color()}"></i>
+        <i style.background-color="{wheel.color_of(hue)}"></i>
       }
     </span>
     <p id="mixup-text-{at}">{wording.describe(row)}</p>

@@ -46,7 +46,7 @@ pub view Verdict(on.show_map) {
       }
       <NextWindow/>
       <button on.click={on.show_map()}>"See your map"</button>
-      <p class="caution">"This describes this screen and this session, and is not a diagnosis."</p>
+      <p class="caution">{wording.not_a_diagnosis}</p>
     </section>
   </div>
 }

@@ -1,4 +1,5 @@
 // The map, drawn as a rose of its own. Hue goes round it, and each band outward is a finer grade.
+import colors { Color }
 import ../rules/chart { Outcome, Trial }
 import ../rules/design { Grade }
 import ../rules/family { Family }
@@ -15,6 +16,12 @@ const squeeze = 338.0 / 360.0
 const bottom_hue = 165.0
 
 const tick = "M -6 0 L -2 5 L 6 -5"
+
+// The map is about hues, whichever ring they were in, so it shows them all equally light.
+const map_lightness = 74
+
+// The table and the list of mix-ups use this too, so that their swatches match the wheel.
+pub fn color_of(hue: Hue) -> Color { Shade { hue, lightness: map_lightness }.color() }
 
 fn angle_of(hue: F64) -> F64 {
   180.0 + ((hue - bottom_hue + 180.0).floor_mod(360.0) - 180.0) * squeeze
@@ -72,7 +79,7 @@ view Band(trials: List<Trial>, grade: Grade) {
         class.untried={mark is none}
         data-hue={hue}
         d={cell_outline(grade, hue)}
-        fill={Shade { hue, lightness: 74 }.color()}
+        fill={color_of(hue)}
       />
     }
     for (hue, mark) in @cells key hue {

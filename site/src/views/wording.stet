@@ -1,11 +1,14 @@
 // The sentences that the page builds from a window, a plan or the results.
 import ../rules/chart { Trial }
-import ../rules/design { Design }
+import ../rules/design { Design, Grade }
 import ../rules/family { Family }
 import ../rules/frame
 import ../rules/glass { Hue }
 import ../rules/mixup { Mixup }
 import ../rules/planner { Reason }
+
+// Every screen of results says this.
+pub const not_a_diagnosis = "This describes this screen and this session, and is not a diagnosis."
 
 pub fn title(design: Design) -> Text {
   if design.grade == :bold { return "The whole wheel" }
@@ -59,12 +62,16 @@ fn summarize_hues(trials: [Trial]) -> Text {
     return "You have cleared every mix-up so far."
   }
 
-  (finest, families) =
-    chart.finest_families(trials) else return "Finish a window, and your map begins here."
-  praise = "You have put every hue in order so far"
-  if families.size == Family.all.size { return "{praise}, in steps as fine as {finest.hue_step}°." }
+  if chart.finest_families(trials) is some((finest, families)) { return praise(finest, families) }
 
-  "{praise}. Your finest steps were {finest.hue_step}°, in {listed(families)}."
+  // Any finished window would have earned one of the sentences above.
+  "Finish a window, and your map begins here."
+}
+
+fn praise(finest: Grade, families: [Family]) -> Text {
+  opening = "You have put every hue in order so far"
+  if families.size == Family.all.size { return "{opening}, in steps as fine as {finest.hue_step}°." }
+  "{opening}. Your finest steps were {finest.hue_step}°, in {listed(families)}."
 }
 
 fn listed(families: [Family]) -> Text {
