@@ -3,6 +3,7 @@ import icons { Icon }
 import widgets/dialog
 import widgets/shortcuts
 import widgets/tabs
+import ./rooms { Room }
 import ./views/findings { Findings }
 import ./views/help { Help }
 import ./views/pointer
@@ -23,31 +24,19 @@ claim never uses Storage.set except [
   workshop.start_over,
 ]
 
-table Room | title: Str {
-  bench    | "Workshop"
-  map      | "Your map"
-}
-
-var room = Room.bench
 var listener = shortcuts.Listener()
 var shows_help = false
 
 fn run_shortcut(event: KeyEvent) {
   shortcut = @listener.press(event, help.commands) else return
   match shortcut {
-    :undo => if @room == :bench and pointer.origin is none { workshop.undo_move() }
+    :undo => if rooms.current == :bench and pointer.origin is none { workshop.undo_move() }
     :let_go => {
       pointer.cancel()
       workshop.let_go()
     }
     :help => @shows_help = true
   }
-}
-
-// On a small screen, the button that led here may be far below where the new picture is.
-fn enter(next: Room) {
-  @room = next
-  Window.scroll_into_view("picture")
 }
 
 view Page() {
@@ -59,8 +48,8 @@ view Page() {
           id="rooms"
           aria-label="Screens"
           items={Room.all}
-          selected={@room}
-          on.select={@room = value}
+          selected={rooms.current}
+          on.select={rooms.select_tab(value)}
         >
           view label(tab) { {tab.title} }
         </tabs.Tabs>
@@ -71,9 +60,9 @@ view Page() {
     </header>
     <main>
       <tabs.Panel id="rooms">
-        match @room {
-          :map => <Findings on.leave={enter(:bench)}/>
-          :bench if workshop.is_lit => <Verdict on.show_map={enter(:map)}/>
+        match rooms.current {
+          :map => <Findings/>
+          :bench if workshop.is_lit => <Verdict/>
           :bench => <Sorting/>
         }
       </tabs.Panel>

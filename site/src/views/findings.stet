@@ -1,5 +1,6 @@
 // The screen with the player's map, and what it says in words.
 import widgets/dialog
+import ../rooms
 import ../rules/chart { Trial }
 import ../workshop
 import ./gallery { Gallery }
@@ -8,7 +9,7 @@ import ./mixups { Mixups }
 import ./wheel { Legend, Wheel }
 import ./wording
 
-pub view Findings(on.leave) {
+pub view Findings() {
   live trials = chart.trials_in(workshop.finished)
 
   action start_over() {
@@ -22,7 +23,7 @@ pub view Findings(on.leave) {
       is_destructive: true,
     ) {
       workshop.start_over()
-      await on.leave()
+      rooms.enter(:bench)
     }
   }
 
@@ -44,13 +45,13 @@ pub view Findings(on.leave) {
         "Brightness, night filters, the light in the room and tired eyes can all change it."
       </p>
       if not @trials.is_empty() { <p>"Closing this tab clears your map."</p> }
-      <button class="primary" on.click={on.leave()}>"Back to the workshop"</button>
+      <button class="primary" on.click={rooms.enter(:bench)}>"Back to the workshop"</button>
       if not @trials.is_empty() {
         <button class="ghost" on.click={start_over()}>"Start a new session"</button>
       }
     </section>
   </div>
-  <Mixups on.leave={on.leave()}/>
+  <Mixups/>
   if not @trials.is_empty() {
     <section class="appendix">
       <h3>"Your windows"</h3>

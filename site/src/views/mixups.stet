@@ -1,5 +1,6 @@
 // The map's list of the pairs of hues that have been confused, with another try for each that's
 // still open.
+import ../rooms
 import ../rules/mixup { Mixup, Pair }
 import ../workshop
 import ./wheel
@@ -7,7 +8,7 @@ import ./wording
 
 const rows_at_first = 5
 
-pub view Mixups(on.leave) {
+pub view Mixups() {
   var shows_all = false
   live rows = mixup.all_in(workshop.finished)
   live shown = @rows[..if @shows_all { @rows.size } else { min(@rows.size, rows_at_first) }]
@@ -20,8 +21,7 @@ pub view Mixups(on.leave) {
 
   fn try_again(pair: Pair) {
     workshop.try_again(pair)
-    Window.focus("frame")
-    on.leave()
+    rooms.show_new_window()
   }
 
   if not @rows.is_empty() {

@@ -1,5 +1,6 @@
 // The screen on which the player puts a window together.
 import icons { Icon }
+import ../rooms
 import ../workshop
 import ./bench { Crate, Frame }
 import ./carried { CarriedPane }
@@ -65,8 +66,7 @@ pub view Sorting() {
 
 fn let_sun_in() {
   workshop.let_sun_in()
-  Window.scroll_into_view("score")
-  Window.scroll_into_view("picture")
+  rooms.show_verdict()
 }
 
 fn hint() -> Text {

@@ -1,4 +1,5 @@
 // The screen that shows a finished window in the sun.
+import ../rooms
 import ../rules/board
 import ../rules/mixup
 import ../rules/planner
@@ -7,7 +8,7 @@ import ./swatches { Attention, SwatchButtons, SwatchPairs }
 import ./sunlight { SunlitRose }
 import ./wording
 
-pub view Verdict(on.show_map) {
+pub view Verdict() {
   var shows_original = false
   var attention = Attention {}
   live mistakes = workshop.rose.mistakes()
@@ -45,7 +46,7 @@ pub view Verdict(on.show_map) {
         </label>
       }
       <NextWindow/>
-      <button on.click={on.show_map()}>"See your map"</button>
+      <button on.click={rooms.enter(:map)}>"See your map"</button>
       <p class="caution">{wording.not_a_diagnosis}</p>
     </section>
   </div>
@@ -61,8 +62,7 @@ view NextWindow() {
 
   fn begin() {
     workshop.begin_next()
-    Window.focus("frame")
-    Window.scroll_into_view("picture")
+    rooms.show_new_window()
   }
 
   <div class="next">
