@@ -13,6 +13,9 @@ pub fn restored(grade: Grade, first_hue: Hue, swaps: [(Pane, Pane)] = []) -> Ros
   Rose { design: Design { grade, first_hue, lightness: 69 }, board }
 }
 
+// One pane on each spoke that isn't an anchor.
+pub const loose_by_spoke: List<Pane> = [12, 1, 2, 3, 4, 5, 6, 7, 8, 9, 10, 23]
+
 // The arc begins `turn` steps round from 0°, so that the windows overlap and some wrap round.
 pub data Played { grade: Grade, turn: Int, swaps: List<(Pane, Pane)> }
   where -12 <= turn <= 12 and swaps.size <= 3
@@ -56,6 +59,9 @@ pub fn hues_set(judged: Rose) -> List<(Int, Int)> {
 }
 
 pub fn apart(a: Int, b: Int) -> Int { min((a + 360 - b) % 360, (b + 360 - a) % 360) }
+
+// How far clockwise a hue is from a design's first spoke.
+pub fn degrees_along(design: Design, hue: Int) -> Int { (hue + 360 - design.first_hue) % 360 }
 
 fn separates(judged: Rose, a: Int, b: Int) -> Bool {
   step = judged.design.grade.hue_step

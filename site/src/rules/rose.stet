@@ -29,6 +29,13 @@ pub fn Rose.color_at(self, place: Place) -> Color? {
 pub data Mistake { key pane: Pane, socket: Socket, shade: Shade, wanted: Shade }
   where pane != socket
 
+// How light these misplaced panes are on average.
+pub fn mean_lightness(mistakes: [Mistake]) -> Int {
+  proved require not mistakes.is_empty()
+
+  mistakes.sum(mistake => mistake.shade.lightness) / mistakes.size
+}
+
 pub fn Rose.mistakes(self) -> List<Mistake> {
   // No pane is blamed that's at home, and none is let off that isn't.
   claim every mistake in result {

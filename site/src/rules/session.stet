@@ -1,6 +1,8 @@
 // One sitting: the windows that the sun has judged, and the one that's being worked on.
 import json { Json }
+import ./another_try
 import ./board { Board, Place }
+import ./follow_up
 import ./frame { Pane }
 import ./mixup { Pair }
 import ./planner { Plan, Reason }
@@ -103,7 +105,7 @@ pub fn Session.begin_next(edit self, seed: Int) {
   // Whatever the planner does, a window with mistakes is followed by a finer one across them.
   spec judged = old @current
   claim if old @is_lit and judged.design.grade != :hairline {
-    judged.mistakes().is_empty() or planner.follows_up(@current.design, judged)
+    judged.mistakes().is_empty() or follow_up.follows_up(@current.design, judged)
   }
 
   if @is_lit {
@@ -128,13 +130,13 @@ pub fn Session.try_again(edit self, pair: Pair, seed: Int) {
 
   claim if not mixup.is_still_open(@finished, pair) { identical(self, old self) }
   claim if mixup.is_still_open(@finished, pair) and not old @has_work_on_bench() {
-    planner.another_try(@finished, pair) == Plan { design: @current.design, reason: @reason }
+    another_try.plan_for(@finished, pair) == Plan { design: @current.design, reason: @reason }
       and @current.board.is_freshly_dealt()
       and not @is_lit
   }
 
   if @has_work_on_bench() { return }
-  plan = planner.another_try(@finished, pair) else return
+  plan = another_try.plan_for(@finished, pair) else return
   self = Session.dealing(plan, @finished, seed)
 }
 

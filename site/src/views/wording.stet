@@ -70,7 +70,10 @@ fn summarize_hues(trials: [Trial]) -> Text {
 
 fn praise(finest: Grade, families: [Family]) -> Text {
   opening = "You have put every hue in order so far"
-  if families.size == Family.all.size { return "{opening}, in steps as fine as {finest.hue_step}°." }
+  if families.size == Family.all.size {
+    return "{opening}, in steps as fine as {finest.hue_step}°."
+  }
+
   "{opening}. Your finest steps were {finest.hue_step}°, in {listed(families)}."
 }
 
