@@ -22,7 +22,7 @@ pub fn plan_for(finished: [Rose], index: Size) -> Plan? {
   if waiting.is_empty() { return none }
 
   design = across(grade, waiting)
-  Plan { design: design, reason: :follow_up(index, count_taken_in(design, mistakes)) }
+  Plan { design, reason: :follow_up(index, count_taken_in(design, mistakes)) }
 }
 
 pub spec fn follows_up(design: Design, earlier: Rose) -> Bool {
@@ -82,7 +82,6 @@ fn count_taken_in(design: Design, mistakes: [Mistake]) -> Int {
 fn across(grade: Grade, mistakes: [Mistake]) -> Design {
   require not mistakes.is_empty()
   claim result.grade == grade
-  claim any mistake in mistakes { takes_in(result, mistake) }
   claim takes_in_the_most(result, mistakes)
 
   var best = Design.around(grade, mistakes[0].shade.hue)

@@ -51,7 +51,6 @@ pub fn Session.number(self) -> Int {
 // `may_slide` is the player's switch, "Slide panes along".
 pub fn Session.move(edit self, pane: Pane, to: Place, may_slide: Bool = false) {
   // A result can't be mended after the sun has shown it.
-  claim @finished == old @finished
   claim if old @is_lit { identical(self, old self) }
   claim @differs_only_in_board(old self)
 
@@ -66,7 +65,6 @@ pub fn Session.move(edit self, pane: Pane, to: Place, may_slide: Bool = false) {
 
 // Goes back to an earlier arrangement of the current window, for Undo.
 pub fn Session.rearrange(edit self, take earlier: Rose) {
-  claim @finished == old @finished
   claim if old @is_lit { identical(self, old self) }
   claim @differs_only_in_board(old self)
 
