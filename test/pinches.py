@@ -112,6 +112,13 @@ def zoom_faults(tab):
         if bench.marked() != chosen:
             yield f"zoomed in, a wander of {wander} px left {bench.marked()} chosen"
 
+    # One finger still drags a pane, here to the next socket of its ring.
+    before, neighbor = bench.colors(), "socket-29"
+    (from_x, from_y), (to_x, to_y) = bench.middles[CHOSEN], bench.middles[neighbor]
+    bench.press_along([(x, y), (x + to_x - from_x, y + to_y - from_y)])
+    if bench.colors() != {**before, CHOSEN: before[neighbor], neighbor: before[CHOSEN]}:
+        yield "zoomed in, one finger didn't drag a pane"
+
 
 with open_site() as tab:
     faults = [*drawn_faults(tab), *zoom_faults(tab)]

@@ -134,6 +134,15 @@ test "a lost session is announced until the sun comes in, and no glass shifts me
   expect tab.is_visible("Window 1 · Bold steps of 30°") and not tab.is_visible(notice)
 }
 
+test "a reload ends the notice once a move has saved the new session" {
+  tab = open_saved("not a session")
+  tab.reload()
+  click_both(tab, slot(1), socket("A2"))
+  expect tab.is_visible(notice)
+  tab.reload()
+  expect tab.count(css(".slot rect")) == 29 and not tab.is_visible(notice)
+}
+
 test "the notice is in view without scrolling, and covers no glass" {
   (width, height) = each((320, 480), (375, 553), (667, 375), (844, 390), (1280, 800))
   tab = open_saved("not a session")

@@ -1,7 +1,7 @@
 // Two fingers never move or choose glass.
 import test_tabs { css, wait }
 import ../testing/hand { middle_of, open_bench, press_along, toward }
-import ../testing/player { disturbed, has_no_choice, held, slot, socket, verdict }
+import ../testing/player { click_both, disturbed, has_no_choice, held, slot, socket, verdict }
 import ../testing/sessions { full_frame }
 
 with test_tabs
@@ -46,15 +46,20 @@ test "a second finger sends a carried pane back, and the next drag works" {
   expect disturbed(tab) == "C4 C5"
 }
 
-test "the keyboard still moves glass while two fingers rest on the frame" {
+test "the keyboard and a mouse still move glass while two fingers rest on the frame" {
   tab = open_bench(:finger, full_frame())
   for finger, label in ["B6", "B2"] {
     (x, y) = middle_of(tab, socket(label))
     tab.finger_down(css("html"), x, y, finger: finger + 1)
   }
 
-  tab.focus(socket("C4"))
-  for key in ["enter", "right", "enter"] { tab.press(key) }
+  if each("keys", "mouse") == "keys" {
+    tab.focus(socket("C4"))
+    for key in ["enter", "right", "enter"] { tab.press(key) }
+  } else {
+    click_both(tab, socket("C4"), socket("C5"))
+  }
+
   for finger in [1, 2] { tab.finger_up(finger: finger) }
 
   expect held(tab, "C4", "C5") == "C5 C4" and disturbed(tab) == "C4 C5" and has_no_choice(tab)
